@@ -1,0 +1,14 @@
+# Notes
+
+## Open questions about the spec
+- **What is "hearing a word clearly"?** Here a word is either heard or missing, and every word that's heard counts, even if its neighbors were lost. The stricter reading would count only remarks that arrive whole, and then nobody could learn by eavesdropping.
+- **How often is "often enough"?** Five remarks, unless the map says otherwise. Repeating a word within one remark counts once.
+- **Whose character is it?** The spec has no accounts, but what's learned is kept for good, so each character has a password.
+
+## Rules that must always hold
+1. I hear each remark once, and as well as the least muffled route allows.
+2. I'm never shown a word that was too faint for me, or the meaning of a word that I don't know.
+3. A word that I don't know always wears the same disguise, whoever says it and whenever.
+4. I learn a word by hearing it often enough, and words that were too faint teach me nothing.
+5. Once I've learned a word, I never lose it, even if the server crashes.
+6. Nobody else can play my character, and a player who stops reading can't hold up the rest of us.
