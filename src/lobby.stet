@@ -1,0 +1,69 @@
+// The start of a connection, until its client has created a character or logged in as one.
+import error
+import server/account
+import server/credentials
+import server/listener
+import server/rules
+import ./names { Name }
+import ./protocol
+import ./refusal { Refusal }
+import ./state { database, Character }
+
+// Returns the character that the client may play, or none if the connection should close.
+pub fn sign_in(edit connection: listener.Connection) -> Name? {
+  connection.send("HELLO This is the Old World. Try: help\n")
+  loop {
+    connection.mark_idle()
+    line = connection.read_line(protocol.max_line_size)
+    {
+      match protocol.parse_lobby_command(line) else continue {
+        :create(name, password) => {
+          create(name, password)
+          return name
+        }
+        :login(name, password) => {
+          check_password(connection, name, password)
+          return name
+        }
+        :help => connection.send(protocol.lobby_help)
+        :quit => {
+          connection.send("BYE Farewell.\n")
+          return none
+        }
+      }
+    } catch Refusal(refusal) {
+      connection.send(refusal.line())
+
+      // This client may be guessing passwords, or speaking some other protocol.
+      if refusal is :wrong_password | :unknown | :bad_text { return none }
+    }
+  }
+}
+
+fn create(name: Name, password: Str) {
+  password_hash = account.check_and_hash(password, account.PasswordRules {}) catch e {
+    fail if e.status == 400 { Refusal.weak_password } else { Refusal.try_later }
+  }
+
+  database.change(rules.no_caller(), (state, _) => state.add_character(name, Character {
+    password_hash,
+  })) catch error.Error(e) {
+    Log.line("can't save a new character: {e}")
+    fail if e.had_no_effect() { Refusal.try_later } else { Refusal.unconfirmed }
+  }
+}
+
+fn check_password(connection: listener.Connection, name: Name, password: Str) {
+  attempt = credentials.wrap_password(name, password)
+  match account.authenticate_conn(connection.socket, attempt, _ => login_of(name)) {
+    :known(_) => {}
+    :unknown | :bad | :expired | :bad_with_reason(_) => fail Refusal.wrong_password
+    :down | :failed(_) => fail Refusal.try_later
+  }
+}
+
+// Returns the name, the password's hash and the role, which is 0 for everyone.
+fn login_of(name: Name) -> (Text, Text, Int)? {
+  character = try database.state().characters.get(name)
+  (name, character.password_hash, 0)
+}

@@ -1,0 +1,50 @@
+// Parses the lines that clients send. README.md lists the commands.
+import ./names { Name }
+import ./refusal { Refusal }
+
+pub const max_line_size = 512
+
+// What a client may send before it has a character.
+pub type LobbyCommand =
+  | create(name: Name, password: Text)
+  | login(name: Name, password: Text)
+  | help
+  | quit
+
+pub const lobby_help = """
+  HELP create NAME PASSWORD: make a character
+  HELP login NAME PASSWORD: play a character that you've made
+  HELP quit: leave
+  OK
+
+  """
+
+// Returns none for a blank line.
+pub fn parse_lobby_command(line: [u8]) -> LobbyCommand? {
+  (verb, rest) = first_word(printable_text(line))
+  (name, password) = first_word(rest)
+  match verb.lower_ascii() {
+    "" => none
+    "create" | "login" if password.is_empty() => fail Refusal.usage
+    "create" => :create(parse_name(name), password)
+    "login" => :login(parse_name(name), password)
+    "help" => :help
+    "quit" => :quit
+    else => fail Refusal.unknown
+  }
+}
+
+// With a control character, such as CR, a player could forge a line on another's screen.
+fn printable_text(line: [u8]) -> Str {
+  text = line.utf8() else fail Refusal.bad_text
+  if text.char_list().any(char => char.is_unsafe_to_print()) { fail Refusal.bad_text }
+  text
+}
+
+// Returns the first word and the rest, without the spaces around either.
+fn first_word(text: Str) -> (Str, Str) {
+  (word, rest) = text.trim().cut(' ')
+  (word, (rest else "").trim())
+}
+
+fn parse_name(typed: Str) -> Name { names.parse_name(typed) else fail Refusal.bad_name }

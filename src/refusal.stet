@@ -1,0 +1,16 @@
+// Why a command was refused. A client goes by the case's name, and a person by the advice.
+pub table Refusal | advice: Str {
+  unknown         | "There's no such command. Try: help"
+  usage           | "That command takes other words. Try: help"
+  bad_text        | "Send UTF-8 text, with no control characters."
+  too_long        | "That line is too long."
+  bad_name        | "A name is 2 to 20 letters from A to Z, and isn't You or Someone."
+  name_taken      | "That name is taken."
+  weak_password   | "A password needs 8 characters or more, and can't be a very common one."
+  wrong_password  | "The name or the password is wrong."
+  full            | "There's no room for another character."
+  try_later       | "The server can't do that just now. Try again later."
+  unconfirmed     | "The character may not have been saved. Try to log in, and else create it again."
+}
+
+pub fn Refusal.line(self) -> Text { "ERR {@name} {@advice}\n" }

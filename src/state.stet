@@ -1,0 +1,30 @@
+// What's saved on disk, and the rules that every change to it has to follow.
+import server/saved_state
+import server/store
+import ./names { Name }
+import ./refusal { Refusal }
+
+const max_characters = 100_000
+
+pub data Character { password_hash: Text }
+
+pub type State {
+  pub readonly characters: store.Table<Name, Character> = store.Table(max_rows: max_characters),
+}
+
+pub State is store.Tables
+
+pub const database = saved_state.Database<State>.new()
+
+pub State is saved_state.Stored {
+  fn rules(before: State, after: State, edit tx: saved_state.Tx) {
+    characters_are_fixed = after.characters.all_old_rows(before.characters, _ => false)
+    tx.guard_rule("a character is never replaced or removed", characters_are_fixed)
+  }
+}
+
+pub fn State.add_character(edit self, name: Name, take character: Character) {
+  if @characters.has(name) { fail Refusal.name_taken }
+  if @characters.size() >= max_characters { fail Refusal.full }
+  @characters.insert(name, character)
+}
