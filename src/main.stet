@@ -1,8 +1,9 @@
-// old-world --listen HOST:PORT [--data DIR]
+// old-world --listen HOST:PORT --map FILE [--data DIR]
 //
 // A chat server in which speech travels through rooms and doors. README.md has the protocol.
 import cli
 import net
+import settings
 import system
 import tasks
 import server/account
@@ -10,33 +11,42 @@ import server/listener
 import server/saved_state
 import ./state { database }
 import ./talk
+import ./world { World }
 
 data Options is cli.Cli {
   listen: net.Address,  // where players connect
+  map: cli.File,        // the rooms and passages, in JSON
   data: cli.File?,      // the folder that holds the characters (data by default)
 }
 
-fn serve(address: net.Address) {
+fn load_world(file: Path) -> World {
+  World.from_map(settings.json_file<world.MapFile>(file)) catch world.BadMap(e) {
+    fail settings.invalid("--map", "{e}")
+  }
+}
+
+fn serve(address: net.Address, old_world: World) {
   has_listened = listener.serve(
     address.host,
     address.port,
     talk.options,
     port => Console.line("listening on {address.line_with_port(port)}"),
-    connection => talk.handle_connection(edit connection),
+    connection => talk.handle_connection(edit connection, old_world),
     talk.send_goodbye,
   )
   if not has_listened { tasks.quit(1) }
 }
 
-// The exit code is 2 for a bad option, 3 if the data is in use, 4 if it's damaged, and 1 for any
-// other failure.
+// The exit code is 2 for a bad option or map, 3 if the data is in use, 4 if it's damaged, and 1 for
+// any other failure.
 fn main() {
   system.private_file_modes()  // so that this machine's other users can't read what it saves
   options = cli.read<Options>("old-world")
+  old_world = load_world(options.map.path())
   account.reserve_hash_memory()
   data: Path = options.data?.path() else "data"
   with saved_state.Store = database.open_in(data, saved_state.Options {}),
       account.LoginCache = account.MemoryLoginCache.new() {
-    database.upkeep().run(() => serve(options.listen))
+    database.upkeep().run(() => serve(options.listen, old_world))
   }
 }

@@ -1,17 +1,24 @@
 // These tests run the real main on a simulated network, disk and clock.
 import tasks
 import server/scenarios {
-  checkpoint, count_writes_containing, power_loss, set_disk_fault, start, write_bytes,
+  checkpoint, count_writes_containing, power_loss, set_disk_fault, start, start_command,
+  write_bytes,
 }
 
 import ./refusal { Refusal }
+import ./samples
 
 with scenarios
 
 const password = "open sesame 42"
 
 fn with_server(scene: fn()) {
-  scenarios.run(main, settings: ["--listen", "127.0.0.1:8090"], scene)
+  scenarios.run(
+    main,
+    settings: ["--listen", "127.0.0.1:8090", "--map", "map.json"],
+    files: [("map.json", samples.inn_json)],
+    scene,
+  )
 }
 
 // Sends a line on the named connection, which stays open, and returns what arrives.
@@ -88,5 +95,17 @@ test "when several clients create the same name at once, one gets it" {
     )
     expect replies.count(reply => reply.ends_with("OK Welcome, Ann.\n")) == 1
     expect replies.count(reply => reply == Refusal.name_taken.line()) == 2
+  })
+}
+
+// ## The map
+
+test "a bad map stops the server, which says what's wrong" {
+  map = samples.inn_json.replace(`"start": "hall"`, `"start": "moon"`)
+  scenarios.run(main, autostart: false, files: [("map.json", map)], () => {
+    since = checkpoint()
+    server = start_command("--listen 127.0.0.1:8090 --map map.json")
+    expect server.wait_for_exit(5s) == 2
+    expect since.was_logged("moon")
   })
 }

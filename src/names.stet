@@ -16,6 +16,13 @@ pub fn parse_name(typed: Str) -> Name? {
   Name.of(initial.upper_ascii() + typed[initial.size..].lower_ascii())
 }
 
+// What a map calls a room, as in "north-gate".
+pub type Id = Text where is_id(it), "must be 1 to 32 lower-case letters, digits or hyphens"
+
+fn is_id(text: Str) -> Bool {
+  1 <= text.size <= 32 and text.bytes.all(byte => byte is 'a'..='z' | '0'..='9' | '-')
+}
+
 test "a name has one spelling" {
   expect parse_name(each("ann", "Ann", "ANN")) == "Ann"
   expect parse_name(each("", "a", "ann1", "änn", "an n", "you", "someone")) is none

@@ -3,6 +3,7 @@ import net
 import server/listener
 import ./lobby
 import ./refusal { Refusal }
+import ./world { World }
 
 pub const options: listener.Options = listener.Options {
   max_connections: 1_000,
@@ -11,8 +12,9 @@ pub const options: listener.Options = listener.Options {
   shutdown_timeout: 4s,
 }
 
-pub fn handle_connection(edit connection: listener.Connection) {
+pub fn handle_connection(edit connection: listener.Connection, world: World) {
   name = lobby.sign_in(edit connection) else return
+  connection.send(world.rooms[world.start].line())
   connection.send("OK Welcome, {name}.\n")
 }
 

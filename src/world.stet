@@ -1,0 +1,81 @@
+// The map that the operator supplies. It doesn't change while the server runs.
+import json { Json }
+import ./names { Id }
+
+// How much strength a sound loses.
+pub type Loss = Int where 1 <= it <= 1_000
+
+// Text that's sent to players as part of one line.
+pub type Prose = Text where is_prose(it), "must be 1 to 2,000 bytes, with no control characters"
+
+fn is_prose(text: Str) -> Bool {
+  1 <= text.size <= 2_000 and not text.char_list().any(char => char.is_unsafe_to_print())
+}
+
+// ## The file
+
+pub data MapFile is Json { start: Id, rooms: List<Room>, passages: List<PassageEntry> = [] }
+pub data Room { id: Id, name: Prose, description: Prose }
+pub data PassageEntry { between: (Id, Id), loss: Loss = 60, door: Door? = none }
+
+// While a door is closed, its loss is added to its passage's.
+pub data Door { closed: Bool = false, loss: Loss = 70 }
+
+pub type BadMap =
+  | no_such_room(Id)
+  | repeated_room(Id)
+  | passage_to_itself(Id)
+  | repeated_passage(Id, Id)
+
+pub BadMap is Shown {
+  fn text(self) -> LogLine {
+    match self {
+      :no_such_room(id) => "there's no room called {id}"
+      :repeated_room(id) => "two rooms are called {id}"
+      :passage_to_itself(id) => "a passage leads from {id} to itself"
+      :repeated_passage(a, b) => "there are two passages between {a} and {b}"
+    }
+  }
+}
+
+// ## The world
+
+// Positions in a World's `rooms` and `passages`.
+pub type RoomIndex = Size
+pub type PassageIndex = Size
+
+// A passage can be used in both directions, by people and by sound.
+pub data Passage { a: RoomIndex, b: RoomIndex, loss: Loss, door: Door? }
+
+pub type World {
+  pub readonly start: RoomIndex,
+  pub readonly rooms: List<Room>,
+  pub readonly passages: List<Passage>,
+}
+
+pub fn World.from_map(map: MapFile) -> World {
+  var indexes = Map<Id, RoomIndex>()
+  for index, room in map.rooms {
+    if indexes.has(room.id) { fail BadMap.repeated_room(room.id) }
+    indexes[room.id] = index
+  }
+
+  var passages = List<Passage>(), joined = Set<(RoomIndex, RoomIndex)>()
+  for entry in map.passages {
+    (first, second) = entry.between
+    (a, b) = (index_of(indexes, first), index_of(indexes, second))
+    if a == b { fail BadMap.passage_to_itself(first) }
+
+    // Players name a passage by where it leads, so they couldn't tell two of them apart.
+    if not joined.add((min(a, b), max(a, b))) { fail BadMap.repeated_passage(first, second) }
+    passages.push(Passage { a, b, loss: entry.loss, door: entry.door })
+  }
+
+  World { start: index_of(indexes, map.start), rooms: map.rooms, passages }
+}
+
+fn index_of(indexes: Map<Id, RoomIndex>, id: Id) -> RoomIndex {
+  indexes.get(id) else fail BadMap.no_such_room(id)
+}
+
+pub fn Room.line(self) -> Text { "ROOM {@id}: {@name}. {@description}\n" }
