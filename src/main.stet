@@ -9,6 +9,7 @@ import tasks
 import server/account
 import server/listener
 import server/saved_state
+import ./stage
 import ./state { database }
 import ./talk
 import ./world { World }
@@ -25,13 +26,13 @@ fn load_world(file: Path) -> World {
   }
 }
 
-fn serve(address: net.Address, old_world: World) {
+fn serve(address: net.Address) {
   has_listened = listener.serve(
     address.host,
     address.port,
     talk.options,
     port => Console.line("listening on {address.line_with_port(port)}"),
-    connection => talk.handle_connection(edit connection, old_world),
+    connection => talk.handle_connection(edit connection),
     talk.send_goodbye,
   )
   if not has_listened { tasks.quit(1) }
@@ -46,7 +47,8 @@ fn main() {
   account.reserve_hash_memory()
   data: Path = options.data?.path() else "data"
   with saved_state.Store = database.open_in(data, saved_state.Options {}),
-      account.LoginCache = account.MemoryLoginCache.new() {
-    database.upkeep().run(() => serve(options.listen, old_world))
+      account.LoginCache = account.MemoryLoginCache.new(),
+      stage.Live = stage.new(old_world) {
+    database.upkeep().run(() => serve(options.listen))
   }
 }

@@ -1,8 +1,8 @@
 // These tests run the real main on a simulated network, disk and clock.
 import tasks
 import server/scenarios {
-  checkpoint, count_writes_containing, power_loss, set_disk_fault, start, start_command,
-  write_bytes,
+  checkpoint, close, count_writes_containing, power_loss, send_sigterm, set_disk_fault, start,
+  start_command, wait, write_bytes,
 }
 
 import ./refusal { Refusal }
@@ -107,5 +107,88 @@ test "a bad map stops the server, which says what's wrong" {
     server = start_command("--listen 127.0.0.1:8090 --map map.json")
     expect server.wait_for_exit(5s) == 2
     expect since.was_logged("moon")
+  })
+}
+
+// ## Walking about
+
+// Creates a character on the connection of the same name, and walks it through these rooms.
+fn join(name: Str, route: [Str] = []) {
+  expect connect(name, "create {name} {password}").contains("OK Welcome")
+  for room in route { expect send(name, "go {room}").ends_with("OK\n") }
+}
+
+test "players see the room that they're in, and who comes and goes" {
+  with_server(() => {
+    join("ann")
+    join("cy", ["yard", "road"])
+    _ = receive("ann")
+    join("bo")
+    expect send("ann", "look") == """
+      EVENT Bo appears.
+      ROOM hall: The Hall. Warm.
+      EXIT cellar: The Cellar
+      EXIT yard: The Yard
+      HERE Bo
+      OK
+
+      """
+    expect send("bo", "GO Yard").starts_with("ROOM yard: ")
+    expect receive("ann") == "EVENT Bo leaves for yard.\n"
+    expect send("bo", "go road").ends_with("HERE Cy\nOK\n")
+    expect send("bo", "quit") == "BYE Farewell.\n"
+    expect receive("cy") == "EVENT Bo arrives from yard.\nEVENT Bo fades away.\n"
+    expect receive("ann") == ""
+  })
+}
+
+test "a player's mistake is refused, and the connection stays open" {
+  with_server(() => {
+    join("ann")
+    expect send("ann", "go road") == Refusal.no_exit.line()
+    expect send("ann", "go") == Refusal.usage.line()
+    expect send("ann", "dance") == Refusal.unknown.line()
+    expect send("ann", "go \u{1b}[2J") == Refusal.bad_text.line()
+    expect send("ann", "a".repeat(100_000)) == Refusal.too_long.line()
+    wait(24h)
+    expect send("ann", "\nhelp").starts_with("HELP look")
+  })
+}
+
+test "a second login takes over the character where it stands" {
+  with_server(() => {
+    join("ann", ["yard"])
+    join("bo", ["yard"])
+    expect connect("phone", "login ann {password}").starts_with("ROOM yard: ")
+    reply = write_bytes("ann", "", 1s)
+    expect reply.bytes().ends_with("BYE You've logged in from somewhere else.\n")
+    expect reply.is_closed()
+    expect receive("bo") == ""
+
+    close("phone")
+    expect receive("bo") == "EVENT Ann fades away.\n"
+  })
+}
+
+test "of several logins at once, one keeps the character" {
+  with_server(() => {
+    join("ann")
+    replies = simulate(only: [], () => {
+      tasks.map_index(3, i => connect("client-{i}", "login ann {password}") + receive("client-{i}"))
+    })
+
+    expect replies.all(reply => reply.contains("OK Welcome, Ann."))
+    expect replies.count(reply => not reply.contains("BYE ")) == 1
+  })
+}
+
+test "players are told of a shutdown, which doesn't wait for them" {
+  with_server(() => {
+    join("ann")
+    since = checkpoint()
+    send_sigterm()
+    expect since.exit_codes() == [0]
+    expect checkpoint().at - since.at < 1_000
+    expect receive("ann") == "BYE The server is shutting down.\n"
   })
 }

@@ -34,6 +34,29 @@ pub fn parse_lobby_command(line: [u8]) -> LobbyCommand? {
   }
 }
 
+// What a player may send.
+pub type Command = look | go(room: Text) | help | quit
+
+pub const help = """
+  HELP look: see the room, its exits and who is here
+  HELP go ROOM: walk to a room next to this one
+  HELP quit: leave
+
+  """
+
+// Returns none for a blank line.
+pub fn parse_command(line: [u8]) -> Command? {
+  (verb, rest) = first_word(printable_text(line))
+  match verb.lower_ascii() {
+    "" => none
+    "look" => :look
+    "go" => :go(only_word(rest))
+    "help" => :help
+    "quit" => :quit
+    else => fail Refusal.unknown
+  }
+}
+
 // With a control character, such as CR, a player could forge a line on another's screen.
 fn printable_text(line: [u8]) -> Str {
   text = line.utf8() else fail Refusal.bad_text
@@ -45,6 +68,12 @@ fn printable_text(line: [u8]) -> Str {
 fn first_word(text: Str) -> (Str, Str) {
   (word, rest) = text.trim().cut(' ')
   (word, (rest else "").trim())
+}
+
+// Returns a command's one argument, in lower case.
+fn only_word(text: Str) -> Text {
+  if text.is_empty() or text.has(' ') { fail Refusal.usage }
+  text.lower_ascii()
 }
 
 fn parse_name(typed: Str) -> Name { names.parse_name(typed) else fail Refusal.bad_name }

@@ -11,6 +11,7 @@ pub table Refusal | advice: Str {
   full            | "There's no room for another character."
   try_later       | "The server can't do that just now. Try again later."
   unconfirmed     | "The character may not have been saved. Try to log in, and else create it again."
+  no_exit         | "No passage leads there from here. Try: look"
 }
 
 pub fn Refusal.line(self) -> Text { "ERR {@name} {@advice}\n" }

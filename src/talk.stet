@@ -1,9 +1,14 @@
 // Handles one connection.
 import net
+import shared_state
 import server/listener
+import ./commands
 import ./lobby
+import ./names { Name }
+import ./outboxes { Session }
+import ./protocol
 import ./refusal { Refusal }
-import ./world { World }
+import ./stage { Live }
 
 pub const options: listener.Options = listener.Options {
   max_connections: 1_000,
@@ -12,10 +17,46 @@ pub const options: listener.Options = listener.Options {
   shutdown_timeout: 4s,
 }
 
-pub fn handle_connection(edit connection: listener.Connection, world: World) {
+// However the connection ends, even in a panic, its Seat is dropped, and the player leaves.
+unique type Seat { name: Name, session: Session } cleanup leave(name, session)
+
+fn leave(name: Name, session: Session) {
+  shared_state.change(Live, (stage, tx) => stage.leave(edit tx, name, session))
+}
+
+pub fn handle_connection(edit connection: listener.Connection) {
   name = lobby.sign_in(edit connection) else return
-  connection.send(world.rooms[world.start].line())
-  connection.send("OK Welcome, {name}.\n")
+  session = shared_state.change(Live, (stage, tx) => stage.enter(edit tx, name))
+  seat = Seat { name, session }
+  connection.idle_timeout = forever  // A player may only listen. TCP keepalive drops a dead one.
+  loop {
+    output = shared_state.change(Live, (stage, _) => stage.outboxes.take_output(session))
+    connection.send(output.text)
+    if output.is_last { return }
+
+    connection.mark_idle()
+    {
+      line = next_line(edit connection, session) else continue
+      if protocol.parse_command(line) is some(command) { commands.run(seat.name, session, command) }
+    } catch Refusal(refusal) {
+      commands.reply(session, refusal.line())
+    }
+  }
+}
+
+// Returns none if there's output to send first, or if the session is over.
+fn next_line(edit connection: listener.Connection, session: Session) -> List<u8>? {
+  line = connection.read_line_or(
+    protocol.max_line_size,
+    outboxes.signal(session),
+    () => shared_state.read(Live, stage => stage.outboxes.has_output(session)),
+  ) catch :too_long {
+    connection.skip_line()
+    fail Refusal.too_long
+  }
+
+  // Another login may have taken over the character during that wait.
+  if shared_state.read(Live, stage => stage.outboxes.is_closed(session)) { none } else { line }
 }
 
 pub fn send_goodbye(socket: net.Conn, reason: listener.EndReason) {

@@ -78,4 +78,20 @@ fn index_of(indexes: Map<Id, RoomIndex>, id: Id) -> RoomIndex {
   indexes.get(id) else fail BadMap.no_such_room(id)
 }
 
+pub data Exit { to: RoomIndex, passage: PassageIndex }
+
+pub fn World.exits(self, room: RoomIndex) -> List<Exit> {
+  var exits = List<Exit>()
+  for index, passage in @passages {
+    if passage.a == room { exits.push(Exit { to: passage.b, passage: index }) }
+    if passage.b == room { exits.push(Exit { to: passage.a, passage: index }) }
+  }
+
+  exits
+}
+
+pub fn World.find_exit(self, room: RoomIndex, destination: Str) -> Exit? {
+  @exits(room).first_where(exit => @rooms[exit.to].id == destination)
+}
+
 pub fn Room.line(self) -> Text { "ROOM {@id}: {@name}. {@description}\n" }

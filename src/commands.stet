@@ -1,0 +1,27 @@
+// Carries out a player's commands. Each is answered by one last line, which begins OK, ERR or BYE.
+import shared_state
+import ./names { Name }
+import ./outboxes { Session }
+import ./protocol { Command }
+import ./stage { Live }
+
+pub fn run(name: Name, session: Session, command: Command) {
+  match command {
+    :look => reply(session, look(name))
+    :go(room) => {
+      shared_state.change(Live, (stage, tx) => stage.go(edit tx, name, room))
+      reply(session, look(name))
+    }
+    :help => reply(session, "{protocol.help}OK\n")
+    :quit => shared_state.change(
+      Live,
+      (stage, tx) => stage.outboxes.close(edit tx, session, "BYE Farewell.\n"),
+    )
+  }
+}
+
+pub fn reply(session: Session, text: Str) {
+  shared_state.change(Live, (stage, tx) => stage.outboxes.send(edit tx, session, text))
+}
+
+fn look(name: Name) -> Text { shared_state.read(Live, stage => "{stage.look(name)}OK\n") }

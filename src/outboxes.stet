@@ -1,0 +1,84 @@
+// What each session has yet to be sent. Only a session's own task writes to its socket, so its
+// replies and what it overhears stay in order, and a slow client delays nobody else.
+import shared_state { Queue, Table, Tx, Visitor }
+import tasks
+
+// A client that falls further behind than this is disconnected.
+const max_backlog = 256 << 10
+
+const output_added = tasks.Notify.new()
+
+// A session is one connection's time in the world.
+pub type Session = distinct Int
+
+// Once it `is_closed`, an outbox takes nothing more, and its connection ends when it's been sent.
+type Outbox { texts: Queue<Text> = Queue(), size: Int = 0, is_closed: Bool = false }
+
+pub type Outboxes { rows: Table<Session, Outbox> = Table(), opened: Int = 0 }
+
+pub fn Outboxes.new() -> Outboxes { Outboxes {} }
+
+pub fn Outboxes.visit_tables(edit self, edit visitor: Visitor) {
+  @rows.visit_with_rows(edit visitor, (outbox, inner) => outbox.texts.visit(edit inner))
+}
+
+// This is woken whenever the session has more to send.
+pub fn signal(session: Session) -> tasks.Notify { output_added.derive(Int(session)) }
+
+pub fn Outboxes.open(edit self) -> Session {
+  @opened += 1
+  @rows.put(Session(@opened), Outbox {})
+  Session(@opened)
+}
+
+pub fn Outboxes.remove(edit self, session: Session) { @rows.remove(session) }
+
+pub fn Outboxes.is_closed(self, session: Session) -> Bool { @rows.at(session).is_closed }
+
+pub fn Outboxes.has_output(self, session: Session) -> Bool {
+  not @rows.at(session).texts.is_empty()
+}
+
+pub fn Outboxes.send(edit self, edit tx: Tx, session: Session, text: Str) {
+  if @rows.at(session).size > max_backlog {
+    @close(edit tx, session, "BYE You fell too far behind.\n")
+  } else {
+    @push(edit tx, session, text)
+  }
+}
+
+pub fn Outboxes.close(edit self, edit tx: Tx, session: Session, farewell: Str) {
+  @push(edit tx, session, farewell)
+  @rows.at_to_edit(session).is_closed = true
+}
+
+fn Outboxes.push(edit self, edit tx: Tx, session: Session, text: Str) {
+  if @is_closed(session) { return }
+  edit outbox = @rows.at_to_edit(session)
+  outbox.texts.push_back(text)
+  outbox.size += text.size
+  tx.wake_all(signal(session))
+}
+
+pub data Output { text: Text, is_last: Bool }
+
+pub fn Outboxes.take_output(edit self, session: Session) -> Output {
+  edit outbox = @rows.at_to_edit(session)
+  var text = ""
+  while outbox.texts.pop_front() is some(next) { text.add(next) }
+  outbox.size = 0
+  Output { text, is_last: outbox.is_closed }
+}
+
+test "a client that falls far behind is sent all that came before, and then a farewell" {
+  var outboxes = Outboxes.new(), tx = Tx.for_test()
+  (slow, quick) = (outboxes.open(), outboxes.open())
+  line = "a".repeat(1_023) + "\n"
+  for _ in 0..300 {
+    for session in [slow, quick] { outboxes.send(edit tx, session, line) }
+    expect outboxes.take_output(quick) == Output { text: line, is_last: false }
+  }
+
+  expect outboxes.take_output(slow)
+    == Output { text: line.repeat(257) + "BYE You fell too far behind.\n", is_last: true }
+}

@@ -1,0 +1,88 @@
+// Who is in the world now, and where. None of this is saved.
+import shared_state { SharedState, Table, Tx, Visitor }
+import ./names { Name }
+import ./outboxes { Outboxes, Session }
+import ./refusal { Refusal }
+import ./world { RoomIndex, World }
+
+pub shared port Live = SharedState<Stage>
+
+data Player { session: Session, room: RoomIndex }
+
+pub type Stage {
+  world: Frozen<World>,
+  players: Table<Name, Player> = Table(),
+  pub outboxes: Outboxes = Outboxes.new(),
+}
+
+fn Stage.visit_tables(edit self, edit visitor: Visitor) {
+  @players.visit(edit visitor)
+  @outboxes.visit_tables(edit visitor)
+}
+
+pub fn new(take world: World) -> SharedState<Stage> {
+  shared_state.new(Stage { world: Frozen.of(world) }, Stage.visit_tables)
+}
+
+// ## Coming and going
+
+// A second login takes over from the first, whose connection may have died without a word.
+pub fn Stage.enter(edit self, edit tx: Tx, name: Name) -> Session {
+  session = @outboxes.open()
+  if @players.get(name) is some(earlier) {
+    @outboxes.close(edit tx, earlier.session, "BYE You've logged in from somewhere else.\n")
+    @players.at_to_edit(name).session = session
+  } else {
+    @announce(edit tx, @world.start, "{name} appears.")
+    @players.put(name, Player { session, room: @world.start })
+  }
+
+  @outboxes.send(edit tx, session, "{@look(name)}OK Welcome, {name}.\n")
+  session
+}
+
+pub fn Stage.leave(edit self, edit tx: Tx, name: Name, session: Session) {
+  @outboxes.remove(session)
+  if @players.get(name) is some(player) and player.session == session {
+    @players.remove(name)
+    @announce(edit tx, player.room, "{name} fades away.")
+  }
+}
+
+// Tells everyone in a room what they see happen there.
+fn Stage.announce(edit self, edit tx: Tx, room: RoomIndex, event: Str) {
+  for name in @names_in(room) {
+    @outboxes.send(edit tx, @players.at(name).session, "EVENT {event}\n")
+  }
+}
+
+fn Stage.names_in(self, room: RoomIndex) -> List<Name> {
+  @players.keys_where((_, player) => player.room == room)
+}
+
+// ## Rooms
+
+// Returns the lines that describe the player's room.
+pub fn Stage.look(self, name: Name) -> Text {
+  room = @players.at(name).room
+  var lines = @world.rooms[room].line()
+  for exit in @world.exits(room) {
+    beyond = @world.rooms[exit.to]
+    lines.add("EXIT {beyond.id}: {beyond.name}\n")
+  }
+
+  others = @names_in(room).filter(other => other != name).sorted()
+  if not others.is_empty() { lines.add("HERE {others.join(", ")}\n") }
+  lines
+}
+
+pub fn Stage.go(edit self, edit tx: Tx, name: Name, destination: Str) {
+  player = @players.at(name)
+  exit = @world.find_exit(player.room, destination) else fail Refusal.no_exit
+
+  // The player is in neither room while those in them are told.
+  @players.remove(name)
+  @announce(edit tx, player.room, "{name} leaves for {destination}.")
+  @announce(edit tx, exit.to, "{name} arrives from {@world.rooms[player.room].id}.")
+  @players.put(name, Player { ..player, room: exit.to })
+}
