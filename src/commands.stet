@@ -12,6 +12,11 @@ pub fn run(name: Name, session: Session, command: Command) {
       shared_state.change(Live, (stage, tx) => stage.go(edit tx, name, room))
       reply(session, look(name))
     }
+    :open(room) | :close(room) => {
+      is_closing = command is :close(_)
+      shared_state.change(Live, (stage, tx) => stage.move_door(edit tx, name, room, is_closing))
+      reply(session, "OK\n")
+    }
     :help => reply(session, "{protocol.help}OK\n")
     :quit => shared_state.change(
       Live,

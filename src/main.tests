@@ -127,7 +127,7 @@ test "players see the room that they're in, and who comes and goes" {
     expect send("ann", "look") == """
       EVENT Bo appears.
       ROOM hall: The Hall. Warm.
-      EXIT cellar: The Cellar
+      EXIT cellar: The Cellar (door closed)
       EXIT yard: The Yard
       HERE Bo
       OK
@@ -190,5 +190,35 @@ test "players are told of a shutdown, which doesn't wait for them" {
     expect since.exit_codes() == [0]
     expect checkpoint().at - since.at < 1_000
     expect receive("ann") == "BYE The server is shutting down.\n"
+  })
+}
+
+// ## Doors
+
+test "a closed door blocks the way, and can be opened from either side" {
+  with_server(() => {
+    join("bo", ["yard", "cellar"])
+    join("ann")
+    expect send("ann", "go cellar") == Refusal.door_closed.line()
+    expect send("ann", "close cellar") == Refusal.door_closed.line()
+    expect send("ann", "close yard") == Refusal.no_door.line()
+    expect send("ann", "open moor") == Refusal.no_exit.line()
+
+    expect send("bo", "open hall") == "EVENT Bo opens the door to hall.\nOK\n"
+    expect receive("ann") == "EVENT The door to cellar opens.\n"
+    expect send("ann", "open cellar") == Refusal.door_open.line()
+    expect send("ann", "go cellar").contains("EXIT hall: The Hall (door open)\n")
+    expect send("ann", "close hall") == "EVENT Ann closes the door to hall.\nOK\n"
+    expect send("bo", "go hall").ends_with(Refusal.door_closed.line())
+  })
+}
+
+test "when several players open a door at once, it opens once" {
+  with_server(() => {
+    players = ["ann", "bo", "cy"]
+    for name in players { join(name) }
+    replies = simulate(only: [], () => tasks.map(players, name => send(name, "open cellar")))
+    expect replies.count(reply => reply.ends_with("OK\n")) == 1
+    expect replies.all(reply => reply.count("opens the door") == 1)
   })
 }

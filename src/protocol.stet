@@ -35,11 +35,12 @@ pub fn parse_lobby_command(line: [u8]) -> LobbyCommand? {
 }
 
 // What a player may send.
-pub type Command = look | go(room: Text) | help | quit
+pub type Command = look | go(room: Text) | open(room: Text) | close(room: Text) | help | quit
 
 pub const help = """
   HELP look: see the room, its exits and who is here
   HELP go ROOM: walk to a room next to this one
+  HELP open ROOM, close ROOM: open or close the door to that room
   HELP quit: leave
 
   """
@@ -51,6 +52,8 @@ pub fn parse_command(line: [u8]) -> Command? {
     "" => none
     "look" => :look
     "go" => :go(only_word(rest))
+    "open" => :open(only_word(rest))
+    "close" => :close(only_word(rest))
     "help" => :help
     "quit" => :quit
     else => fail Refusal.unknown

@@ -12,6 +12,9 @@ pub table Refusal | advice: Str {
   try_later       | "The server can't do that just now. Try again later."
   unconfirmed     | "The character may not have been saved. Try to log in, and else create it again."
   no_exit         | "No passage leads there from here. Try: look"
+  no_door         | "That passage has no door."
+  door_closed     | "The door is closed."
+  door_open       | "The door is open."
 }
 
 pub fn Refusal.line(self) -> Text { "ERR {@name} {@advice}\n" }

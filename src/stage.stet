@@ -1,9 +1,9 @@
-// Who is in the world now, and where. None of this is saved.
+// Who is in the world now, where they are, and which doors are closed. None of this is saved.
 import shared_state { SharedState, Table, Tx, Visitor }
 import ./names { Name }
 import ./outboxes { Outboxes, Session }
 import ./refusal { Refusal }
-import ./world { RoomIndex, World }
+import ./world { Exit, RoomIndex, World }
 
 pub shared port Live = SharedState<Stage>
 
@@ -11,6 +11,7 @@ data Player { session: Session, room: RoomIndex }
 
 pub type Stage {
   world: Frozen<World>,
+  is_closed: Frozen<List<Bool>>,  // for each of the world's passages
   players: Table<Name, Player> = Table(),
   pub outboxes: Outboxes = Outboxes.new(),
 }
@@ -21,7 +22,8 @@ fn Stage.visit_tables(edit self, edit visitor: Visitor) {
 }
 
 pub fn new(take world: World) -> SharedState<Stage> {
-  shared_state.new(Stage { world: Frozen.of(world) }, Stage.visit_tables)
+  is_closed = Frozen.of(world.passages.map(passage => passage.door?.closed else false))
+  shared_state.new(Stage { world: Frozen.of(world), is_closed }, Stage.visit_tables)
 }
 
 // ## Coming and going
@@ -68,7 +70,7 @@ pub fn Stage.look(self, name: Name) -> Text {
   var lines = @world.rooms[room].line()
   for exit in @world.exits(room) {
     beyond = @world.rooms[exit.to]
-    lines.add("EXIT {beyond.id}: {beyond.name}\n")
+    lines.add("EXIT {beyond.id}: {beyond.name}{@door_note(exit)}\n")
   }
 
   others = @names_in(room).filter(other => other != name).sorted()
@@ -76,13 +78,33 @@ pub fn Stage.look(self, name: Name) -> Text {
   lines
 }
 
+fn Stage.door_note(self, exit: Exit) -> Str {
+  if @world.passages[exit.passage].door is none { return "" }
+  if @is_closed[exit.passage] { " (door closed)" } else { " (door open)" }
+}
+
 pub fn Stage.go(edit self, edit tx: Tx, name: Name, destination: Str) {
   player = @players.at(name)
   exit = @world.find_exit(player.room, destination) else fail Refusal.no_exit
+  if @is_closed[exit.passage] { fail Refusal.door_closed }
 
   // The player is in neither room while those in them are told.
   @players.remove(name)
   @announce(edit tx, player.room, "{name} leaves for {destination}.")
   @announce(edit tx, exit.to, "{name} arrives from {@world.rooms[player.room].id}.")
   @players.put(name, Player { ..player, room: exit.to })
+}
+
+pub fn Stage.move_door(edit self, edit tx: Tx, name: Name, destination: Str, is_closing: Bool) {
+  room = @players.at(name).room
+  exit = @world.find_exit(room, destination) else fail Refusal.no_exit
+  if @world.passages[exit.passage].door is none { fail Refusal.no_door }
+  if @is_closed[exit.passage] == is_closing {
+    fail if is_closing { Refusal.door_closed } else { Refusal.door_open }
+  }
+
+  @is_closed.edit_value(is_closed => { is_closed[exit.passage] = is_closing })
+  verb = if is_closing { "closes" } else { "opens" }
+  @announce(edit tx, room, "{name} {verb} the door to {destination}.")
+  @announce(edit tx, exit.to, "The door to {@world.rooms[room].id} {verb}.")
 }
