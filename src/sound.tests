@@ -1,0 +1,73 @@
+import ./samples { inn_json, world_of }
+import ./world { Door, Loss, MapFile, PassageEntry, Room }
+
+test "sound goes around a closed door if that's less muffled, and through an open one" {
+  inn = world_of(inn_json.replace("90", "65"))
+  var is_closed = List.filled(inn.passages.size, false)
+  expect spread(inn, is_closed, 0)[1] == Arrival { loss: 60, from: 0 }
+
+  is_closed[0] = true
+  expect spread(inn, is_closed, 0)[1] == Arrival { loss: 125, from: 2 }
+  expect spread(world_of(inn_json), is_closed, 0)[1] == Arrival { loss: 130, from: 0 }
+}
+
+const room_count = 6
+
+type SampleRoom = Int where 0 <= it < room_count
+data SamplePassage { a: SampleRoom, b: SampleRoom, loss: Loss, door: Door? }
+
+fn sample_world(passages: [SamplePassage]) -> World {
+  var entries = List<PassageEntry>(), joined = Set<(Int, Int)>()
+  for SamplePassage { a, b, loss, door } in passages {
+    if a != b and joined.add((min(a, b), max(a, b))) {
+      entries.push(PassageEntry { between: ("{a}", "{b}"), loss, door })
+    }
+  }
+
+  rooms = List.filled_by(room_count, i => Room { id: "{i}", name: "Room", description: "Bare." })
+  World.from_map(MapFile { start: "0", rooms, passages: entries })
+}
+
+// Tries every route on from the last room of `visited`. Doors are as the map has them.
+fn least_loss(world: World, visited: [Int], goal: Int) -> Int? {
+  here = visited[visited.size - 1]
+  if here == goal { return 0 }
+
+  var totals = List<Int>()
+  for passage in world.passages {
+    next = if passage.a == here {
+      passage.b
+    } else if passage.b == here {
+      passage.a
+    } else {
+      continue
+    }
+
+    if visited.has(next) { continue }
+    rest = least_loss(world, visited + [next], goal) else continue
+    door_loss = if passage.door is some(door) and door.closed { door.loss } else { 0 }
+    totals.push(passage.loss + door_loss + rest)
+  }
+
+  totals.min()
+}
+
+test "a sound arrives by the best of all the routes" (
+  passages: [SamplePassage],
+  source: SampleRoom,
+) {
+  world = sample_world(passages)
+  is_closed = world.passages.map(passage => passage.door?.closed else false)
+  arrivals = spread(world, is_closed, source)
+  for room, found in arrivals {
+    expect found?.loss == least_loss(world, [source], room)
+    arrival = found else continue
+    expect (arrival.from is none) == (room == source)
+
+    // The room that it's said to come from is the last on such a route.
+    from = arrival.from else continue
+    exit = world.find_exit(from, "{room}") else panic("no passage joins the two")
+    last_loss = Int(loss_through(world.passages[exit.passage], is_closed[exit.passage]))
+    expect arrivals[from]?.loss == arrival.loss - last_loss
+  }
+}
