@@ -5,34 +5,138 @@ import ./world { Passage, RoomIndex, World }
 // At this strength or more, every word is heard. Below it, each word has that many chances in 100.
 pub const clear_strength = 100
 
+pub type Strength = Int where 1 <= it <= 1_000
+
 // `strength` is how strong a remark is in the speaker's own room.
-pub table Volume | strength: Int | verb: Str {
-  whisper        | 100           | "whispers"
-  say            | 160           | "says"
-  shout          | 280           | "shouts"
+pub table Volume | strength: Strength | verb: Str {
+  whisper        | 100                | "whispers"
+  say            | 160                | "says"
+  shout          | 280                | "shouts"
 }
 
 // How a sound gets to a room by the least muffled route. `from` is the room before it on that
 // route, or none where the sound began.
-pub data Arrival { loss: Int, from: RoomIndex? }
+pub data Arrival { strength: Strength, from: RoomIndex? }
 
-fn loss_through(passage: Passage, is_closed: Bool) -> u32 {
-  claim result
-    == passage.loss + if is_closed and passage.door is some(door) { door.loss } else { 0 }
-
-  u32(passage.loss + if is_closed { passage.door?.loss else 0 } else { 0 })
-}
-
-// Returns how a sound from `source` arrives in each room, or none for a room that no route leads
-// to. `is_closed` has an entry for each passage.
-pub fn spread(world: World, is_closed: [Bool], source: RoomIndex) -> List<Arrival?> {
+// Returns how a sound that begins in `source` arrives in each room, or none for a room that it
+// doesn't reach. `is_closed` has an entry for each passage.
+pub fn spread(
+  world: World,
+  is_closed: [Bool],
+  source: RoomIndex,
+  strength: Strength,
+) -> List<Arrival?> {
   require is_closed.size == world.passages.size, source < world.rooms.size
+
+  claim result.size == world.rooms.size and strength_in(result, source) == strength
+
+  // No passage, in either direction, is a better way into a room than the one that was found.
+  claim has_no_shortcut(result, world.passages, is_closed)
+
+  // A sound gets into any other room only from a neighbor, and pays that passage's whole loss.
+  claim every room in 0..result.size {
+    room == source or result[room] is none or any i, passage in world.passages {
+      (passage.a == room or passage.b == room)
+        and strength_in(result, room)
+          == strength_in(result, other_end(passage, room)) - loss_of(passage, is_closed[i])
+    }
+  }
 
   edges: List<(Int, Int)> = world.passages.map(passage => (Int(passage.a), Int(passage.b)))
   network = graph.Network.undirected(world.rooms.size, edges)
     else panic("a world's passages join its own rooms")
   losses = List.filled_by(edges.size, i => loss_through(world.passages[i], is_closed[i]))
   paths = network.shortest_paths([source], losses)
-  List.filled_by(world.rooms.size, room => paths.cost(room)
-    .map(loss => Arrival { loss, from: paths.last_step(room).map(step => RoomIndex(step.0)) }))
+  arrivals = List.filled_by(world.rooms.size, room => arrival_in(paths, room, strength))
+  prove every i, passage in world.passages {
+    drop_across(arrivals, passage) <= loss_of(passage, is_closed[i])
+  } by {
+    prove network.has_numbered_edge(edges[i].0, edges[i].1, i)
+    prove network.has_numbered_edge(edges[i].1, edges[i].0, i)
+    edge_is_no_shortcut(network, paths, losses, passage.a, passage.b, i)
+    edge_is_no_shortcut(network, paths, losses, passage.b, passage.a, i)
+  }
+
+  arrivals
+}
+
+fn loss_through(passage: Passage, is_closed: Bool) -> u32 {
+  claim result == loss_of(passage, is_closed)
+
+  u32(passage.loss + if is_closed { passage.door?.loss else 0 } else { 0 })
+}
+
+fn arrival_in(paths: graph.ShortestPaths, room: RoomIndex, strength: Strength) -> Arrival? {
+  loss = try paths.cost(room)
+  if loss >= strength { return none }
+  Arrival { strength: strength - loss, from: paths.last_step(room).map(step => RoomIndex(step.0)) }
+}
+
+// ## Proofs
+
+spec fn loss_of(passage: Passage, is_closed: Bool) -> Int {
+  if is_closed and passage.door is some(door) { passage.loss + door.loss } else { passage.loss }
+}
+
+spec fn other_end(passage: Passage, room: Int) -> Int {
+  if room == passage.a { passage.b } else { passage.a }
+}
+
+spec fn strength_in(arrivals: [Arrival?], room: Int) -> Int {
+  if 0 <= room < arrivals.size and arrivals[room] is some(arrival) { arrival.strength } else { 0 }
+}
+
+spec fn drop_across(arrivals: [Arrival?], passage: Passage) -> Int {
+  (in_a, in_b) = (strength_in(arrivals, passage.a), strength_in(arrivals, passage.b))
+  max(in_a - in_b, in_b - in_a)
+}
+
+spec fn has_no_shortcut(arrivals: [Arrival?], passages: [Passage], is_closed: [Bool]) -> Bool {
+  is_closed.size == passages.size and every i, passage in passages {
+    drop_across(arrivals, passage) <= loss_of(passage, is_closed[i])
+  }
+}
+
+// Restates what the library proves of one edge.
+proof fn edge_is_no_shortcut(
+  network: graph.Network,
+  paths: graph.ShortestPaths,
+  losses: [u32],
+  from: Int,
+  to: Int,
+  edge: Int,
+) {
+  require network.has_numbered_edge(from, to, edge), 0 <= edge < losses.size
+  require not paths.has_path(from) or network.out_edges_are_relaxed(paths, from, losses)
+
+  claim paths.cost_spec(to) <= paths.cost_spec(from) + losses[edge]
+}
+
+// A route is a list of passages, each of which leads on from where the one before it ended.
+// Returns the room where it ends and its total loss, or none if it's not a route.
+spec fn follow(passages: [Passage], is_closed: [Bool], source: Int, route: [Int]) -> (Int, Int)? {
+  last = route.last() else return (source, 0)
+  (room, loss) = try follow(passages, is_closed, source, route[..route.size - 1])
+  if not (0 <= last < passages.size and last < is_closed.size) { return none }
+  if room != passages[last].a and room != passages[last].b { return none }
+  (other_end(passages[last], room), loss + loss_of(passages[last], is_closed[last]))
+}
+
+// With what `spread` claims, this shows that no route at all would carry a sound better.
+pub proof fn no_route_is_better(
+  arrivals: [Arrival?],
+  passages: [Passage],
+  is_closed: [Bool],
+  source: Int,
+  route: [Int],
+) {
+  require has_no_shortcut(arrivals, passages, is_closed)
+
+  claim if follow(passages, is_closed, source, route) is some((room, loss)) {
+    strength_in(arrivals, room) >= strength_in(arrivals, source) - loss
+  }
+
+  if not route.is_empty() {
+    no_route_is_better(arrivals, passages, is_closed, source, route[..route.size - 1])
+  }
 }

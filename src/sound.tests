@@ -4,11 +4,11 @@ import ./world { Door, Loss, MapFile, PassageEntry, Room }
 test "sound goes around a closed door if that's less muffled, and through an open one" {
   inn = world_of(inn_json.replace("90", "65"))
   var is_closed = List.filled(inn.passages.size, false)
-  expect spread(inn, is_closed, 0)[1] == Arrival { loss: 60, from: 0 }
+  expect spread(inn, is_closed, 0, 160)[1] == Arrival { strength: 100, from: 0 }
 
   is_closed[0] = true
-  expect spread(inn, is_closed, 0)[1] == Arrival { loss: 125, from: 2 }
-  expect spread(world_of(inn_json), is_closed, 0)[1] == Arrival { loss: 130, from: 0 }
+  expect spread(inn, is_closed, 0, 160)[1] == Arrival { strength: 35, from: 2 }
+  expect spread(world_of(inn_json), is_closed, 0, 160)[1] == Arrival { strength: 30, from: 0 }
 }
 
 const room_count = 6
@@ -55,12 +55,14 @@ fn least_loss(world: World, visited: [Int], goal: Int) -> Int? {
 test "a sound arrives by the best of all the routes" (
   passages: [SamplePassage],
   source: SampleRoom,
+  strength: Strength,
 ) {
   world = sample_world(passages)
   is_closed = world.passages.map(passage => passage.door?.closed else false)
-  arrivals = spread(world, is_closed, source)
+  arrivals = spread(world, is_closed, source, strength)
   for room, found in arrivals {
-    expect found?.loss == least_loss(world, [source], room)
+    left = least_loss(world, [source], room).map(loss => max(strength - loss, 0)) else 0
+    expect (found?.strength else 0) == left
     arrival = found else continue
     expect (arrival.from is none) == (room == source)
 
@@ -68,6 +70,6 @@ test "a sound arrives by the best of all the routes" (
     from = arrival.from else continue
     exit = world.find_exit(from, "{room}") else panic("no passage joins the two")
     last_loss = Int(loss_through(world.passages[exit.passage], is_closed[exit.passage]))
-    expect arrivals[from]?.loss == arrival.loss - last_loss
+    expect arrivals[from]?.strength == arrival.strength + last_loss
   }
 }
