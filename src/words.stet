@@ -1,0 +1,71 @@
+// Splits a remark into the words that may be lost, disguised or learned.
+import random
+import unicode
+import ./sound { clear_strength }
+
+pub type Threshold = Int where 1 <= it <= clear_strength
+
+pub data Word {
+  spelling: Text,        // as it was typed
+  key: Text,             // the same for every way of typing this word
+  before: Text,          // the punctuation that opens it
+  after: Text,           // the punctuation and spaces that follow it
+  threshold: Threshold,  // the least strength at which it's heard, this time
+}
+
+// Each word's threshold is drawn once for all its listeners, so a nearer one hears all that a
+// farther one does.
+pub fn split(remark: Str, edit rng: random.Rng) -> List<Word> {
+  chars = remark.char_list()
+  var words = List<Word>(), at = 0
+  loop {
+    gap = take_run(chars, edit at, is_word: false)
+    spelling = take_run(chars, edit at, is_word: true)
+    (after, before) = if words.is_empty() {
+      ("", gap[..])
+    } else if not spelling.is_empty() and gap.find_last(' ') is some(space) {
+      (gap[..space + 1], gap[space + 1..])
+    } else {
+      (gap[..], "")
+    }
+
+    if not words.is_empty() { words[words.size - 1].after = after }
+    if spelling.is_empty() { return words }
+
+    threshold = 1 + rng.below(clear_strength)
+    words.push(Word { spelling, key: key_of(spelling), before, after: "", threshold })
+  }
+}
+
+// Returns the word, or the gap between two, that begins at `at`, and moves past it.
+fn take_run(chars: [Char], edit at: Int, is_word: Bool) -> Text {
+  var run = ""
+  while at < chars.size and is_in_word(chars, at) == is_word {
+    run.push_char(chars[at])
+    at += 1
+  }
+
+  run
+}
+
+fn is_in_word(chars: [Char], at: Int) -> Bool {
+  if chars[at] is not '\'' | '’' { return has_meaning(chars[at]) }
+  0 < at < chars.size - 1 and has_meaning(chars[at - 1]) and has_meaning(chars[at + 1])
+}
+
+// Digits and pictures count as well as letters, or they'd carry meaning to those who don't know
+// the tongue.
+fn has_meaning(char: Char) -> Bool {
+  if Int(char) < 128 { return char is 'a'..='z' | 'A'..='Z' | '0'..='9' }
+  not char.is_space() and not unicode.category(char).label.starts_with("P")
+}
+
+// Ignores case, how accents are encoded, the shape of an apostrophe and invisible characters.
+fn key_of(spelling: Str) -> Text {
+  var visible = ""
+  for char in spelling.chars {
+    if not unicode.is_default_ignorable(char) { visible.push_char(char) }
+  }
+
+  unicode.name_key(visible).replace("’", "'")
+}
