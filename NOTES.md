@@ -12,3 +12,9 @@
 4. I learn a word by hearing it often enough, and words that were too faint teach me nothing.
 5. Once I've learned a word, I never lose it, even if the server crashes.
 6. Nobody else can play my character, and a player who stops reading can't hold up the rest of us.
+
+## Other rules
+- Names and commands are read in any case, and a blank line is ignored.
+- Players begin each visit in the map's `start` room, and doors go back to how the map has them when the server restarts.
+- A word is a run of letters, digits or pictures, which may have apostrophes inside it. A hyphen separates two words. Case and invisible characters don't make a different word.
+- Which words are lost is drawn afresh for each remark, and is shared by its listeners: a nearer one hears all that a farther one does.

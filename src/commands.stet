@@ -3,6 +3,7 @@ import shared_state
 import ./names { Name }
 import ./outboxes { Session }
 import ./protocol { Command }
+import ./speech
 import ./stage { Live }
 
 pub fn run(name: Name, session: Session, command: Command) {
@@ -17,6 +18,7 @@ pub fn run(name: Name, session: Session, command: Command) {
       shared_state.change(Live, (stage, tx) => stage.move_door(edit tx, name, room, is_closing))
       reply(session, "OK\n")
     }
+    :remark(volume, text) => reply(session, speech.speak(name, volume, text))
     :help => reply(session, "{protocol.help}OK\n")
     :quit => shared_state.change(
       Live,

@@ -222,3 +222,99 @@ test "when several players open a door at once, it opens once" {
     expect replies.all(reply => reply.count("opens the door") == 1)
   })
 }
+
+// ## Being heard
+
+// Joins each of these players, and discards what they've seen of each other.
+fn gather(players: [(Str, Str)]) {
+  for (name, route) in players { join(name, route.words().list()) }
+  for (name, _) in players { _ = receive(name) }
+}
+
+// Whether this is one line, which has the heading and is missing some of its words.
+fn is_faint(heard: Str, heading: Str) -> Bool {
+  heard.starts_with("HEAR {heading}: ") and heard.contains("...") and heard.count("\n") == 1
+}
+
+test "whispers, speech and shouts each carry their own distance" {
+  with_server(() => {
+    gather([
+      ("ann", ""),
+      ("hall", ""),
+      ("yard", "yard"),
+      ("road", "yard road"),
+      ("bridge", "yard road bridge"),
+      ("mill", "yard road bridge mill"),
+      ("moor", "yard road bridge mill moor"),
+    ])
+    text = "la ".repeat(99) + "la"
+
+    expect send("ann", "whisper {text}") == "OK You whisper: {text}\n"
+    expect receive("hall") == "HEAR Ann whispers: {text}\n"
+    expect is_faint(receive("yard"), "Someone whispers, from hall")
+    expect receive("road") == ""
+
+    expect send("ann", "say {text}") == "OK You say: {text}\n"
+    expect receive("yard") == "HEAR Ann says, from hall: {text}\n"
+    expect is_faint(receive("road"), "Someone says, from yard")
+    expect receive("bridge") == ""
+
+    expect send("ann", "shout {text}") == "OK You shout: {text}\n"
+    expect receive("bridge") == "HEAR Ann shouts, from road: {text}\n"
+    expect is_faint(receive("mill"), "Someone shouts, from bridge")
+    expect receive("moor") == ""
+
+    expect send("ann", "say ?!") == Refusal.no_words.line()
+  })
+}
+
+test "a listener with two routes to the speaker hears once, by the better one" {
+  with_server(() => {
+    gather([("ann", ""), ("bo", "yard cellar")])
+    text = "la ".repeat(99) + "la"
+    _ = send("ann", "whisper {text}")
+    expect receive("bo") == ""
+    _ = send("ann", "say {text}")
+    expect is_faint(receive("bo"), "Someone says, from hall")
+
+    _ = send("bo", "open hall")
+    _ = send("ann", "say {text}")
+    expect receive("bo") == "HEAR Ann says, from hall: {text}\n"
+  })
+}
+
+test "when several players talk at once, each hears every remark once and in its order" {
+  with_server(() => {
+    players = ["Ann", "Bo", "Cy"]
+    gather([("Ann", ""), ("Bo", ""), ("Cy", "")])
+    heard = simulate(
+      only: [],
+      () => tasks.map(players, name => send(name, "say one\nsay two") + receive(name)),
+    )
+    for at, listener in players {
+      for speaker in players {
+        lines = heard[at].lines().filter(line => line.starts_with("HEAR {speaker} ")).join("|")
+        expect lines
+          == if speaker == listener {
+            ""
+          } else {
+            "HEAR {speaker} says: one|HEAR {speaker} says: two"
+          }
+      }
+    }
+  })
+}
+
+test "a player who stops reading is dropped, and holds up nobody" {
+  with_server(() => {
+    gather([("ann", ""), ("bo", ""), ("sleeper", "")])
+    text = "a".repeat(500)
+    for _ in 0..70 {
+      expect send("ann", "say {text}\n".repeat(10)) == "OK You say: {text}\n".repeat(10)
+      expect receive("bo") == "HEAR Ann says: {text}\n".repeat(10)
+    }
+
+    expect receive("sleeper").ends_with("{text}\nBYE You fell too far behind.\n")
+    expect receive("bo") == "EVENT Sleeper fades away.\n"
+  })
+}

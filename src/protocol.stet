@@ -1,6 +1,7 @@
 // Parses the lines that clients send. README.md lists the commands.
 import ./names { Name }
 import ./refusal { Refusal }
+import ./sound { Volume }
 
 pub const max_line_size = 512
 
@@ -35,12 +36,20 @@ pub fn parse_lobby_command(line: [u8]) -> LobbyCommand? {
 }
 
 // What a player may send.
-pub type Command = look | go(room: Text) | open(room: Text) | close(room: Text) | help | quit
+pub type Command =
+  | look
+  | go(room: Text)
+  | open(room: Text)
+  | close(room: Text)
+  | remark(volume: Volume, text: Text)
+  | help
+  | quit
 
 pub const help = """
   HELP look: see the room, its exits and who is here
   HELP go ROOM: walk to a room next to this one
   HELP open ROOM, close ROOM: open or close the door to that room
+  HELP whisper TEXT, say TEXT, shout TEXT: be heard, and maybe overheard
   HELP quit: leave
 
   """
@@ -56,7 +65,7 @@ pub fn parse_command(line: [u8]) -> Command? {
     "close" => :close(only_word(rest))
     "help" => :help
     "quit" => :quit
-    else => fail Refusal.unknown
+    other => :remark(Volume.from_name(other) else fail Refusal.unknown, rest)
   }
 }
 

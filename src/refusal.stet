@@ -15,6 +15,7 @@ pub table Refusal | advice: Str {
   no_door         | "That passage has no door."
   door_closed     | "The door is closed."
   door_open       | "The door is open."
+  no_words        | "A remark needs at least one word."
 }
 
 pub fn Refusal.line(self) -> Text { "ERR {@name} {@advice}\n" }

@@ -1,8 +1,9 @@
 // Who is in the world now, where they are, and which doors are closed. None of this is saved.
 import shared_state { SharedState, Table, Tx, Visitor }
-import ./names { Name }
+import ./names { Id, Name }
 import ./outboxes { Outboxes, Session }
 import ./refusal { Refusal }
+import ./sound { Strength, Volume }
 import ./world { Exit, RoomIndex, World }
 
 pub shared port Live = SharedState<Stage>
@@ -53,9 +54,12 @@ pub fn Stage.leave(edit self, edit tx: Tx, name: Name, session: Session) {
 
 // Tells everyone in a room what they see happen there.
 fn Stage.announce(edit self, edit tx: Tx, room: RoomIndex, event: Str) {
-  for name in @names_in(room) {
-    @outboxes.send(edit tx, @players.at(name).session, "EVENT {event}\n")
-  }
+  for name in @names_in(room) { @tell(edit tx, name, "EVENT {event}\n") }
+}
+
+// A player who has left is told nothing.
+pub fn Stage.tell(edit self, edit tx: Tx, name: Name, text: Str) {
+  if @players.get(name) is some(player) { @outboxes.send(edit tx, player.session, text) }
 }
 
 fn Stage.names_in(self, room: RoomIndex) -> List<Name> {
@@ -107,4 +111,23 @@ pub fn Stage.move_door(edit self, edit tx: Tx, name: Name, destination: Str, is_
   verb = if is_closing { "closes" } else { "opens" }
   @announce(edit tx, room, "{name} {verb} the door to {destination}.")
   @announce(edit tx, exit.to, "The door to {@world.rooms[room].id} {verb}.")
+}
+
+// ## Earshot
+
+// `from` is the neighboring room that the sound comes from, or none in the speaker's own room.
+pub data Listener { strength: Strength, from: Id? }
+
+// Returns the other players that a remark would reach now.
+pub fn Stage.audience(self, speaker: Name, volume: Volume) -> Map<Name, Listener> {
+  arrivals = sound.spread(@world, @is_closed, @players.at(speaker).room, volume.strength)
+  var audience = Map<Name, Listener>()
+  @players.each((name, player) => {
+    if name != speaker and arrivals[player.room] is some(arrival) {
+      from = arrival.from.map(room => @world.rooms[room].id)
+      audience[name] = Listener { strength: arrival.strength, from }
+    }
+  })
+
+  audience
 }
