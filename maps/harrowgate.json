@@ -28,5 +28,25 @@
     {"between": ["temple", "belfry"], "loss": 80},
     {"between": ["lane", "forge"], "door": {}},
     {"between": ["gate", "grove"], "loss": 90}
+  ],
+  "tongues": [
+    {
+      "name": "elvish",
+      "onsets": ["l", "th", "s", "n", "m", "v", "r", "f", "c", "el", "gl", "y"],
+      "vowels": ["a", "e", "i", "o", "ae", "ia", "ie", "ui"],
+      "endings": ["", "l", "n", "s", "th", "r", "nd", "wen"]
+    },
+    {
+      "name": "dwarvish",
+      "onsets": ["b", "d", "g", "k", "kh", "z", "dr", "br", "th", "m", "n", "gr"],
+      "vowels": ["a", "u", "o", "i", "ar", "un", "ur", "az"],
+      "endings": ["d", "k", "m", "z", "g", "dum", "th", "t"]
+    },
+    {
+      "name": "goblin",
+      "onsets": ["sn", "gr", "sk", "z", "n", "b", "kr", "g", "y", "sp", "t", "w"],
+      "vowels": ["i", "a", "u", "ee", "o", "ik", "ag", "ib"],
+      "endings": ["", "x", "t", "z", "sh", "p", "bit", "nk"]
+    }
   ]
 }

@@ -16,7 +16,7 @@ pub fn parse_name(typed: Str) -> Name? {
   Name.of(initial.upper_ascii() + typed[initial.size..].lower_ascii())
 }
 
-// What a map calls a room, as in "north-gate".
+// What a map calls a room or a tongue, as in "north-gate".
 pub type Id = Text where is_id(it), "must be 1 to 32 lower-case letters, digits or hyphens"
 
 fn is_id(text: Str) -> Bool {

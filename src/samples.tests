@@ -30,6 +30,20 @@ pub const inn_json = """
       \{"between": ["road", "bridge"]},
       \{"between": ["bridge", "mill"]},
       \{"between": ["mill", "moor"]}
+    ],
+    "tongues": [
+      \{
+        "name": "elvish",
+        "onsets": ["l", "th", "s", "n", "m", "v", "r", "f"],
+        "vowels": ["a", "e", "i", "o", "ae"],
+        "endings": ["", "l", "n"]
+      },
+      \{
+        "name": "goblin",
+        "onsets": ["sn", "gr", "z", "k"],
+        "vowels": ["i", "a", "u"],
+        "endings": ["x", "t"]
+      }
     ]
   }
   """

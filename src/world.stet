@@ -1,6 +1,7 @@
 // The map that the operator supplies. It doesn't change while the server runs.
 import json { Json }
 import ./names { Id }
+import ./tongues { Tongue }
 
 // How much strength a sound loses.
 pub type Loss = Int where 1 <= it <= 1_000
@@ -14,7 +15,13 @@ fn is_prose(text: Str) -> Bool {
 
 // ## The file
 
-pub data MapFile is Json { start: Id, rooms: List<Room>, passages: List<PassageEntry> = [] }
+pub data MapFile is Json {
+  start: Id,
+  rooms: List<Room>,
+  passages: List<PassageEntry> = [],
+  tongues: List<Tongue> = [],
+}
+
 pub data Room { id: Id, name: Prose, description: Prose }
 pub data PassageEntry { between: (Id, Id), loss: Loss = 60, door: Door? = none }
 
@@ -26,6 +33,7 @@ pub type BadMap =
   | repeated_room(Id)
   | passage_to_itself(Id)
   | repeated_passage(Id, Id)
+  | repeated_tongue(Id)
 
 pub BadMap is Shown {
   fn text(self) -> LogLine {
@@ -34,6 +42,7 @@ pub BadMap is Shown {
       :repeated_room(id) => "two rooms are called {id}"
       :passage_to_itself(id) => "a passage leads from {id} to itself"
       :repeated_passage(a, b) => "there are two passages between {a} and {b}"
+      :repeated_tongue(name) => "there's already a tongue called {name}"
     }
   }
 }
@@ -51,6 +60,7 @@ pub type World {
   pub readonly start: RoomIndex,
   pub readonly rooms: List<Room>,
   pub readonly passages: List<Passage>,
+  pub readonly tongues: Map<Text, Tongue>,  // by name
 }
 
 pub fn World.from_map(map: MapFile) -> World {
@@ -71,7 +81,16 @@ pub fn World.from_map(map: MapFile) -> World {
     passages.push(Passage { a, b, loss: entry.loss, door: entry.door })
   }
 
-  World { start: index_of(indexes, map.start), rooms: map.rooms, passages }
+  var by_name = Map<Text, Tongue>()
+  for tongue in map.tongues {
+    if tongue.name == tongues.common or by_name.has(tongue.name) {
+      fail BadMap.repeated_tongue(tongue.name)
+    }
+
+    by_name[tongue.name] = tongue
+  }
+
+  World { start: index_of(indexes, map.start), rooms: map.rooms, passages, tongues: by_name }
 }
 
 fn index_of(indexes: Map<Id, RoomIndex>, id: Id) -> RoomIndex {

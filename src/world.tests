@@ -21,10 +21,13 @@ test "a map that doesn't hold together is refused" {
   expect inn_with(`"id": "moor"`, `"id": "mill"`) fails BadMap.repeated_room("mill")
   expect inn_with(`"mill", "moor"`, `"mill", "mill"`) fails BadMap.passage_to_itself("mill")
   expect inn_with(`"mill", "moor"`, `"yard", "hall"`) fails BadMap.repeated_passage("yard", "hall")
+  expect inn_with("goblin", "elvish") fails BadMap.repeated_tongue("elvish")
+  expect inn_with("goblin", "common") fails BadMap.repeated_tongue("common")
 }
 
 test "a map's values are checked as they're read" {
   expect inn_with("90", each("0", "-5", "1001")) fails json.Error { .. }
   expect inn_with("Bleak.", `Bleak.\nOK`) fails json.Error { .. }
+  expect inn_with(`["i", "a", "u"]`, each("[]", `[""]`, `["a b"]`)) fails json.Error { .. }
   expect inn_with("moor", "The Moor") fails json.Error { .. }
 }
