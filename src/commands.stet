@@ -18,8 +18,12 @@ pub fn run(name: Name, session: Session, command: Command) {
       shared_state.change(Live, (stage, tx) => stage.move_door(edit tx, name, room, is_closing))
       reply(session, "OK\n")
     }
+    :speak(tongue) => {
+      shared_state.change(Live, (stage, _) => stage.set_tongue(name, tongue))
+      reply(session, "OK You're speaking {tongue}.\n")
+    }
     :remark(volume, text) => reply(session, speech.speak(name, volume, text))
-    :help => reply(session, "{protocol.help}OK\n")
+    :help => reply(session, "{protocol.help}{stage.world().tongues_line()}OK\n")
     :quit => shared_state.change(
       Live,
       (stage, tx) => stage.outboxes.close(edit tx, session, "BYE Farewell.\n"),

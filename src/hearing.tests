@@ -7,7 +7,7 @@ fn words_with(remark: Str, thresholds: [words.Threshold]) -> List<Word> {
 }
 
 fn copy_at(spoken: [Word], strength: Strength) -> Text {
-  transcribe(spoken.map(word => perceive(word, strength)))
+  transcribe(spoken.map(word => perceive(State.new(), "Ann", strength, word, none)))
 }
 
 test "the fainter a remark is, the more of its words are missing" {

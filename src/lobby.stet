@@ -7,6 +7,7 @@ import server/rules
 import ./names { Name }
 import ./protocol
 import ./refusal { Refusal }
+import ./stage
 import ./state { database, Character }
 
 // Returns the character that the client may play, or none if the connection should close.
@@ -17,15 +18,15 @@ pub fn sign_in(edit connection: listener.Connection) -> Name? {
     line = connection.read_line(protocol.max_line_size)
     {
       match protocol.parse_lobby_command(line) else continue {
-        :create(name, password) => {
-          create(name, password)
+        :create(name, native, password) => {
+          create(name, native, password)
           return name
         }
         :login(name, password) => {
           check_password(connection, name, password)
           return name
         }
-        :help => connection.send(protocol.lobby_help)
+        :help => connection.send("{protocol.lobby_help}{stage.world().tongues_line()}OK\n")
         :quit => {
           connection.send("BYE Farewell.\n")
           return none
@@ -40,14 +41,17 @@ pub fn sign_in(edit connection: listener.Connection) -> Name? {
   }
 }
 
-fn create(name: Name, password: Str) {
+fn create(name: Name, native: Str, password: Str) {
+  if not stage.world().has_tongue(native) { fail Refusal.no_tongue }
   password_hash = account.check_and_hash(password, account.PasswordRules {}) catch e {
     fail if e.status == 400 { Refusal.weak_password } else { Refusal.try_later }
   }
 
-  database.change(rules.no_caller(), (state, _) => state.add_character(name, Character {
-    password_hash,
-  })) catch error.Error(e) {
+  character = Character { password_hash, native }
+  database.change(
+    rules.no_caller(),
+    (state, _) => state.add_character(name, character),
+  ) catch error.Error(e) {
     Log.line("can't save a new character: {e}")
     fail if e.had_no_effect() { Refusal.try_later } else { Refusal.unconfirmed }
   }

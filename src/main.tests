@@ -40,7 +40,7 @@ test "a character outlasts a power failure, and its password is never written do
   with_server(() => {
     since = checkpoint()
     expect receive("first").starts_with("HELLO ")
-    expect send("first", "create ann {password}").ends_with("OK Welcome, Ann.\n")
+    expect send("first", "create ann common {password}").ends_with("OK Welcome, Ann.\n")
 
     power_loss()
     start([])
@@ -51,8 +51,8 @@ test "a character outlasts a power failure, and its password is never written do
 
 test "nobody else can log in as a character, or create it again" {
   with_server(() => {
-    _ = connect("ann", "create ann {password}")
-    expect connect("thief", "create Ann another password") == Refusal.name_taken.line()
+    _ = connect("ann", "create ann common {password}")
+    expect connect("thief", "create Ann common another password") == Refusal.name_taken.line()
     expect send("thief", "login ann another password") == Refusal.wrong_password.line()
     expect connect("stranger", "login bo {password}") == Refusal.wrong_password.line()
   })
@@ -61,8 +61,9 @@ test "nobody else can log in as a character, or create it again" {
 test "a mistake in the lobby can be put right" {
   with_server(() => {
     expect connect("ann", "create ann") == Refusal.usage.line()
-    expect send("ann", "create a1 {password}") == Refusal.bad_name.line()
-    expect send("ann", "create ann short") == Refusal.weak_password.line()
+    expect send("ann", "create a1 common {password}") == Refusal.bad_name.line()
+    expect send("ann", "create ann orcish {password}") == Refusal.no_tongue.line()
+    expect send("ann", "create ann common short") == Refusal.weak_password.line()
     expect send("ann", "\nhelp").starts_with("HELP create ")
     expect send("ann", "quit") == "BYE Farewell.\n"
   })
@@ -72,7 +73,7 @@ test "a wrong password, or a line that isn't a command, closes the lobby" {
   with_server(() => {
     _ = receive("stranger")
     line = each("EHLO there", "login ann {password}", "help \u{1b}", "a".repeat(513))
-    reply = write_bytes("stranger", "{line}\ncreate ann {password}\n", 5s)
+    reply = write_bytes("stranger", "{line}\ncreate ann common {password}\n", 5s)
     expect reply.bytes().starts_with("ERR ") and not reply.bytes().contains("OK")
     expect reply.is_closed()
   })
@@ -81,9 +82,9 @@ test "a wrong password, or a line that isn't a command, closes the lobby" {
 test "a character that can't be saved is refused" {
   with_server(() => {
     set_disk_fault(:full)
-    expect connect("ann", "create ann {password}") == Refusal.try_later.line()
+    expect connect("ann", "create ann common {password}") == Refusal.try_later.line()
     set_disk_fault(:ok)
-    expect send("ann", "create ann {password}").ends_with("OK Welcome, Ann.\n")
+    expect send("ann", "create ann common {password}").ends_with("OK Welcome, Ann.\n")
   })
 }
 
@@ -91,7 +92,7 @@ test "when several clients create the same name at once, one gets it" {
   with_server(() => {
     replies = simulate(
       only: [],
-      () => tasks.map_index(3, i => connect("client-{i}", "create ann {password} {i}")),
+      () => tasks.map_index(3, i => connect("client-{i}", "create ann common {password} {i}")),
     )
     expect replies.count(reply => reply.ends_with("OK Welcome, Ann.\n")) == 1
     expect replies.count(reply => reply == Refusal.name_taken.line()) == 2
@@ -113,8 +114,8 @@ test "a bad map stops the server, which says what's wrong" {
 // ## Walking about
 
 // Creates a character on the connection of the same name, and walks it through these rooms.
-fn join(name: Str, route: [Str] = []) {
-  expect connect(name, "create {name} {password}").contains("OK Welcome")
+fn join(name: Str, route: [Str] = [], native: Str = "common") {
+  expect connect(name, "create {name} {native} {password}").contains("OK Welcome")
   for room in route { expect send(name, "go {room}").ends_with("OK\n") }
 }
 
@@ -316,5 +317,47 @@ test "a player who stops reading is dropped, and holds up nobody" {
 
     expect receive("sleeper").ends_with("{text}\nBYE You fell too far behind.\n")
     expect receive("bo") == "EVENT Sleeper fades away.\n"
+  })
+}
+
+// ## Tongues
+
+// Creates an elf who is speaking elvish, in the hall.
+fn join_as_elf(name: Str) {
+  join(name, native: "elvish")
+  expect send(name, "speak elvish") == "OK You're speaking elvish.\n"
+}
+
+test "each listener gets a copy of their own, and a word's disguise is always the same" {
+  with_server(() => {
+    join_as_elf("ann")
+    join_as_elf("elf")
+    join("gob", native: "goblin")
+    join("bo")
+    for name in ["ann", "elf", "gob"] { _ = receive(name) }
+
+    expect send("ann", "say Hide the gold!") == "OK You say in elvish: Hide the gold!\n"
+    expect receive("elf") == "HEAR Ann says in elvish: Hide the gold!\n"
+    for name in ["bo", "gob"] {
+      expect receive(name) == "HEAR Ann says in elvish: raemithal thenan limimo!\n"
+    }
+
+    _ = send("bo", "go yard")
+    _ = send("elf", "shout (GOLD?)")
+    expect receive("bo") == "HEAR Elf shouts in elvish, from hall: (limimo?)\n"
+
+    _ = send("elf", "speak common\nsay gold")
+    expect receive("bo") == "HEAR Elf says, from hall: gold\n"
+  })
+}
+
+test "nobody can say words that they don't know" {
+  with_server(() => {
+    gather([("ann", ""), ("bo", "")])
+    expect send("ann", "help").ends_with("TONGUES common, elvish, goblin\nOK\n")
+    expect send("ann", "speak orcish") == Refusal.no_tongue.line()
+    _ = send("ann", "speak elvish")
+    expect send("ann", "say gold") == Refusal.unlearned.line()
+    expect receive("bo") == ""
   })
 }

@@ -7,28 +7,31 @@ pub const max_line_size = 512
 
 // What a client may send before it has a character.
 pub type LobbyCommand =
-  | create(name: Name, password: Text)
+  | create(name: Name, native: Text, password: Text)
   | login(name: Name, password: Text)
   | help
   | quit
 
 pub const lobby_help = """
-  HELP create NAME PASSWORD: make a character
+  HELP create NAME TONGUE PASSWORD: make a character, who knows common and that tongue
   HELP login NAME PASSWORD: play a character that you've made
   HELP quit: leave
-  OK
 
   """
 
 // Returns none for a blank line.
 pub fn parse_lobby_command(line: [u8]) -> LobbyCommand? {
   (verb, rest) = first_word(printable_text(line))
-  (name, password) = first_word(rest)
+  (name, after_name) = first_word(rest)
   match verb.lower_ascii() {
     "" => none
-    "create" | "login" if password.is_empty() => fail Refusal.usage
-    "create" => :create(parse_name(name), password)
-    "login" => :login(parse_name(name), password)
+    "create" => {
+      (native, password) = first_word(after_name)
+      if password.is_empty() { fail Refusal.usage }
+      :create(parse_name(name), native.lower_ascii(), password)
+    }
+    "login" if after_name.is_empty() => fail Refusal.usage
+    "login" => :login(parse_name(name), after_name)
     "help" => :help
     "quit" => :quit
     else => fail Refusal.unknown
@@ -41,6 +44,7 @@ pub type Command =
   | go(room: Text)
   | open(room: Text)
   | close(room: Text)
+  | speak(tongue: Text)
   | remark(volume: Volume, text: Text)
   | help
   | quit
@@ -50,6 +54,7 @@ pub const help = """
   HELP go ROOM: walk to a room next to this one
   HELP open ROOM, close ROOM: open or close the door to that room
   HELP whisper TEXT, say TEXT, shout TEXT: be heard, and maybe overheard
+  HELP speak TONGUE: use that tongue from now on
   HELP quit: leave
 
   """
@@ -63,6 +68,7 @@ pub fn parse_command(line: [u8]) -> Command? {
     "go" => :go(only_word(rest))
     "open" => :open(only_word(rest))
     "close" => :close(only_word(rest))
+    "speak" => :speak(only_word(rest))
     "help" => :help
     "quit" => :quit
     other => :remark(Volume.from_name(other) else fail Refusal.unknown, rest)

@@ -16,6 +16,8 @@ pub table Refusal | advice: Str {
   door_closed     | "The door is closed."
   door_open       | "The door is open."
   no_words        | "A remark needs at least one word."
+  no_tongue       | "There's no such tongue. Try: help"
+  unlearned       | "You don't know all of those words in the tongue that you're speaking."
 }
 
 pub fn Refusal.line(self) -> Text { "ERR {@name} {@advice}\n" }

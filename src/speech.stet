@@ -6,28 +6,46 @@ import ./names { Name }
 import ./refusal { Refusal }
 import ./sound { clear_strength, Volume }
 import ./stage { Listener, Live }
+import ./state { database, State }
+import ./tongues { Tongue }
 import ./words { Word }
 
-data Remark { speaker: Name, volume: Volume, words: List<Word> }
+// `tongue` is none for the common tongue.
+data Remark { speaker: Name, volume: Volume, tongue: Tongue?, words: List<Word> }
 
 // Returns the reply for the speaker.
 pub fn speak(speaker: Name, volume: Volume, text: Str) -> Text {
-  var rng = random.new(Random.below(1 << 62))
-  remark = Remark { speaker, volume, words: words.split(text, edit rng) }
-  if remark.words.is_empty() { fail Refusal.no_words }
-
+  remark = compose(speaker, volume, text)
   audience = shared_state.read(Live, stage => stage.audience(speaker, volume))
+  state = database.state()
   shared_state.change(Live, (stage, tx) => {
-    for name, listener in audience { stage.tell(edit tx, name, remark.copy_for(listener)) }
+    for name, listener in audience {
+      stage.tell(edit tx, name, remark.copy_for(state, name, listener))
+    }
   })
 
-  "OK You {volume.name}: {text}\n"
+  "OK You {volume.name}{remark.in_tongue()}: {text}\n"
 }
 
-fn Remark.copy_for(self, listener: Listener) -> Text {
+fn compose(speaker: Name, volume: Volume, text: Str) -> Remark {
+  var rng = random.new(Random.below(1 << 62))
+  spoken = words.split(text, edit rng)
+  if spoken.is_empty() { fail Refusal.no_words }
+
+  tongue = shared_state.read(Live, stage => stage.tongue_of(speaker))
+  state = database.state()
+  if not spoken.all(word => state.knows(speaker, tongue, word.key)) { fail Refusal.unlearned }
+  Remark { speaker, volume, tongue: stage.world().tongues.get(tongue), words: spoken }
+}
+
+fn Remark.in_tongue(self) -> Text {
+  if @tongue is some(tongue) { " in {tongue.name}" } else { "" }
+}
+
+fn Remark.copy_for(self, state: State, name: Name, listener: Listener) -> Text {
   // It takes a clear voice to tell whose it is.
   who = if listener.strength >= clear_strength { @speaker[..] } else { "Someone" }
   direction = if listener.from is some(room) { ", from {room}" } else { "" }
-  percepts = @words.map(word => hearing.perceive(word, listener.strength))
-  "HEAR {who} {@volume.verb}{direction}: {hearing.transcribe(percepts)}\n"
+  percepts = @words.map(word => hearing.perceive(state, name, listener.strength, word, @tongue))
+  "HEAR {who} {@volume.verb}{@in_tongue()}{direction}: {hearing.transcribe(percepts)}\n"
 }

@@ -4,11 +4,12 @@ import ./names { Id, Name }
 import ./outboxes { Outboxes, Session }
 import ./refusal { Refusal }
 import ./sound { Strength, Volume }
+import ./tongues
 import ./world { Exit, RoomIndex, World }
 
 pub shared port Live = SharedState<Stage>
 
-data Player { session: Session, room: RoomIndex }
+data Player { session: Session, room: RoomIndex, tongue: Text = tongues.common }
 
 pub type Stage {
   world: Frozen<World>,
@@ -22,10 +23,12 @@ fn Stage.visit_tables(edit self, edit visitor: Visitor) {
   @outboxes.visit_tables(edit visitor)
 }
 
-pub fn new(take world: World) -> SharedState<Stage> {
-  is_closed = Frozen.of(world.passages.map(passage => passage.door?.closed else false))
-  shared_state.new(Stage { world: Frozen.of(world), is_closed }, Stage.visit_tables)
+pub fn new(take map: World) -> SharedState<Stage> {
+  is_closed = Frozen.of(map.passages.map(passage => passage.door?.closed else false))
+  shared_state.new(Stage { world: Frozen.of(map), is_closed }, Stage.visit_tables)
 }
+
+pub fn world() -> Frozen<World> { shared_state.read(Live, stage => stage.world) }
 
 // ## Coming and going
 
@@ -46,10 +49,10 @@ pub fn Stage.enter(edit self, edit tx: Tx, name: Name) -> Session {
 
 pub fn Stage.leave(edit self, edit tx: Tx, name: Name, session: Session) {
   @outboxes.remove(session)
-  if @players.get(name) is some(player) and player.session == session {
-    @players.remove(name)
-    @announce(edit tx, player.room, "{name} fades away.")
-  }
+  player = copy @players.get(name) else return
+  if player.session != session { return }
+  @players.remove(name)
+  @announce(edit tx, player.room, "{name} fades away.")
 }
 
 // Tells everyone in a room what they see happen there.
@@ -88,7 +91,7 @@ fn Stage.door_note(self, exit: Exit) -> Str {
 }
 
 pub fn Stage.go(edit self, edit tx: Tx, name: Name, destination: Str) {
-  player = @players.at(name)
+  player = copy @players.at(name)
   exit = @world.find_exit(player.room, destination) else fail Refusal.no_exit
   if @is_closed[exit.passage] { fail Refusal.door_closed }
 
@@ -113,7 +116,14 @@ pub fn Stage.move_door(edit self, edit tx: Tx, name: Name, destination: Str, is_
   @announce(edit tx, exit.to, "The door to {@world.rooms[room].id} {verb}.")
 }
 
-// ## Earshot
+// ## Speaking
+
+pub fn Stage.tongue_of(self, name: Name) -> Text { @players.at(name).tongue }
+
+pub fn Stage.set_tongue(edit self, name: Name, tongue: Str) {
+  if not @world.has_tongue(tongue) { fail Refusal.no_tongue }
+  @players.at_to_edit(name).tongue = tongue
+}
 
 // `from` is the neighboring room that the sound comes from, or none in the speaker's own room.
 pub data Listener { strength: Strength, from: Id? }

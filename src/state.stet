@@ -3,16 +3,20 @@ import server/saved_state
 import server/store
 import ./names { Name }
 import ./refusal { Refusal }
+import ./tongues
 
 const max_characters = 100_000
 
-pub data Character { password_hash: Text }
+// A character knows every word of its `native` tongue, and of the common one.
+pub data Character { password_hash: Text, native: Text }
 
 pub type State {
   pub readonly characters: store.Table<Name, Character> = store.Table(max_rows: max_characters),
 }
 
 pub State is store.Tables
+
+pub fn State.new() -> State { State {} }
 
 pub const database = saved_state.Database<State>.new()
 
@@ -27,4 +31,8 @@ pub fn State.add_character(edit self, name: Name, take character: Character) {
   if @characters.has(name) { fail Refusal.name_taken }
   if @characters.size() >= max_characters { fail Refusal.full }
   @characters.insert(name, character)
+}
+
+pub fn State.knows(self, name: Name, tongue: Str, _key: Str) -> Bool {
+  tongue == tongues.common or @characters.get(name)?.native == tongue
 }

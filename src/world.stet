@@ -113,4 +113,11 @@ pub fn World.find_exit(self, room: RoomIndex, destination: Str) -> Exit? {
   @exits(room).first_where(exit => @rooms[exit.to].id == destination)
 }
 
+pub fn World.has_tongue(self, name: Str) -> Bool { name == tongues.common or @tongues.has(name) }
+
+pub fn World.tongues_line(self) -> Text {
+  names = @tongues.keys().map(name => ", {name}")
+  "TONGUES {tongues.common}{names.join("")}\n"
+}
+
 pub fn Room.line(self) -> Text { "ROOM {@id}: {@name}. {@description}\n" }
