@@ -8,9 +8,10 @@ import system
 import tasks
 import server/account
 import server/listener
+import server/rules
 import server/saved_state
 import ./stage
-import ./state { database }
+import ./state { ChangedTongue, database }
 import ./talk
 import ./world { World }
 
@@ -21,8 +22,20 @@ data Options is cli.Cli {
 }
 
 fn load_world(file: Path) -> World {
+  // allow(mass-assignment): the map is the operator's, who chooses every field of a Tongue.
   World.from_map(settings.json_file<world.MapFile>(file)) catch world.BadMap(e) {
     fail settings.invalid("--map", "{e}")
+  }
+}
+
+fn pin_tongues(old_world: World) {
+  database.change(rules.no_caller(), (state, _) => {
+    for _, tongue in old_world.tongues { state.pin_tongue(tongue) }
+  }) catch ChangedTongue(changed) {
+    fail settings.invalid(
+      "--map",
+      "players already know {changed.name}, so its sounds can't change",
+    )
   }
 }
 
@@ -49,6 +62,7 @@ fn main() {
   with saved_state.Store = database.open_in(data, saved_state.Options {}),
       account.LoginCache = account.MemoryLoginCache.new(),
       stage.Live = stage.new(old_world) {
+    pin_tongues(stage.world())
     database.upkeep().run(() => serve(options.listen))
   }
 }

@@ -361,3 +361,23 @@ test "nobody can say words that they don't know" {
     expect receive("bo") == ""
   })
 }
+
+test "a map can gain a tongue, but can't change the sounds of one that players know" {
+  files = [
+    ("map.json", samples.inn_json.bytes),
+    ("renamed.json", samples.inn_json.replace("goblin", "orcish").bytes),
+    ("changed.json", samples.inn_json.replace(`"sn"`, `"sk"`).bytes),
+  ]
+  scenarios.run(main, autostart: false, files: files, () => {
+    for map in ["map.json", "renamed.json"] {
+      server = start_command("--listen 127.0.0.1:8090 --map {map}")
+      wait(1s)
+      server.signal(:term)
+      expect server.wait_for_exit(5s) == 0
+    }
+
+    since = checkpoint()
+    expect start_command("--listen 127.0.0.1:8090 --map changed.json").wait_for_exit(5s) == 2
+    expect since.was_logged("goblin")
+  })
+}

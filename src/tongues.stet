@@ -1,4 +1,5 @@
 // Invented languages, and how a word of one sounds to those who don't know it.
+import json { Json }
 import sha256
 import unicode
 import ./names { Id }
@@ -16,6 +17,8 @@ fn is_sound(text: Str) -> Bool {
 // A word is a few syllables, each an onset and a vowel, and then an ending.
 pub data Tongue { name: Id, onsets: Sounds, vowels: Sounds, endings: Sounds }
   where not vowels.has(""), "a vowel can't be empty"
+
+pub Tongue is Json
 
 // Players learn to recognize what this returns, so it must never change for any tongue and word.
 pub fn Tongue.disguise(self, key: Str) -> Text uses nothing {
