@@ -1,9 +1,10 @@
-// What one listener makes of a remark.
+// What one listener makes of a remark, and learns from it.
 import ./names { Name }
 import ./sound { clear_strength, Strength }
 import ./state { State }
 import ./tongues { Tongue }
 import ./words { Word }
+import ./world { Hearings }
 
 // A word as it reaches a listener, with its punctuation. A copy is written from these alone.
 pub type Percept = missing | heard(before: Text, spelling: Text, after: Text)
@@ -20,7 +21,7 @@ pub fn perceive(
   claim (result is :missing) == (strength < word.threshold)
   claim if strength >= clear_strength { result is not :missing }
 
-  if strength < word.threshold { return :missing }
+  if not word.is_heard_at(strength) { return :missing }
   if tongue is some(foreign) and not state.knows(listener, foreign.name, word.key) {
     return :heard(word.before, foreign.disguise(word.key), word.after)
   }
@@ -39,4 +40,23 @@ pub fn transcribe(percepts: [Percept]) -> Text {
   }
 
   text.trim_end()
+}
+
+// Counts one hearing of each word that reached the listener, however often the remark repeats it.
+// Returns the keys of those that it taught.
+pub fn learn(
+  edit state: State,
+  listener: Name,
+  strength: Strength,
+  words: [Word],
+  tongue: Str,
+  needed: Hearings,
+) -> List<Text> {
+  var counted = Set<Text>(), taught = List<Text>()
+  for word in words {
+    if not word.is_heard_at(strength) or not counted.add(word.key) { continue }
+    if state.count_hearing(listener, tongue, word.key, needed) { taught.push(word.key) }
+  }
+
+  taught
 }

@@ -7,6 +7,7 @@ import server/scenarios {
 
 import ./refusal { Refusal }
 import ./samples
+import ./speech
 
 with scenarios
 
@@ -379,5 +380,125 @@ test "a map can gain a tongue, but can't change the sounds of one that players k
     since = checkpoint()
     expect start_command("--listen 127.0.0.1:8090 --map changed.json").wait_for_exit(5s) == 2
     expect since.was_logged("goblin")
+  })
+}
+
+// ## Learning
+
+const gold_disguised = "HEAR Ann says in elvish: limimo\n"
+const gold_plain = "HEAR Ann says in elvish: gold\n"
+const gold_lesson = "LEARN In elvish, limimo means gold.\n"
+
+fn meet_elf() {
+  join_as_elf("ann")
+  join("bo")
+}
+
+// Has Ann say "gold", and returns what Bo hears.
+fn hear_gold() -> Text {
+  _ = send("ann", "say gold")
+  receive("bo")
+}
+
+// Logs both of them in on new connections, as after a restart.
+fn meet_again() {
+  for name in ["ann", "bo"] {
+    close(name)
+    expect connect(name, "login {name} {password}").contains("OK Welcome")
+  }
+
+  _ = send("ann", "speak elvish")
+}
+
+test "the third hearing teaches a word for good, and then it can be spoken" {
+  with_server(() => {
+    meet_elf()
+    for _ in 0..2 {
+      expect hear_gold() == gold_disguised
+      power_loss()
+      start([])
+      meet_again()
+    }
+
+    expect hear_gold() == gold_plain + gold_lesson
+    power_loss()
+    start([])
+    meet_again()
+    _ = send("ann", "say Hide the gold!")
+    expect receive("bo") == "HEAR Ann says in elvish: raemithal thenan gold!\n"
+
+    _ = send("bo", "speak elvish")
+    expect send("bo", "say hide gold") == Refusal.unlearned.line()
+    expect send("bo", "say Gold?") == "OK You say in elvish: Gold?\n"
+  })
+}
+
+test "an eavesdropper learns each word on the third time that it gets through, and no sooner" {
+  with_server(() => {
+    meet_elf()
+    _ = send("bo", "go yard")
+    var times_heard = 0
+    for _ in 0..40 {
+      _ = send("ann", "whisper gold")
+      heard = receive("bo").trim_prefix("HEAR Someone whispers in elvish, from hall: ")
+      if heard == "...\n" { continue }
+      times_heard += 1
+      expect heard == match times_heard {
+        1 | 2 => "limimo\n"
+        3 => "gold\n" + gold_lesson
+        else => "gold\n"
+      }
+    }
+
+    expect 3 < times_heard < 30
+  })
+}
+
+test "when several speakers say a word at once, every hearing counts and it's taught once" {
+  with_server(() => {
+    elves = ["ann", "cy", "di", "ed"]
+    for name in elves { join_as_elf(name) }
+    join("bo")
+    _ = simulate(only: [], () => tasks.map(elves, name => send(name, "say gold")))
+    heard = receive("bo")
+    expect heard.count("HEAR ") == 4 and heard.count(gold_lesson) == 1
+    (_, afterward) = heard.cut_text(gold_lesson)
+    expect not (afterward else "").contains("limimo")
+  })
+}
+
+test "with a full disk, talk goes on, and those who would have learned are warned" {
+  with_server(() => {
+    join_as_elf("elf")
+    meet_elf()
+    _ = receive("elf")
+    set_disk_fault(:full)
+    for _ in 0..3 {
+      expect hear_gold() == gold_disguised + speech.unsaved_warning
+    }
+
+    expect receive("elf") == gold_plain.repeat(3)
+    set_disk_fault(:ok)
+    expect hear_gold() == gold_disguised
+  })
+}
+
+// This runs many times, with a crash, a power loss or a failing disk at each step of the save.
+test "whatever fails, a word that a player has understood is kept" {
+  with_server(() => {
+    meet_elf()
+    for _ in 0..2 { _ = hear_gold() }
+    heard = simulate(hear_gold)
+
+    power_loss()
+    start([])
+    meet_again()
+    _ = send("bo", "speak elvish")
+    if heard.contains("gold") {
+      expect send("bo", "say gold") == "OK You say in elvish: gold\n"
+    }
+
+    // The two earlier hearings were kept too.
+    expect hear_gold().starts_with(gold_plain)
   })
 }

@@ -13,6 +13,7 @@ import ./world { MapFile, World }
 pub const inn_json = """
   \{
     "start": "hall",
+    "hearings_to_learn": 3,
     "rooms": [
       \{"id": "hall", "name": "The Hall", "description": "Warm."},
       \{"id": "cellar", "name": "The Cellar", "description": "Damp."},

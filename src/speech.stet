@@ -1,14 +1,18 @@
 // Carries a remark from its speaker to everyone in earshot.
 import random
 import shared_state
+import server/rules
 import ./hearing
 import ./names { Name }
 import ./refusal { Refusal }
-import ./sound { clear_strength, Volume }
+import ./sound { clear_strength, Strength, Volume }
 import ./stage { Listener, Live }
 import ./state { database, State }
 import ./tongues { Tongue }
 import ./words { Word }
+
+pub const unsaved_warning: Text =
+  "WARN The server can't save, so that may have taught you nothing.\n"
 
 // `tongue` is none for the common tongue.
 data Remark { speaker: Name, volume: Volume, tongue: Tongue?, words: List<Word> }
@@ -17,10 +21,18 @@ data Remark { speaker: Name, volume: Volume, tongue: Tongue?, words: List<Word> 
 pub fn speak(speaker: Name, volume: Volume, text: Str) -> Text {
   remark = compose(speaker, volume, text)
   audience = shared_state.read(Live, stage => stage.audience(speaker, volume))
+  lessons = teach(remark, audience)
+
+  // Other remarks may have taught words while that was being saved. Nothing waits from here on, so
+  // nobody is told that they've learned a word and then hears it disguised.
   state = database.state()
   shared_state.change(Live, (stage, tx) => {
     for name, listener in audience {
-      stage.tell(edit tx, name, remark.copy_for(state, name, listener))
+      stage.tell(
+        edit tx,
+        name,
+        remark.copy_for(state, name, listener) + (lessons.get(name) else ""),
+      )
     }
   })
 
@@ -36,6 +48,46 @@ fn compose(speaker: Name, volume: Volume, text: Str) -> Remark {
   state = database.state()
   if not spoken.all(word => state.knows(speaker, tongue, word.key)) { fail Refusal.unlearned }
   Remark { speaker, volume, tongue: stage.world().tongues.get(tongue), words: spoken }
+}
+
+// Saves what the audience learns, and returns the lines that tell each of them. If it can't be
+// saved, the remark is still heard, so that a full disk doesn't end every conversation.
+fn teach(remark: Remark, audience: Map<Name, Listener>) -> Map<Name, Text> {
+  tongue = remark.tongue else return Map()
+  learners = learners_among(audience, remark.words, tongue)
+  if learners.is_empty() { return Map() }
+
+  needed = stage.world().hearings_to_learn
+  database.change(rules.no_caller(), (state, _) => {
+    var lessons = Map<Name, Text>()
+    for (name, strength) in learners {
+      taught = hearing.learn(edit state, name, strength, remark.words, tongue.name, needed)
+      lessons[name] = taught.map(key => "LEARN {tongue.gloss(key)}\n").join("")
+    }
+
+    lessons
+  }) catch e {
+    Log.line("can't save what listeners learned: {e}")
+    Map.of(learners, ((name, _)) => (name, unsaved_warning))
+  }
+}
+
+// Returns the listeners who hear a word that they don't know.
+fn learners_among(
+  audience: Map<Name, Listener>,
+  spoken: [Word],
+  tongue: Tongue,
+) -> List<(Name, Strength)> {
+  state = database.state()
+  var learners = List<(Name, Strength)>()
+  for name, listener in audience {
+    has_new_word = spoken.any(
+      word => word.is_heard_at(listener.strength) and not state.knows(name, tongue.name, word.key)
+    )
+    if has_new_word { learners.push((name, listener.strength)) }
+  }
+
+  learners
 }
 
 fn Remark.in_tongue(self) -> Text {

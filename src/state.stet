@@ -4,15 +4,23 @@ import server/store
 import ./names { Name }
 import ./refusal { Refusal }
 import ./tongues { Tongue }
+import ./world { Hearings }
 
 const max_characters = 100_000
 
 // A character knows every word of its `native` tongue, and of the common one.
 pub data Character { password_hash: Text, native: Text }
 
+// Being learned is saved as such, so that it outlasts a map that asks for more hearings.
+pub type Familiarity = heard(Hearings) | learned
+
+// A character, a tongue and a word's key.
+pub type WordOf = (Name, Text, Text)
+
 pub type State {
   pub readonly characters: store.Table<Name, Character> = store.Table(max_rows: max_characters),
   first_tongues: store.Table<Text, Tongue> = store.Table(),  // each as the server first saw it
+  pub readonly vocabulary: store.Table<WordOf, Familiarity> = store.Table(),
 }
 
 pub State is store.Tables
@@ -28,6 +36,10 @@ pub State is saved_state.Stored {
 
     tongues_are_fixed = after.first_tongues.all_old_rows(before.first_tongues, _ => false)
     tx.guard_rule("a tongue's sounds never change", tongues_are_fixed)
+
+    nothing_is_forgotten =
+      after.vocabulary.all_old_rows(before.vocabulary, was => was is not :learned)
+    tx.guard_rule("a learned word is never lost", nothing_is_forgotten)
   }
 }
 
@@ -45,6 +57,23 @@ pub fn State.pin_tongue(edit self, tongue: Tongue) {
   if first != tongue { fail ChangedTongue { name: tongue.name } }
 }
 
-pub fn State.knows(self, name: Name, tongue: Str, _key: Str) -> Bool {
-  tongue == tongues.common or @characters.get(name)?.native == tongue
+// ## Learning
+
+pub fn State.knows(self, name: Name, tongue: Str, key: Str) -> Bool {
+  tongue == tongues.common
+    or @vocabulary.get((name, tongue, key)) is some(:learned)
+    or @characters.get(name)?.native == tongue
+}
+
+// Counts one more hearing of a word. Returns true if that's the one that teaches it.
+pub fn State.count_hearing(edit self, name: Name, tongue: Str, key: Str, needed: Hearings) -> Bool {
+  if @knows(name, tongue, key) { return false }
+  times = if @vocabulary.get((name, tongue, key)) is some(:heard(earlier)) {
+    earlier + 1
+  } else {
+    1
+  }
+
+  @vocabulary.put((name, tongue, key), if times >= needed { :learned } else { :heard(times) })
+  times >= needed
 }

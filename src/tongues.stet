@@ -38,4 +38,6 @@ pub fn Tongue.disguise(self, key: Str) -> Text uses nothing {
   disguise
 }
 
+pub fn Tongue.gloss(self, key: Str) -> Text { "In {@name}, {@disguise(key)} means {key}." }
+
 fn pick(sounds: Sounds, byte: u8) -> Str { sounds[Int(byte) % sounds.size] }

@@ -1,7 +1,7 @@
 // Splits a remark into the words that may be lost, disguised or learned.
 import random
 import unicode
-import ./sound { clear_strength }
+import ./sound { clear_strength, Strength }
 
 pub type Threshold = Int where 1 <= it <= clear_strength
 
@@ -12,6 +12,8 @@ pub data Word {
   after: Text,           // the punctuation and spaces that follow it
   threshold: Threshold,  // the least strength at which it's heard, this time
 }
+
+pub fn Word.is_heard_at(self, strength: Strength) -> Bool { strength >= @threshold }
 
 // Each word's threshold is drawn once for all its listeners, so a nearer one hears all that a
 // farther one does.

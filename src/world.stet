@@ -6,6 +6,9 @@ import ./tongues { Tongue }
 // How much strength a sound loses.
 pub type Loss = Int where 1 <= it <= 1_000
 
+// A number of remarks in which a word was heard.
+pub type Hearings = Int where 1 <= it <= 1_000
+
 // Text that's sent to players as part of one line.
 pub type Prose = Text where is_prose(it), "must be 1 to 2,000 bytes, with no control characters"
 
@@ -20,6 +23,7 @@ pub data MapFile is Json {
   rooms: List<Room>,
   passages: List<PassageEntry> = [],
   tongues: List<Tongue> = [],
+  hearings_to_learn: Hearings = 5,
 }
 
 pub data Room { id: Id, name: Prose, description: Prose }
@@ -61,6 +65,7 @@ pub type World {
   pub readonly rooms: List<Room>,
   pub readonly passages: List<Passage>,
   pub readonly tongues: Map<Text, Tongue>,  // by name
+  pub readonly hearings_to_learn: Hearings,
 }
 
 pub fn World.from_map(map: MapFile) -> World {
@@ -90,7 +95,13 @@ pub fn World.from_map(map: MapFile) -> World {
     by_name[tongue.name] = tongue
   }
 
-  World { start: index_of(indexes, map.start), rooms: map.rooms, passages, tongues: by_name }
+  World {
+    start: index_of(indexes, map.start),
+    rooms: map.rooms,
+    passages,
+    tongues: by_name,
+    hearings_to_learn: map.hearings_to_learn,
+  }
 }
 
 fn index_of(indexes: Map<Id, RoomIndex>, id: Id) -> RoomIndex {
