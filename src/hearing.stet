@@ -1,7 +1,7 @@
 // What one listener makes of a remark, and learns from it.
 import ./names { Name }
 import ./sound { clear_strength, Strength }
-import ./state { State }
+import ./state { State, WordOf }
 import ./tongues { Tongue }
 import ./words { Word }
 import ./world { Hearings }
@@ -21,12 +21,28 @@ pub fn perceive(
   claim (result is :missing) == (strength < word.threshold)
   claim if strength >= clear_strength { result is not :missing }
 
+  // A word that the listener knows is heard as it was typed.
+  claim if result is :heard(_, spelling, _) and not is_foreign(state, listener, word, tongue) {
+    spelling == word.spelling
+  }
+
+  // Any other wears a disguise that depends on nothing but the tongue and the word's key.
+  claim if result is :heard(_, spelling, _) and is_foreign(state, listener, word, tongue) {
+    tongue is some(spoken) and spelling == spoken.disguise(word.key) and spelling != word.key
+  }
+
   if not word.is_heard_at(strength) { return :missing }
   if tongue is some(foreign) and not state.knows(listener, foreign.name, word.key) {
     return :heard(word.before, foreign.disguise(word.key), word.after)
   }
 
   :heard(word.before, word.spelling, word.after)
+}
+
+spec fn is_foreign(state: State, listener: Name, word: Word, tongue: Tongue?) -> Bool {
+  tongue is some(spoken)
+    and not state.is_fluent(listener, spoken.name)
+    and not state.has_learned((listener, spoken.name, word.key))
 }
 
 // Several missing words in a row leave one gap, so a listener can't even count them.
@@ -52,11 +68,35 @@ pub fn learn(
   tongue: Str,
   needed: Hearings,
 ) -> List<Text> {
+  // Each word that got through counts exactly once. Nothing else changes, so a word that was too
+  // faint teaches nothing, and nobody learns from another's ears.
+  claim every entry: WordOf {
+    if entry.0 == listener and entry.1 == tongue and got_through(words, entry.2, strength) {
+      state.has_counted(old state, entry, needed)
+    } else {
+      state.vocabulary.row(entry) == old state.vocabulary.row(entry)
+    }
+  }
+
   var counted = Set<Text>(), taught = List<Text>()
-  for word in words {
+  for at, word in words {
+    invariant identical(state.characters, old state.characters)
+    invariant every key: Text { counted.has(key) == got_through(words[..at], key, strength) }
+    invariant every entry: WordOf {
+      if entry.0 == listener and entry.1 == tongue and counted.has(entry.2) {
+        state.has_counted(old state, entry, needed)
+      } else {
+        state.vocabulary.row(entry) == old state.vocabulary.row(entry)
+      }
+    }
+
     if not word.is_heard_at(strength) or not counted.add(word.key) { continue }
     if state.count_hearing(listener, tongue, word.key, needed) { taught.push(word.key) }
   }
 
   taught
+}
+
+spec fn got_through(words: [Word], key: Str, strength: Int) -> Bool {
+  any word in words { word.key == key and word.threshold <= strength }
 }

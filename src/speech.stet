@@ -10,6 +10,7 @@ import ./stage { Listener, Live }
 import ./state { database, State }
 import ./tongues { Tongue }
 import ./words { Word }
+import ./world { Hearings }
 
 pub const unsaved_warning: Text =
   "WARN The server can't save, so that may have taught you nothing.\n"
@@ -58,18 +59,33 @@ fn teach(remark: Remark, audience: Map<Name, Listener>) -> Map<Name, Text> {
   if learners.is_empty() { return Map() }
 
   needed = stage.world().hearings_to_learn
-  database.change(rules.no_caller(), (state, _) => {
-    var lessons = Map<Name, Text>()
-    for (name, strength) in learners {
-      taught = hearing.learn(edit state, name, strength, remark.words, tongue.name, needed)
-      lessons[name] = taught.map(key => "LEARN {tongue.gloss(key)}\n").join("")
-    }
-
-    lessons
-  }) catch e {
+  database.change(
+    rules.no_caller(),
+    (state, _) => give_lessons(edit state, learners, remark.words, tongue, needed),
+  ) catch e {
     Log.line("can't save what listeners learned: {e}")
     Map.of(learners, ((name, _)) => (name, unsaved_warning))
   }
+}
+
+fn give_lessons(
+  edit state: State,
+  learners: [(Name, Strength)],
+  spoken: [Word],
+  tongue: Tongue,
+  needed: Hearings,
+) -> Map<Name, Text> {
+  claim state.remembers(old state)
+
+  var lessons = Map<Name, Text>()
+  for (name, strength) in learners {
+    invariant state.remembers(old state)
+
+    taught = hearing.learn(edit state, name, strength, spoken, tongue.name, needed)
+    lessons[name] = taught.map(key => "LEARN {tongue.gloss(key)}\n").join("")
+  }
+
+  lessons
 }
 
 // Returns the listeners who hear a word that they don't know.

@@ -39,7 +39,8 @@ pub State is saved_state.Stored {
 
     nothing_is_forgotten =
       after.vocabulary.all_old_rows(before.vocabulary, was => was is not :learned)
-    tx.guard_rule("a learned word is never lost", nothing_is_forgotten)
+    kept_nothing_is_forgotten = tx.keeps_rule("a learned word is never lost", nothing_is_forgotten)
+    proved require kept_nothing_is_forgotten
   }
 }
 
@@ -60,6 +61,8 @@ pub fn State.pin_tongue(edit self, tongue: Tongue) {
 // ## Learning
 
 pub fn State.knows(self, name: Name, tongue: Str, key: Str) -> Bool {
+  claim result == (@is_fluent(name, tongue) or @has_learned((name, tongue, key)))
+
   tongue == tongues.common
     or @vocabulary.get((name, tongue, key)) is some(:learned)
     or @characters.get(name)?.native == tongue
@@ -67,6 +70,10 @@ pub fn State.knows(self, name: Name, tongue: Str, key: Str) -> Bool {
 
 // Counts one more hearing of a word. Returns true if that's the one that teaches it.
 pub fn State.count_hearing(edit self, name: Name, tongue: Str, key: Str, needed: Hearings) -> Bool {
+  claim @vocabulary.differs_only_at(old @vocabulary, (name, tongue, key))
+  claim identical(@characters, old @characters)
+  claim @has_counted(old self, (name, tongue, key), needed)
+
   if @knows(name, tongue, key) { return false }
   times = if @vocabulary.get((name, tongue, key)) is some(:heard(earlier)) {
     earlier + 1
@@ -76,4 +83,32 @@ pub fn State.count_hearing(edit self, name: Name, tongue: Str, key: Str, needed:
 
   @vocabulary.put((name, tongue, key), if times >= needed { :learned } else { :heard(times) })
   times >= needed
+}
+
+// ## Terms for claims
+
+pub spec fn State.is_fluent(self, name: Name, tongue: Str) -> Bool {
+  tongue == "common" or (@characters.row(name) is some(character) and character.native == tongue)
+}
+
+pub spec fn State.has_learned(self, word: WordOf) -> Bool {
+  @vocabulary.row(word) is some(:learned)
+}
+
+pub spec fn State.remembers(self, before: State) -> Bool {
+  every word: WordOf {
+    if before.has_learned(word) { @has_learned(word) }
+  }
+}
+
+// Whether exactly one hearing of the word has been counted since `before`. One that the character
+// knew already is left alone.
+pub spec fn State.has_counted(self, before: State, word: WordOf, needed: Int) -> Bool {
+  if before.is_fluent(word.0, word.1) or before.has_learned(word) {
+    return @vocabulary.row(word) == before.vocabulary.row(word)
+  }
+
+  earlier = if before.vocabulary.row(word) is some(:heard(times)) { times } else { 0 }
+  if earlier + 1 >= needed { return @has_learned(word) }
+  @vocabulary.row(word) is some(:heard(now)) and now == earlier + 1
 }
