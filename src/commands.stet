@@ -2,11 +2,13 @@
 import shared_state
 import ./names { Name }
 import ./outboxes { Session }
+import ./pace
 import ./protocol { Command }
 import ./speech
 import ./stage { Live }
 
 pub fn run(name: Name, session: Session, command: Command) {
+  if command is not :quit { pace.allow_command(name) }
   match command {
     :look => reply(session, look(name))
     :go(room) => {

@@ -5,6 +5,7 @@ import server/credentials
 import server/listener
 import server/rules
 import ./names { Name }
+import ./pace
 import ./protocol
 import ./refusal { Refusal }
 import ./stage
@@ -19,11 +20,13 @@ pub fn sign_in(edit connection: listener.Connection) -> Name? {
     {
       match protocol.parse_lobby_command(line) else continue {
         :create(name, native, password) => {
+          pace.allow_new_character(connection.address(), connection.source())
           create(name, native, password)
           return name
         }
         :login(name, password) => {
           check_password(connection, name, password)
+          pace.allow_command(name)  // Others see each login, as they see a command.
           return name
         }
         :help => connection.send("{protocol.lobby_help}{stage.world().tongues_line()}OK\n")

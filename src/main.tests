@@ -309,11 +309,17 @@ test "when several players talk at once, each hears every remark once and in its
 
 test "a player who stops reading is dropped, and holds up nobody" {
   with_server(() => {
-    gather([("ann", ""), ("bo", ""), ("sleeper", "")])
+    gather([("bo", ""), ("sleeper", "")])
     text = "a".repeat(500)
-    for _ in 0..70 {
-      expect send("ann", "say {text}\n".repeat(10)) == "OK You say: {text}\n".repeat(10)
-      expect receive("bo") == "HEAR Ann says: {text}\n".repeat(10)
+
+    // One speaker would be kept to a pace, so each of many has a turn.
+    for letter in "abcdefghijklmnopqrstuvwxyz".chars {
+      name = "X{letter}"
+      join(name)
+      expect send(name, "say {text}\n".repeat(27) + "quit")
+        == "OK You say: {text}\n".repeat(27) + "BYE Farewell.\n"
+      remarks = "HEAR {name} says: {text}\n".repeat(27)
+      expect receive("bo") == "EVENT {name} appears.\n{remarks}EVENT {name} fades away.\n"
     }
 
     expect receive("sleeper").ends_with("{text}\nBYE You fell too far behind.\n")
@@ -500,5 +506,28 @@ test "whatever fails, a word that a player has understood is kept" {
 
     // The two earlier hearings were kept too.
     expect hear_gold().starts_with(gold_plain)
+  })
+}
+
+// ## Pace
+
+test "a flood of commands is refused, and nobody else is slowed or flooded" {
+  with_server(() => {
+    gather([("ann", ""), ("bo", "")])
+    replies = send("ann", "say hi\n".repeat(100))
+    expect replies == "OK You say: hi\n".repeat(30) + Refusal.too_fast.line().repeat(70)
+    expect send("bo", "say hush") == "HEAR Ann says: hi\n".repeat(30) + "OK You say: hush\n"
+    wait(1s)
+    expect send("ann", "say sorry").ends_with("OK You say: sorry\n")
+  })
+}
+
+test "babbling in an invented tongue is limited by the word" {
+  with_server(() => {
+    join_as_elf("ann")
+    babble = "say " + "a ".repeat(250)
+    for _ in 0..4 { expect send("ann", babble).starts_with("OK ") }
+    expect send("ann", babble) == Refusal.too_fast.line()
+    expect send("ann", "speak common\n{babble}").count("OK ") == 2
   })
 }

@@ -18,6 +18,7 @@ pub table Refusal | advice: Str {
   no_words        | "A remark needs at least one word."
   no_tongue       | "There's no such tongue. Try: help"
   unlearned       | "You don't know all of those words in the tongue that you're speaking."
+  too_fast        | "You're going too fast. Wait a while."
 }
 
 pub fn Refusal.line(self) -> Text { "ERR {@name} {@advice}\n" }

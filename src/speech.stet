@@ -4,6 +4,7 @@ import shared_state
 import server/rules
 import ./hearing
 import ./names { Name }
+import ./pace
 import ./refusal { Refusal }
 import ./sound { clear_strength, Strength, Volume }
 import ./stage { Listener, Live }
@@ -48,6 +49,7 @@ fn compose(speaker: Name, volume: Volume, text: Str) -> Remark {
   tongue = shared_state.read(Live, stage => stage.tongue_of(speaker))
   state = database.state()
   if not spoken.all(word => state.knows(speaker, tongue, word.key)) { fail Refusal.unlearned }
+  if tongue != tongues.common { pace.allow_foreign_words(speaker, spoken.size) }
   Remark { speaker, volume, tongue: stage.world().tongues.get(tongue), words: spoken }
 }
 
