@@ -4,8 +4,12 @@ import ./names { Name }
 import ./outboxes { Session }
 import ./pace
 import ./protocol { Command }
+import ./refusal { Refusal }
 import ./speech
 import ./stage { Live }
+import ./state { database }
+
+const words_per_page = 100
 
 pub fn run(name: Name, session: Session, command: Command) {
   if command is not :quit { pace.allow_command(name) }
@@ -24,6 +28,7 @@ pub fn run(name: Name, session: Session, command: Command) {
       shared_state.change(Live, (stage, _) => stage.set_tongue(name, tongue))
       reply(session, "OK You're speaking {tongue}.\n")
     }
+    :words(tongue, after) => reply(session, list_words(name, tongue, after))
     :remark(volume, text) => reply(session, speech.speak(name, volume, text))
     :help => reply(session, "{protocol.help}{stage.world().tongues_line()}OK\n")
     :quit => shared_state.change(
@@ -38,3 +43,17 @@ pub fn reply(session: Session, text: Str) {
 }
 
 fn look(name: Name) -> Text { shared_state.read(Live, stage => "{stage.look(name)}OK\n") }
+
+fn list_words(name: Name, tongue_name: Str, after: Str) -> Text {
+  world = stage.world()
+  state = database.state()
+  if not world.has_tongue(tongue_name) { fail Refusal.no_tongue }
+  if state.is_fluent(name, tongue_name) { return "OK You know every word of {tongue_name}.\n" }
+
+  tongue = world.tongues.get(tongue_name) else panic("everyone is fluent in the common tongue")
+  keys = state.learned_words(name, tongue_name, after, words_per_page + 1)
+  page = keys.first_items(words_per_page)
+  lines = page.map(key => "WORD {tongue.gloss(key)}\n").join("")
+  if keys.size == page.size { return "{lines}OK\n" }
+  "{lines}OK For more, try: words {tongue_name} {page[page.size - 1]}\n"
+}

@@ -41,7 +41,7 @@ pub fn perceive(
 
 spec fn is_foreign(state: State, listener: Name, word: Word, tongue: Tongue?) -> Bool {
   tongue is some(spoken)
-    and not state.is_fluent(listener, spoken.name)
+    and not state.was_born_to(listener, spoken.name)
     and not state.has_learned((listener, spoken.name, word.key))
 }
 

@@ -509,6 +509,26 @@ test "whatever fails, a word that a player has understood is kept" {
   })
 }
 
+test "a player can list the words that they've learned, but not those that they haven't yet" {
+  with_server(() => {
+    meet_elf()
+    numbers = List.filled_by(101, i => "{100 + i}").join(" ")
+    _ = send("ann", "say {numbers}\n".repeat(2) + "say gold {numbers}")
+    _ = receive("bo")
+
+    first_page = send("bo", "words elvish")
+    expect first_page.count("WORD In elvish, ") == 100
+    expect first_page.ends_with(" means 199.\nOK For more, try: words elvish 199\n")
+    last_page = send("bo", "words elvish 199")
+    expect last_page.count("WORD ") == 1 and last_page.ends_with(" means 200.\nOK\n")
+
+    expect send("bo", "words goblin") == "OK\n"
+    expect send("bo", "words orcish") == Refusal.no_tongue.line()
+    expect send("bo", "words common") == "OK You know every word of common.\n"
+    expect send("ann", "words elvish") == "OK You know every word of elvish.\n"
+  })
+}
+
 // ## Pace
 
 test "a flood of commands is refused, and nobody else is slowed or flooded" {

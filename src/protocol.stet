@@ -45,6 +45,7 @@ pub type Command =
   | open(room: Text)
   | close(room: Text)
   | speak(tongue: Text)
+  | words(tongue: Text, after: Text)
   | remark(volume: Volume, text: Text)
   | help
   | quit
@@ -55,6 +56,7 @@ pub const help = """
   HELP open ROOM, close ROOM: open or close the door to that room
   HELP whisper TEXT, say TEXT, shout TEXT: be heard, and maybe overheard
   HELP speak TONGUE: use that tongue from now on
+  HELP words TONGUE [AFTER]: list the words that you've learned, or those after that one
   HELP quit: leave
 
   """
@@ -69,6 +71,10 @@ pub fn parse_command(line: [u8]) -> Command? {
     "open" => :open(only_word(rest))
     "close" => :close(only_word(rest))
     "speak" => :speak(only_word(rest))
+    "words" => {
+      (tongue, after) = first_word(rest)
+      :words(only_word(tongue), after)
+    }
     "help" => :help
     "quit" => :quit
     other => :remark(Volume.from_name(other) else fail Refusal.unknown, rest)

@@ -60,12 +60,14 @@ pub fn State.pin_tongue(edit self, tongue: Tongue) {
 
 // ## Learning
 
-pub fn State.knows(self, name: Name, tongue: Str, key: Str) -> Bool {
-  claim result == (@is_fluent(name, tongue) or @has_learned((name, tongue, key)))
+pub fn State.is_fluent(self, name: Name, tongue: Str) -> Bool {
+  tongue == tongues.common or @characters.get(name)?.native == tongue
+}
 
-  tongue == tongues.common
-    or @vocabulary.get((name, tongue, key)) is some(:learned)
-    or @characters.get(name)?.native == tongue
+pub fn State.knows(self, name: Name, tongue: Str, key: Str) -> Bool {
+  claim result == (@was_born_to(name, tongue) or @has_learned((name, tongue, key)))
+
+  @is_fluent(name, tongue) or @vocabulary.get((name, tongue, key)) is some(:learned)
 }
 
 // Counts one more hearing of a word. Returns true if that's the one that teaches it.
@@ -85,9 +87,20 @@ pub fn State.count_hearing(edit self, name: Name, tongue: Str, key: Str, needed:
   times >= needed
 }
 
+// Returns the keys of the first words after `after` that a character has learned, in order.
+pub fn State.learned_words(self, name: Name, tongue: Str, after: Str, limit: Size) -> List<Text> {
+  var keys = List<Text>()
+  for row in @vocabulary.all().under((name, tongue)).after((name, tongue, after)) {
+    if keys.size == limit { break }
+    if row.value() is :learned { keys.push(row.key().2) }
+  }
+
+  keys
+}
+
 // ## Terms for claims
 
-pub spec fn State.is_fluent(self, name: Name, tongue: Str) -> Bool {
+pub spec fn State.was_born_to(self, name: Name, tongue: Str) -> Bool {
   tongue == "common" or (@characters.row(name) is some(character) and character.native == tongue)
 }
 
@@ -104,7 +117,7 @@ pub spec fn State.remembers(self, before: State) -> Bool {
 // Whether exactly one hearing of the word has been counted since `before`. One that the character
 // knew already is left alone.
 pub spec fn State.has_counted(self, before: State, word: WordOf, needed: Int) -> Bool {
-  if before.is_fluent(word.0, word.1) or before.has_learned(word) {
+  if before.was_born_to(word.0, word.1) or before.has_learned(word) {
     return @vocabulary.row(word) == before.vocabulary.row(word)
   }
 
