@@ -313,8 +313,8 @@ test "a player who stops reading is dropped, and holds up nobody" {
     text = "a".repeat(500)
 
     // One speaker would be kept to a pace, so each of many has a turn.
-    for letter in "abcdefghijklmnopqrstuvwxyz".chars {
-      name = "X{letter}"
+    for turn in 0..90 {
+      name = "{Char(u8('A' + turn / 10))}{Char(u8('a' + turn % 10))}x"
       join(name)
       expect send(name, "say {text}\n".repeat(27) + "quit")
         == "OK You say: {text}\n".repeat(27) + "BYE Farewell.\n"

@@ -3,8 +3,9 @@
 import shared_state { Queue, Table, Tx, Visitor }
 import tasks
 
-// A client that falls further behind than this is disconnected.
-const max_backlog = 256 << 10
+// A client that falls further behind than this is disconnected. Every other player may make a
+// remark before its task gets a turn, so this has to hold that many.
+const max_backlog = 1 << 20
 
 const output_added = tasks.Notify.new()
 
@@ -74,11 +75,11 @@ test "a client that falls far behind is sent all that came before, and then a fa
   var outboxes = Outboxes.new(), tx = Tx.for_test()
   (slow, quick) = (outboxes.open(), outboxes.open())
   line = "a".repeat(1_023) + "\n"
-  for _ in 0..300 {
+  for _ in 0..1_100 {
     for session in [slow, quick] { outboxes.send(edit tx, session, line) }
     expect outboxes.take_output(quick) == Output { text: line, is_last: false }
   }
 
   expect outboxes.take_output(slow)
-    == Output { text: line.repeat(257) + "BYE You fell too far behind.\n", is_last: true }
+    == Output { text: line.repeat(1_025) + "BYE You fell too far behind.\n", is_last: true }
 }

@@ -1,0 +1,76 @@
+"""What the scripts here share: a map, the built server, and a client for it."""
+import asyncio
+import itertools
+import json
+import os
+import resource
+import string
+import subprocess
+
+PORT = int(os.environ["PORT"])
+PASSWORD = "open sesame 42"
+
+
+def write_map(side):
+    """Writes a square grid of rooms, in which two hearings teach a word."""
+    cells = list(itertools.product(range(side), repeat=2))
+    rooms = [{"id": f"{x}-{y}", "name": "Cell", "description": "Bare."} for x, y in cells]
+    passages = [
+        {"between": [f"{x}-{y}", f"{x + dx}-{y + dy}"], "door": {}}
+        for x, y in cells
+        for dx, dy in [(1, 0), (0, 1)]
+        if x + dx < side and y + dy < side
+    ]
+    elvish = {"name": "elvish", "onsets": list("lsnm"), "vowels": list("aeio"), "endings": ["n"]}
+    world = {"start": "0-0", "rooms": rooms, "passages": passages, "tongues": [elvish]}
+    with open("map.json", "w") as file:
+        json.dump({**world, "hearings_to_learn": 2}, file)
+
+
+def start_server(**environment):
+    _, most_files = resource.getrlimit(resource.RLIMIT_NOFILE)
+    resource.setrlimit(resource.RLIMIT_NOFILE, (min(most_files, 8192), most_files))
+    command = [os.environ["PROGRAM"], "--listen", f"127.0.0.1:{PORT}", "--map", "map.json"]
+    server = subprocess.Popen(command, stdout=subprocess.PIPE, env={**os.environ, **environment})
+    assert server.stdout.readline().startswith(b"listening on")
+    return server
+
+
+class Player:
+    async def connect(self):
+        self.heard = []
+        self.reader, self.writer = await asyncio.open_connection("127.0.0.1", PORT)
+        return await self.reader.readline()
+
+    async def command(self, line):
+        """Sends a command, and keeps what's heard, learned and warned of before its OK."""
+        self.writer.write(f"{line}\n".encode())
+        while not (reply := await self.reader.readline()).startswith(b"OK"):
+            assert reply and not reply.startswith((b"ERR", b"BYE")), reply
+            if reply.startswith((b"HEAR", b"LEARN", b"WARN")):
+                self.heard.append(reply.decode().rstrip("\n"))
+
+    async def take_heard(self):
+        await self.command("words common")
+        heard, self.heard = self.heard, []
+        return heard
+
+
+async def sign_in(line):
+    player = Player()
+    assert (await player.connect()).startswith(b"HELLO")
+    await player.command(line)
+    return player
+
+
+def make_names(count):
+    endings = itertools.product(string.ascii_lowercase, repeat=3)
+    return ["P" + "".join(ending) for ending in itertools.islice(endings, count)]
+
+
+async def create_players(names, native):
+    players = []
+    for at in range(0, len(names), 8):
+        lines = [f"create {name} {native} {PASSWORD}" for name in names[at : at + 8]]
+        players += await asyncio.gather(*map(sign_in, lines))
+    return players
