@@ -1,6 +1,7 @@
 // The start of a connection, until its client has created a character or logged in as one.
 import error
 import server/account
+import server/config
 import server/credentials
 import server/listener
 import server/rules
@@ -46,6 +47,7 @@ pub fn sign_in(edit connection: listener.Connection) -> Name? {
 
 fn create(name: Name, native: Str, password: Str) {
   if not stage.world().has_tongue(native) { fail Refusal.no_tongue }
+  if not config.has_memory_for_growth() { fail Refusal.full }
   password_hash = account.check_and_hash(password, account.PasswordRules {}) catch e {
     fail if e.status == 400 { Refusal.weak_password } else { Refusal.try_later }
   }

@@ -1,6 +1,7 @@
 // Carries a remark from its speaker to everyone in earshot.
 import random
 import shared_state
+import server/config
 import server/rules
 import ./hearing
 import ./names { Name }
@@ -12,6 +13,9 @@ import ./state { database, State }
 import ./tongues { Tongue }
 import ./words { Word }
 import ./world { Hearings }
+
+// A generous estimate of the bytes that it takes to save one listener's hearing of one word.
+const memory_per_hearing = 500
 
 pub const unsaved_warning: Text =
   "WARN The server can't save, so that may have taught you nothing.\n"
@@ -60,14 +64,23 @@ fn teach(remark: Remark, audience: Map<Name, Listener>) -> Map<Name, Text> {
   learners = learners_among(audience, remark.words, tongue)
   if learners.is_empty() { return Map() }
 
+  // Learning stops before memory is so short that the stage couldn't deliver a remark.
+  if not config.has_memory_for_growth(learners.size * remark.words.size * memory_per_hearing) {
+    return warnings_for(learners)
+  }
+
   needed = stage.world().hearings_to_learn
   database.change(
     rules.no_caller(),
     (state, _) => give_lessons(edit state, learners, remark.words, tongue, needed),
   ) catch e {
     Log.line("can't save what listeners learned: {e}")
-    Map.of(learners, ((name, _)) => (name, unsaved_warning))
+    warnings_for(learners)
   }
+}
+
+fn warnings_for(learners: [(Name, Strength)]) -> Map<Name, Text> {
+  Map.of(learners, ((name, _)) => (name, unsaved_warning))
 }
 
 fn give_lessons(
