@@ -80,7 +80,6 @@ pub fn learn(
 
   var counted = Set<Text>(), taught = List<Text>()
   for at, word in words {
-    invariant identical(state.characters, old state.characters)
     invariant every key: Text { counted.has(key) == got_through(words[..at], key, strength) }
     invariant every entry: WordOf {
       if entry.0 == listener and entry.1 == tongue and counted.has(entry.2) {

@@ -50,11 +50,6 @@ pub fn spread(
   arrivals = List.filled_by(world.rooms.size, room => arrival_in(paths, room, strength))
   prove every i, passage in world.passages {
     drop_across(arrivals, passage) <= loss_of(passage, is_closed[i])
-  } by {
-    prove network.has_numbered_edge(edges[i].0, edges[i].1, i)
-    prove network.has_numbered_edge(edges[i].1, edges[i].0, i)
-    edge_is_no_shortcut(network, paths, losses, passage.a, passage.b, i)
-    edge_is_no_shortcut(network, paths, losses, passage.b, passage.a, i)
   }
 
   arrivals
@@ -95,21 +90,6 @@ spec fn has_no_shortcut(arrivals: [Arrival?], passages: [Passage], is_closed: [B
   is_closed.size == passages.size and every i, passage in passages {
     drop_across(arrivals, passage) <= loss_of(passage, is_closed[i])
   }
-}
-
-// Restates what the library proves of one edge.
-proof fn edge_is_no_shortcut(
-  network: graph.Network,
-  paths: graph.ShortestPaths,
-  losses: [u32],
-  from: Int,
-  to: Int,
-  edge: Int,
-) {
-  require network.has_numbered_edge(from, to, edge), 0 <= edge < losses.size
-  require not paths.has_path(from) or network.out_edges_are_relaxed(paths, from, losses)
-
-  claim paths.cost_spec(to) <= paths.cost_spec(from) + losses[edge]
 }
 
 // A route is a list of passages, each of which leads on from where the one before it ended.

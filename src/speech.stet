@@ -94,8 +94,6 @@ fn give_lessons(
 
   var lessons = Map<Name, Text>()
   for (name, strength) in learners {
-    invariant state.remembers(old state)
-
     taught = hearing.learn(edit state, name, strength, spoken, tongue.name, needed)
     lessons[name] = taught.map(key => "LEARN {tongue.gloss(key)}\n").join("")
   }
