@@ -42,12 +42,23 @@ pub fn spread(
     }
   }
 
+  // It's said to come from such a neighbor, and from nowhere in the room where it began.
+  claim every room, found in result {
+    if found is some(arrival) {
+      if arrival.from is some(from) {
+        room != source and is_last_step(result, world.passages, is_closed, from, room)
+      } else {
+        room == source
+      }
+    }
+  }
+
   edges: List<(Int, Int)> = world.passages.map(passage => (Int(passage.a), Int(passage.b)))
   network = graph.Network.undirected(world.rooms.size, edges)
     else panic("a world's passages join its own rooms")
   losses = List.filled_by(edges.size, i => loss_through(world.passages[i], is_closed[i]))
   paths = network.shortest_paths([source], losses)
-  arrivals = List.filled_by(world.rooms.size, room => arrival_in(paths, room, strength))
+  arrivals = List.filled_by(world.rooms.size, room => arrival_in(paths, room, source, strength))
   prove every i, passage in world.passages {
     drop_across(arrivals, passage) <= loss_of(passage, is_closed[i])
   }
@@ -61,7 +72,13 @@ fn loss_through(passage: Passage, is_closed: Bool) -> u32 {
   u32(passage.loss + if is_closed { passage.door?.loss else 0 } else { 0 })
 }
 
-fn arrival_in(paths: graph.ShortestPaths, room: RoomIndex, strength: Strength) -> Arrival? {
+fn arrival_in(
+  paths: graph.ShortestPaths,
+  room: RoomIndex,
+  source: RoomIndex,
+  strength: Strength,
+) -> Arrival? {
+  if room == source { return Arrival { strength, from: none } }
   loss = try paths.cost(room)
   if loss >= strength { return none }
   Arrival { strength: strength - loss, from: paths.last_step(room).map(step => RoomIndex(step.0)) }
@@ -89,6 +106,20 @@ spec fn drop_across(arrivals: [Arrival?], passage: Passage) -> Int {
 spec fn has_no_shortcut(arrivals: [Arrival?], passages: [Passage], is_closed: [Bool]) -> Bool {
   is_closed.size == passages.size and every i, passage in passages {
     drop_across(arrivals, passage) <= loss_of(passage, is_closed[i])
+  }
+}
+
+// Whether a passage joins the two rooms, and the sound in `to` is just what's left after it.
+spec fn is_last_step(
+  arrivals: [Arrival?],
+  passages: [Passage],
+  is_closed: [Bool],
+  from: Int,
+  to: Int,
+) -> Bool {
+  is_closed.size == passages.size and any i, passage in passages {
+    ((passage.a == from and passage.b == to) or (passage.b == from and passage.a == to))
+      and strength_in(arrivals, to) == strength_in(arrivals, from) - loss_of(passage, is_closed[i])
   }
 }
 
