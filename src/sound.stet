@@ -33,6 +33,15 @@ pub fn spread(
   // No passage, in either direction, is a better way into a room than the one that was found.
   claim has_no_shortcut(result, world.passages, is_closed)
 
+  // So no route at all would carry it better.
+  claim every route: List<Int> {
+    if follow(world.passages, is_closed, source, route) is some((room, loss)) {
+      strength_in(result, room) >= strength - loss
+    }
+  } by {
+    no_route_is_better(result, world.passages, is_closed, source, route)
+  }
+
   // A sound gets into any other room only from a neighbor, and pays that passage's whole loss.
   claim every room in 0..result.size {
     room == source or result[room] is none or any i, passage in world.passages {
@@ -94,7 +103,7 @@ spec fn other_end(passage: Passage, room: Int) -> Int {
   if room == passage.a { passage.b } else { passage.a }
 }
 
-spec fn strength_in(arrivals: [Arrival?], room: Int) -> Int {
+pub spec fn strength_in(arrivals: [Arrival?], room: Int) -> Int {
   if 0 <= room < arrivals.size and arrivals[room] is some(arrival) { arrival.strength } else { 0 }
 }
 
@@ -125,7 +134,12 @@ spec fn is_last_step(
 
 // A route is a list of passages, each of which leads on from where the one before it ended.
 // Returns the room where it ends and its total loss, or none if it's not a route.
-spec fn follow(passages: [Passage], is_closed: [Bool], source: Int, route: [Int]) -> (Int, Int)? {
+pub spec fn follow(
+  passages: [Passage],
+  is_closed: [Bool],
+  source: Int,
+  route: [Int],
+) -> (Int, Int)? {
   last = route.last() else return (source, 0)
   (room, loss) = try follow(passages, is_closed, source, route[..route.size - 1])
   if not (0 <= last < passages.size and last < is_closed.size) { return none }
@@ -133,8 +147,7 @@ spec fn follow(passages: [Passage], is_closed: [Bool], source: Int, route: [Int]
   (other_end(passages[last], room), loss + loss_of(passages[last], is_closed[last]))
 }
 
-// With what `spread` claims, this shows that no route at all would carry a sound better.
-pub proof fn no_route_is_better(
+proof fn no_route_is_better(
   arrivals: [Arrival?],
   passages: [Passage],
   is_closed: [Bool],

@@ -3,7 +3,7 @@ import shared_state { SharedState, Table, Tx, Visitor }
 import ./names { Id, Name }
 import ./outboxes { Outboxes, Session }
 import ./refusal { Refusal }
-import ./sound { Strength, Volume }
+import ./sound { Arrival, Strength, Volume }
 import ./tongues
 import ./world { Exit, RoomIndex, World }
 
@@ -130,14 +130,70 @@ pub data Listener { strength: Strength, from: Id? }
 
 // Returns the other players that a remark would reach now.
 pub fn Stage.audience(self, speaker: Name, volume: Volume) -> Map<Name, Listener> {
-  arrivals = sound.spread(@world, @is_closed, @players.at(speaker).room, volume.strength)
+  spec source = @players.at(speaker).room
+  spec arrivals = sound.spread(@world, @is_closed, source, volume.strength)
+
+  // It has just the other players whose rooms the sound reaches, each as it arrives in their own.
+  claim every name: Name {
+    if name != speaker and @arrival_for(name, arrivals) is some(arrival) {
+      result.get(name) is some(listener) and listener.matches(arrival, @world)
+    } else {
+      not result.has(name)
+    }
+  }
+
+  // Whatever route leads to another player, they hear at least as well as it allows.
+  claim every name: Name {
+    every route: List<Int> {
+      if name != speaker
+          and @players.get(name) is some(player)
+          and sound.follow(@world.passages, @is_closed, source, route) is some((room, loss))
+          and room == player.room {
+        (result.get(name)?.strength else 0) >= volume.strength - loss
+      }
+    }
+  }
+
+  @listeners(speaker, sound.spread(@world, @is_closed, @players.at(speaker).room, volume.strength))
+}
+
+fn Stage.listeners(self, speaker: Name, arrivals: [Arrival?]) -> Map<Name, Listener> {
+  claim every name, listener in result {
+    name != speaker
+      and @arrival_for(name, arrivals) is some(arrival)
+      and listener.matches(arrival, @world)
+  }
+
+  claim every name: Name {
+    if name != speaker and @arrival_for(name, arrivals) is not none { result.has(name) }
+  }
+
   var audience = Map<Name, Listener>()
   @players.each((name, player) => {
     if name != speaker and arrivals[player.room] is some(arrival) {
-      from = arrival.from.map(room => @world.rooms[room].id)
-      audience[name] = Listener { strength: arrival.strength, from }
+      audience[name] = listener_of(arrival, @world)
     }
   })
 
   audience
+}
+
+fn listener_of(arrival: Arrival, map: World) -> Listener {
+  claim result.matches(arrival, map)
+
+  Listener { strength: arrival.strength, from: arrival.from.map(room => map.rooms[room].id) }
+}
+
+// ## Terms for claims
+
+spec fn Stage.arrival_for(self, name: Name, arrivals: [Arrival?]) -> Arrival? {
+  player = try @players.get(name)
+  try arrivals.get(player.room)
+}
+
+spec fn Listener.matches(self, arrival: Arrival, map: World) -> Bool {
+  @strength == arrival.strength and match arrival.from {
+    some(room) => room < map.rooms.size and @from == map.rooms[room].id
+    none => @from is none
+  }
 }
