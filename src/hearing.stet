@@ -78,6 +78,18 @@ pub fn learn(
     }
   }
 
+  claim identical(state.characters, old state.characters)
+
+  // It returns each word that has just been learned, once, and no other.
+  claim every key: Text {
+    result.has(key) == state.has_just_learned(old state, (listener, tongue, key))
+  }
+
+  claim result.all_distinct(key => key)
+
+  // So it never gives away a word that was too faint.
+  claim every key in result { got_through(words, key, strength) }
+
   var counted = Set<Text>(), taught = List<Text>()
   for at, word in words {
     invariant every key: Text { counted.has(key) == got_through(words[..at], key, strength) }
@@ -89,6 +101,13 @@ pub fn learn(
       }
     }
 
+    invariant identical(state.characters, old state.characters)
+    invariant every key: Text {
+      taught.has(key) == state.has_just_learned(old state, (listener, tongue, key))
+    }
+
+    invariant taught.all_distinct(key => key)
+
     if not word.is_heard_at(strength) or not counted.add(word.key) { continue }
     if state.count_hearing(listener, tongue, word.key, needed) { taught.push(word.key) }
   }
@@ -96,6 +115,6 @@ pub fn learn(
   taught
 }
 
-spec fn got_through(words: [Word], key: Str, strength: Int) -> Bool {
+pub spec fn got_through(words: [Word], key: Str, strength: Int) -> Bool {
   any word in words { word.key == key and word.threshold <= strength }
 }

@@ -75,6 +75,7 @@ pub fn State.count_hearing(edit self, name: Name, tongue: Str, key: Str, needed:
   claim @vocabulary.differs_only_at(old @vocabulary, (name, tongue, key))
   claim identical(@characters, old @characters)
   claim @has_counted(old self, (name, tongue, key), needed)
+  claim result == @has_just_learned(old self, (name, tongue, key))
 
   if @knows(name, tongue, key) { return false }
   times = if @vocabulary.get((name, tongue, key)) is some(:heard(earlier)) {
@@ -89,6 +90,9 @@ pub fn State.count_hearing(edit self, name: Name, tongue: Str, key: Str, needed:
 
 // Returns the keys of the first words after `after` that a character has learned, in order.
 pub fn State.learned_words(self, name: Name, tongue: Str, after: Str, limit: Size) -> List<Text> {
+  // A word that has only been heard isn't given away.
+  claim every key in result { @has_learned((name, tongue, key)) }
+
   var keys = List<Text>()
   for row in @vocabulary.all().under((name, tongue)).after((name, tongue, after)) {
     if keys.size == limit { break }
@@ -106,6 +110,10 @@ pub spec fn State.was_born_to(self, name: Name, tongue: Str) -> Bool {
 
 pub spec fn State.has_learned(self, word: WordOf) -> Bool {
   @vocabulary.row(word) is some(:learned)
+}
+
+pub spec fn State.has_just_learned(self, before: State, word: WordOf) -> Bool {
+  @has_learned(word) and not before.has_learned(word)
 }
 
 pub spec fn State.remembers(self, before: State) -> Bool {
