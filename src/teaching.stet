@@ -1,0 +1,189 @@
+// Saves what a remark teaches its audience.
+import server/config
+import server/rules
+import server/saved_state
+import ./hearing
+import ./names { Name }
+import ./sound { Strength }
+import ./stage { Listener }
+import ./state { database, State, WordOf }
+import ./tongues { Tongue }
+import ./words { Word }
+import ./world { Hearings }
+
+// A generous estimate of the bytes that it takes to save one listener's hearing of one word.
+const memory_per_hearing = 500
+
+// What a remark did for a listener who didn't know all of the words that reached them.
+pub type Lesson = learned(keys: List<Text>) | unsaved
+
+// If the lessons can't be saved, the remark is still heard, so that a full disk doesn't end every
+// conversation.
+pub fn teach(
+  audience: Map<Name, Listener>,
+  spoken: [Word],
+  tongue: Tongue,
+  needed: Hearings,
+) -> Map<Name, Lesson> {
+  // It's this remark that's taught, in one change, to the learners in this audience.
+  claim saved_state.Database.change.calls.size <= 1
+  claim before learners_among(state, among, heard, in_tongue) {
+    identical(among, audience)
+      and heard == spoken
+      and in_tongue == tongue
+      and any saved_state.Database<State>.state returned saved { identical(saved.value, state) }
+  }
+
+  claim before give_lessons(_, learners, heard, in_tongue, hearings) {
+    heard == spoken
+      and in_tongue == tongue
+      and hearings == needed
+      and any learners_among returned found { identical(found, learners) }
+  }
+
+  // Every learner gets a lesson or a warning, and nobody else does.
+  claim any learners_among returned learners {
+    every name: Name { result.has(name) == learners.has(name) }
+  }
+
+  // Nobody is told of a lesson unless it was given and saved.
+  claim if any _, lesson in result { lesson is :learned(_) } {
+    saved_state.Database.change returned _
+      and any give_lessons returned given { identical(given, result) }
+  }
+
+  // Nobody is warned instead unless memory is short or the save failed.
+  claim if any _, lesson in result { lesson is :unsaved } {
+    config.has_memory_for_growth returned false or saved_state.Database.change failed _
+  }
+
+  learners = learners_among(database.state(), audience, spoken, tongue)
+  if learners.is_empty() { return Map() }
+
+  // Learning stops before memory is so short that the stage couldn't deliver a remark.
+  if not config.has_memory_for_growth(learners.size * spoken.size * memory_per_hearing) {
+    return warnings_for(learners)
+  }
+
+  database.change(
+    rules.no_caller(),
+    (state, _) => give_lessons(edit state, learners, spoken, tongue, needed),
+  ) catch e {
+    Log.line("can't save what listeners learned: {e}")
+    warnings_for(learners)
+  }
+}
+
+// Returns the strength at which each learner hears the remark.
+fn learners_among(
+  state: State,
+  audience: Map<Name, Listener>,
+  spoken: [Word],
+  tongue: Tongue,
+) -> Map<Name, Strength> {
+  // The learners are just the listeners who hear a word that they don't know.
+  claim every name: Name {
+    if audience.get(name) is some(listener)
+        and hears_new_word(state, name, listener.strength, spoken, tongue) {
+      result.get(name) == listener.strength
+    } else {
+      not result.has(name)
+    }
+  }
+
+  var learners = Map<Name, Strength>()
+  for name, listener in audience {
+    has_new_word = spoken.any(
+      word => word.is_heard_at(listener.strength) and not state.knows(name, tongue.name, word.key)
+    )
+    if has_new_word { learners[name] = listener.strength }
+  }
+
+  learners
+}
+
+fn give_lessons(
+  edit state: State,
+  learners: Map<Name, Strength>,
+  spoken: [Word],
+  tongue: Tongue,
+  needed: Hearings,
+) -> Map<Name, Lesson> {
+  claim state.remembers(old state)
+
+  // Each word counts once for each learner that it reached at their own strength, and no other
+  // word changes for anyone.
+  claim every entry: WordOf {
+    if entry.1 == tongue.name
+        and learners.get(entry.0) is some(strength)
+        and hearing.got_through(spoken, entry.2, strength) {
+      state.has_counted(old state, entry, needed)
+    } else {
+      state.vocabulary.row(entry) == old state.vocabulary.row(entry)
+    }
+  }
+
+  // Each learner's lesson lists just the words that they've now learned.
+  claim every name: Name { result.has(name) == learners.has(name) }
+  claim every name, lesson in result { lists_new_words(lesson, old state, state, name, tongue) }
+
+  var lessons = Map<Name, Lesson>()
+  for name, strength in learners {
+    invariant identical(state.characters, old state.characters)
+    invariant every other: Name {
+      lessons.has(other) == (learners.has(other) and not _rest.has(other))
+    }
+
+    invariant every entry: WordOf {
+      if entry.1 == tongue.name
+          and lessons.has(entry.0)
+          and learners.get(entry.0) is some(heard_at)
+          and hearing.got_through(spoken, entry.2, heard_at) {
+        state.has_counted(old state, entry, needed)
+      } else {
+        state.vocabulary.row(entry) == old state.vocabulary.row(entry)
+      }
+    }
+
+    invariant every other, lesson in lessons {
+      lists_new_words(lesson, old state, state, other, tongue)
+    }
+
+    lessons[name] = :learned(hearing.learn(edit state, name, strength, spoken, tongue.name, needed))
+  }
+
+  lessons
+}
+
+fn warnings_for(learners: Map<Name, Strength>) -> Map<Name, Lesson> {
+  claim every name: Name { result.has(name) == learners.has(name) }
+  claim every _, lesson in result { lesson is :unsaved }
+
+  Map.of(learners.keys(), name => (name, Lesson.unsaved))
+}
+
+// ## Terms for claims
+
+spec fn hears_new_word(
+  state: State,
+  name: Name,
+  strength: Int,
+  spoken: [Word],
+  tongue: Tongue,
+) -> Bool {
+  not state.was_born_to(name, tongue.name) and any word in spoken {
+    word.threshold <= strength and not state.has_learned((name, tongue.name, word.key))
+  }
+}
+
+spec fn lists_new_words(
+  lesson: Lesson,
+  before: State,
+  after: State,
+  name: Name,
+  tongue: Tongue,
+) -> Bool {
+  lesson is :learned(keys) and keys.all_distinct(key => key) and every key: Text {
+    keys.has(key) == after.has_just_learned(before, (name, tongue.name, key))
+  }
+}
