@@ -31,6 +31,9 @@ pub fn perceive(
     tongue is some(spoken) and spelling == spoken.disguise(word.key) and spelling != word.key
   }
 
+  // It comes with its own punctuation, and nothing else.
+  claim if result is :heard(before, _, after) { before == word.before and after == word.after }
+
   if not word.is_heard_at(strength) { return :missing }
   if tongue is some(foreign) and not state.knows(listener, foreign.name, word.key) {
     return :heard(word.before, foreign.disguise(word.key), word.after)
@@ -39,7 +42,7 @@ pub fn perceive(
   :heard(word.before, word.spelling, word.after)
 }
 
-spec fn is_foreign(state: State, listener: Name, word: Word, tongue: Tongue?) -> Bool {
+pub spec fn is_foreign(state: State, listener: Name, word: Word, tongue: Tongue?) -> Bool {
   tongue is some(spoken)
     and not state.was_born_to(listener, spoken.name)
     and not state.has_learned((listener, spoken.name, word.key))
@@ -47,8 +50,12 @@ spec fn is_foreign(state: State, listener: Name, word: Word, tongue: Tongue?) ->
 
 // Several missing words in a row leave one gap, so a listener can't even count them.
 pub fn transcribe(percepts: [Percept]) -> Text {
+  claim result == transcript(percepts).trim_end()
+
   var text = ""
   for at, percept in percepts {
+    invariant text == transcript(percepts[..at])
+
     match percept {
       :heard(before, spelling, after) => text.add(before + spelling + after)
       :missing => if at == 0 or percepts[at - 1] is not :missing { text.add("... ") }
@@ -56,6 +63,16 @@ pub fn transcribe(percepts: [Percept]) -> Text {
   }
 
   text.trim_end()
+}
+
+pub spec fn transcript(percepts: [Percept]) -> [u8] {
+  last = percepts.last() else return []
+  earlier = percepts[..percepts.size - 1]
+  match last {
+    :heard(before, spelling, after) => transcript(earlier) + before + spelling + after
+    :missing if earlier.last() is some(:missing) => transcript(earlier)
+    :missing => transcript(earlier) + "... "
+  }
 }
 
 // Counts one hearing of each word that reached the listener, however often the remark repeats it.

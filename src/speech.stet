@@ -16,7 +16,7 @@ pub const unsaved_warning: Text =
   "WARN The server can't save, so that may have taught you nothing.\n"
 
 // `tongue` is none for the common tongue.
-data Remark { speaker: Name, volume: Volume, tongue: Tongue?, words: List<Word> }
+pub data Remark { speaker: Name, volume: Volume, tongue: Tongue?, words: List<Word> }
 
 // Returns the reply for the speaker.
 pub fn speak(speaker: Name, volume: Volume, text: Str) -> Text {
@@ -61,11 +61,24 @@ fn Remark.in_tongue(self) -> Text {
 }
 
 fn Remark.copy_for(self, state: State, name: Name, listener: Listener) -> Text {
+  // After its heading, the line has each word as this listener perceives it, and nothing else.
+  claim result == {
+    perceived = @words.map(word => hearing.perceive(state, name, listener.strength, word, @tongue))
+    "HEAR {@heading(listener)}: ".bytes + hearing.transcript(perceived).trim_end() + "\n"
+  }
+
+  percepts = @words.map(word => hearing.perceive(state, name, listener.strength, word, @tongue))
+  "HEAR {@heading(listener)}: {hearing.transcribe(percepts)}\n"
+}
+
+fn Remark.heading(self, listener: Listener) -> Text {
+  claim if listener.strength >= clear_strength { result.starts_with("{@speaker} ") }
+  claim if listener.from is some(room) { result.ends_with(", from {room}") }
+
   // It takes a clear voice to tell whose it is.
   who = if listener.strength >= clear_strength { @speaker[..] } else { "Someone" }
   direction = if listener.from is some(room) { ", from {room}" } else { "" }
-  percepts = @words.map(word => hearing.perceive(state, name, listener.strength, word, @tongue))
-  "HEAR {who} {@volume.verb}{@in_tongue()}{direction}: {hearing.transcribe(percepts)}\n"
+  "{who} {@volume.verb}{@in_tongue()}{direction}"
 }
 
 fn Remark.lesson_lines(self, lesson: Lesson?) -> Text {
@@ -74,4 +87,36 @@ fn Remark.lesson_lines(self, lesson: Lesson?) -> Text {
     :learned(keys) => keys.map(key => "LEARN {tongue.gloss(key)}\n").join("")
     :unsaved => unsaved_warning
   }
+}
+
+// ## Proofs
+
+// A listener's copy would be just the same if the words that were too faint for them had been any
+// others, if each word that they don't know had been any other with that disguise, and if a
+// muffled speaker had been anyone else. So it tells them nothing more of those.
+pub proof fn copy_keeps_secrets(
+  remark: Remark,
+  other: Remark,
+  state: State,
+  name: Name,
+  listener: Listener,
+) {
+  require remark.volume == other.volume, remark.tongue == other.tongue
+  require remark.speaker == other.speaker or listener.strength < clear_strength
+  require remark.words.size == other.words.size
+  require every at, word in remark.words {
+    rival = other.words[at]
+    if word.threshold > listener.strength {
+      rival.threshold > listener.strength
+    } else if remark.tongue is some(tongue) and hearing.is_foreign(state, name, word, tongue) {
+      rival.threshold <= listener.strength
+        and hearing.is_foreign(state, name, rival, tongue)
+        and tongue.disguise(rival.key) == tongue.disguise(word.key)
+        and (rival.before, rival.after) == (word.before, word.after)
+    } else {
+      rival == word
+    }
+  }
+
+  claim remark.copy_for(state, name, listener) == other.copy_for(state, name, listener)
 }
