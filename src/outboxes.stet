@@ -41,6 +41,16 @@ pub fn Outboxes.has_output(self, session: Session) -> Bool {
 }
 
 pub fn Outboxes.send(edit self, edit tx: Tx, session: Session, text: Str) {
+  // No other session's outbox changes.
+  claim every other: Session {
+    other == session or identical(@rows.get(other), (old @rows).get(other))
+  }
+
+  // The text is queued, once, unless the client is too far behind.
+  claim if (old @rows).at(session).size <= max_backlog {
+    Outboxes.push.calls.size == 1 and Outboxes.push(session: session, text: text) called
+  }
+
   if @rows.at(session).size > max_backlog {
     @close(edit tx, session, "BYE You fell too far behind.\n")
   } else {

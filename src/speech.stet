@@ -1,12 +1,13 @@
 // Carries a remark from its speaker to everyone in earshot.
 import random
 import shared_state
+import server/saved_state
 import ./hearing
 import ./names { Name }
 import ./pace
 import ./refusal { Refusal }
 import ./sound { clear_strength, Volume }
-import ./stage { Listener, Live }
+import ./stage { Listener, Live, Stage }
 import ./state { database, State }
 import ./teaching { Lesson }
 import ./tongues { Tongue }
@@ -20,6 +21,30 @@ pub data Remark { speaker: Name, volume: Volume, tongue: Tongue?, words: List<Wo
 
 // Returns the reply for the speaker.
 pub fn speak(speaker: Name, volume: Volume, text: Str) -> Text {
+  // The audience is that of this speaker, at this volume.
+  claim before Stage.audience(_, who, how) { who == speaker and how == volume }
+  claim before compose(who, how, what) { who == speaker and how == volume and what == text }
+
+  // A remark in an invented tongue is taught once, to that audience.
+  claim teaching.teach.calls.size <= 1
+  claim before teaching.teach(audience, spoken, tongue, needed) {
+    any Stage.audience returned found { identical(found, audience) }
+      and any compose returned remark { remark.words == spoken and remark.tongue == tongue }
+      and any stage.world returned map { map.hearings_to_learn == needed }
+  }
+
+  // A remark that's accepted is then delivered once, to that audience, with those lessons.
+  claim if succeeds { deliver.calls.size == 1 }
+  claim before deliver(remark, audience, lessons) {
+    any compose returned composed { composed == remark }
+      and any Stage.audience returned found { identical(found, audience) }
+      and if remark.tongue is none {
+        lessons.is_empty()
+      } else {
+        any teaching.teach returned taught { identical(taught, lessons) }
+      }
+  }
+
   remark = compose(speaker, volume, text)
   audience = shared_state.read(Live, stage => stage.audience(speaker, volume))
   lessons = if remark.tongue is some(tongue) {
@@ -28,19 +53,7 @@ pub fn speak(speaker: Name, volume: Volume, text: Str) -> Text {
     Map<Name, Lesson>()
   }
 
-  // Other remarks may have taught words while that was being saved. Nothing waits from here on, so
-  // nobody is told that they've learned a word and then hears it disguised.
-  state = database.state()
-  shared_state.change(Live, (stage, tx) => {
-    for name, listener in audience {
-      stage.tell(
-        edit tx,
-        name,
-        remark.copy_for(state, name, listener) + remark.lesson_lines(lessons.get(name)),
-      )
-    }
-  })
-
+  deliver(remark, audience, lessons)
   "OK You {volume.name}{remark.in_tongue()}: {text}\n"
 }
 
@@ -54,6 +67,53 @@ fn compose(speaker: Name, volume: Volume, text: Str) -> Remark {
   if not spoken.all(word => state.knows(speaker, tongue, word.key)) { fail Refusal.unlearned }
   if tongue != tongues.common { pace.allow_foreign_words(speaker, spoken.size) }
   Remark { speaker, volume, tongue: stage.world().tongues.get(tongue), words: spoken }
+}
+
+fn deliver(remark: Remark, audience: Map<Name, Listener>, lessons: Map<Name, Lesson>) {
+  claim shared_state.change.calls.size == 1
+  claim before hand_out(_, _, state, spoken, listeners, taught) {
+    spoken == remark
+      and identical(listeners, audience)
+      and identical(taught, lessons)
+      and any saved_state.Database<State>.state returned saved { identical(saved.value, state) }
+  }
+
+  claim hand_out returned _
+
+  // Other remarks may have taught words while the lessons were being saved. Nothing waits from here
+  // on, so nobody is told that they've learned a word and then hears it disguised.
+  state = database.state()
+  shared_state.change(
+    Live,
+    (stage, tx) => hand_out(edit stage, edit tx, state, remark, audience, lessons),
+  )
+}
+
+fn hand_out(
+  edit live: Stage,
+  edit tx: shared_state.Tx,
+  state: State,
+  remark: Remark,
+  audience: Map<Name, Listener>,
+  lessons: Map<Name, Lesson>,
+) {
+  // Only a listener is told anything, and that's their own copy and their own lesson.
+  claim before Stage.tell(_, _, name, text) {
+    audience.get(name) is some(listener)
+      and text == remark.copy_for(state, name, listener) + remark.lesson_lines(lessons.get(name))
+  }
+
+  // Each of them is told once.
+  claim before Stage.tell(_, _, name, _) { not Stage.tell(name: name) called }
+  claim every name, _ in audience { Stage.tell(name: name) called }
+
+  for name, listener in audience {
+    live.tell(
+      edit tx,
+      name,
+      remark.copy_for(state, name, listener) + remark.lesson_lines(lessons.get(name)),
+    )
+  }
 }
 
 fn Remark.in_tongue(self) -> Text {

@@ -62,6 +62,14 @@ fn Stage.announce(edit self, edit tx: Tx, room: RoomIndex, event: Str) {
 
 // A player who has left is told nothing.
 pub fn Stage.tell(edit self, edit tx: Tx, name: Name, text: Str) {
+  // The text goes to that player's own session, once, and to no other.
+  claim before Outboxes.send(_, _, session, sent) {
+    (old @players).get(name) is some(player) and player.session == session and sent == text
+  }
+
+  claim Outboxes.send.calls.size == if (old @players).has(name) { 1 } else { 0 }
+  claim identical(self, Stage { ..old self, outboxes: @outboxes })
+
   if @players.get(name) is some(player) { @outboxes.send(edit tx, player.session, text) }
 }
 
