@@ -15,7 +15,7 @@ pub type Session = distinct Int
 // Once it `is_closed`, an outbox takes nothing more, and its connection ends when it's been sent.
 type Outbox { texts: Queue<Text> = Queue(), size: Int = 0, is_closed: Bool = false }
 
-pub type Outboxes { rows: Table<Session, Outbox> = Table(), opened: Int = 0 }
+pub type Outboxes { rows: Table<Session, Outbox> = Table() }
 
 pub fn Outboxes.new() -> Outboxes { Outboxes {} }
 
@@ -26,11 +26,7 @@ pub fn Outboxes.visit_tables(edit self, edit visitor: Visitor) {
 // This is woken whenever the session has more to send.
 pub fn signal(session: Session) -> tasks.Notify { output_added.derive(Int(session)) }
 
-pub fn Outboxes.open(edit self) -> Session {
-  @opened += 1
-  @rows.put(Session(@opened), Outbox {})
-  Session(@opened)
-}
+pub fn Outboxes.open(edit self, session: Session) { @rows.put(session, Outbox {}) }
 
 pub fn Outboxes.remove(edit self, session: Session) { @rows.remove(session) }
 
@@ -83,7 +79,8 @@ pub fn Outboxes.take_output(edit self, session: Session) -> Output {
 
 test "a client that falls far behind is sent all that came before, and then a farewell" {
   var outboxes = Outboxes.new(), tx = Tx.for_test()
-  (slow, quick) = (outboxes.open(), outboxes.open())
+  (slow, quick) = (Session(1), Session(2))
+  for session in [slow, quick] { outboxes.open(session) }
   line = "a".repeat(1_023) + "\n"
   for _ in 0..1_100 {
     for session in [slow, quick] { outboxes.send(edit tx, session, line) }

@@ -15,8 +15,20 @@ pub type Stage {
   world: Frozen<World>,
   is_closed: Frozen<List<Bool>>,  // for each of the world's passages
   players: Table<Name, Player> = Table(),
+  logins: Int = 0,  // how many there have been, which numbers their sessions
   pub outboxes: Outboxes = Outboxes.new(),
 }
+  // No two players share a session, so nobody is sent another's copy.
+  claim every name: Name {
+    every other: Name {
+      if @players.get(name) is some(one) and @players.get(other) is some(two) and name != other {
+        one.session != two.session
+      }
+    }
+  }
+  claim every name: Name {
+    if @players.get(name) is some(player) { Int(player.session) <= @logins }
+  }
 
 fn Stage.visit_tables(edit self, edit visitor: Visitor) {
   @players.visit(edit visitor)
@@ -34,7 +46,9 @@ pub fn world() -> Frozen<World> { shared_state.read(Live, stage => stage.world) 
 
 // A second login takes over from the first, whose connection may have died without a word.
 pub fn Stage.enter(edit self, edit tx: Tx, name: Name) -> Session {
-  session = @outboxes.open()
+  @logins += 1
+  session = Session(@logins)
+  @outboxes.open(session)
   if @players.get(name) is some(earlier) {
     @outboxes.close(edit tx, earlier.session, "BYE You've logged in from somewhere else.\n")
     @players.at_to_edit(name).session = session
