@@ -58,15 +58,38 @@ pub fn speak(speaker: Name, volume: Volume, text: Str) -> Text {
 }
 
 fn compose(speaker: Name, volume: Volume, text: Str) -> Remark {
+  // It has the words that were typed, in the tongue that this speaker is using.
+  claim if succeeds {
+    result.speaker == speaker
+      and result.volume == volume
+      and any words.split(typed, _) returned spoken { typed == text and spoken == result.words }
+      and any Stage.tongue_of(_, name) returned tongue {
+        name == speaker and tongue == result.tongue
+      }
+  }
+
+  // Nobody can teach, or try out on others, a word that they don't know.
+  claim if succeeds and result.tongue is some(tongue) {
+    any saved_state.Database<State>.state returned state {
+      every word in result.words { not hearing.is_foreign(state, speaker, word, tongue) }
+    }
+  }
+
   var rng = random.new(Random.below(1 << 62))
   spoken = words.split(text, edit rng)
   if spoken.is_empty() { fail Refusal.no_words }
 
   tongue = shared_state.read(Live, stage => stage.tongue_of(speaker))
-  state = database.state()
-  if not spoken.all(word => state.knows(speaker, tongue, word.key)) { fail Refusal.unlearned }
-  if tongue != tongues.common { pace.allow_foreign_words(speaker, spoken.size) }
-  Remark { speaker, volume, tongue: stage.world().tongues.get(tongue), words: spoken }
+  if tongue is some(foreign) {
+    state = database.state()
+    if not spoken.all(word => state.knows(speaker, foreign.name, word.key)) {
+      fail Refusal.unlearned
+    }
+
+    pace.allow_foreign_words(speaker, spoken.size)
+  }
+
+  Remark { speaker, volume, tongue, words: spoken }
 }
 
 fn deliver(remark: Remark, audience: Map<Name, Listener>, lessons: Map<Name, Lesson>) {

@@ -4,7 +4,7 @@ import ./names { Id, Name }
 import ./outboxes { Outboxes, Session }
 import ./refusal { Refusal }
 import ./sound { Arrival, Strength, Volume }
-import ./tongues
+import ./tongues { Tongue }
 import ./world { Exit, RoomIndex, World }
 
 pub shared port Live = SharedState<Stage>
@@ -28,6 +28,11 @@ pub type Stage {
   }
   claim every name: Name {
     if @players.get(name) is some(player) { Int(player.session) <= @logins }
+  }
+
+  // Every player speaks one of the map's tongues, or the common one.
+  claim every name: Name {
+    if @players.get(name) is some(player) { @world.has_tongue(player.tongue) }
   }
 
 fn Stage.visit_tables(edit self, edit visitor: Visitor) {
@@ -140,7 +145,14 @@ pub fn Stage.move_door(edit self, edit tx: Tx, name: Name, destination: Str, is_
 
 // ## Speaking
 
-pub fn Stage.tongue_of(self, name: Name) -> Text { @players.at(name).tongue }
+// Returns none for the common tongue.
+pub fn Stage.tongue_of(self, name: Name) -> Tongue? {
+  // An invented tongue is never taken for the common one, which would leave it undisguised.
+  claim (result is none) == (@players.at(name).tongue == "common")
+  claim if result is some(tongue) { tongue.name == @players.at(name).tongue }
+
+  @world.tongues.get(@players.at(name).tongue)
+}
 
 pub fn Stage.set_tongue(edit self, name: Name, tongue: Str) {
   if not @world.has_tongue(tongue) { fail Refusal.no_tongue }

@@ -67,6 +67,7 @@ pub type World {
   pub readonly tongues: Map<Text, Tongue>,  // by name
   pub readonly hearings_to_learn: Hearings,
 }
+  claim every name, tongue in @tongues { tongue.name == name and name != tongues.common }
 
 pub fn World.from_map(map: MapFile) -> World {
   var indexes = Map<Id, RoomIndex>()
