@@ -17,7 +17,7 @@
 ## Other rules
 - Names and commands are read in any case, and a blank line is ignored.
 - Players begin each visit in the map's `start` room, and doors go back to how the map has them when the server restarts.
-- A word is a run of letters, digits or pictures, which may have apostrophes inside it. A hyphen separates two words. Case and invisible characters don't make a different word.
+- A word is a run of letters, digits or pictures, which may have apostrophes inside it. A hyphen separates two words. Case and invisible characters don't make a different word, and invisible characters alone aren't one.
 - Which words are lost is drawn afresh for each remark, and is shared by its listeners: a nearer one hears all that a farther one does.
 - A remark's listeners are those in earshot as it's spoken. If the disk is slow, one who has walked off still gets it, and one who has logged out learns from it unseen.
 - Only remarks that a character hears while logged in count, and a character's own never do.

@@ -19,10 +19,11 @@ pub fn Word.is_heard_at(self, strength: Strength) -> Bool { strength >= @thresho
 // farther one does.
 pub fn split(remark: Str, edit rng: random.Rng) -> List<Word> {
   chars = remark.char_list()
+  in_word = mark_words(chars)
   var words = List<Word>(), at = 0
   loop {
-    gap = take_run(chars, edit at, is_word: false)
-    spelling = take_run(chars, edit at, is_word: true)
+    gap = take_run(chars, in_word, edit at, is_word: false)
+    spelling = take_run(chars, in_word, edit at, is_word: true)
     (after, before) = if words.is_empty() {
       ("", gap[..])
     } else if not spelling.is_empty() and gap.find_last(' ') is some(space) {
@@ -40,9 +41,9 @@ pub fn split(remark: Str, edit rng: random.Rng) -> List<Word> {
 }
 
 // Returns the word, or the gap between two, that begins at `at`, and moves past it.
-fn take_run(chars: [Char], edit at: Int, is_word: Bool) -> Text {
+fn take_run(chars: [Char], in_word: [Bool], edit at: Int, is_word: Bool) -> Text {
   var run = ""
-  while at < chars.size and is_in_word(chars, at) == is_word {
+  while at < chars.size and in_word[at] == is_word {
     run.push_char(chars[at])
     at += 1
   }
@@ -50,15 +51,35 @@ fn take_run(chars: [Char], edit at: Int, is_word: Bool) -> Text {
   run
 }
 
-fn is_in_word(chars: [Char], at: Int) -> Bool {
-  if chars[at] is not '\'' | '’' { return has_meaning(chars[at]) }
-  0 < at < chars.size - 1 and has_meaning(chars[at - 1]) and has_meaning(chars[at + 1])
+// Returns whether each character is part of a word. An invisible one goes with the one before it.
+fn mark_words(chars: [Char]) -> List<Bool> {
+  var in_word = List<Bool>()
+  for at, char in chars {
+    follows_word = in_word.last() else false
+    in_word.push(
+      if unicode.is_default_ignorable(char) {
+        follows_word
+      } else if char is '\'' | '’' {
+        follows_word and begins_with_word(chars[at + 1..])
+      } else {
+        has_meaning(char)
+      }
+    )
+  }
+
+  in_word
+}
+
+fn begins_with_word(chars: [Char]) -> Bool {
+  chars.first_where(char => not unicode.is_default_ignorable(char)) is some(first)
+    and has_meaning(first)
 }
 
 // Digits and pictures count as well as letters, or they'd carry meaning to those who don't know
 // the tongue.
 fn has_meaning(char: Char) -> Bool {
   if Int(char) < 128 { return char is 'a'..='z' | 'A'..='Z' | '0'..='9' }
+  if unicode.is_default_ignorable(char) { return false }
   not char.is_space() and not unicode.category(char).label.starts_with("P")
 }
 

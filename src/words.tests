@@ -23,3 +23,18 @@ test "the words of a remark add up to all of it" (remark: Text) {
   whole = "{remark}a{remark}"
   expect words_of(whole).map(word => word.before + word.spelling + word.after).join("") == whole
 }
+
+test "an invisible character isn't a word, and doesn't join an apostrophe to one" {
+  // A phone adds U+FE0F to punctuation that it draws as a picture.
+  expect keys_of(each("Gold‼\u{fe0f}", "gold \u{200b}", "gold'\u{200b}", "\u{200b}'gold")) == "gold"
+  expect words_of(each("\u{200b}", "‼\u{fe0f}", "\u{3164}")).is_empty()
+}
+
+type Piece = Int where 0 <= it < 10
+
+test "a remark has the same words without its invisible characters" (pieces: [Piece]) {
+  (visible, invisible) = (["a", "É", "🗡", " ", "'", "’", "-", "‼"], ["\u{200b}", "\u{fe0f}"])
+  typed = pieces.map(piece => visible.get(piece) else invisible[piece - visible.size]).join("")
+  seen = pieces.filter_map(piece => visible.get(piece)).join("")
+  expect words_of(typed).map(word => word.key) == words_of(seen).map(word => word.key)
+}
