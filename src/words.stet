@@ -18,20 +18,22 @@ pub fn Word.is_heard_at(self, strength: Strength) -> Bool { strength >= @thresho
 // Each word's threshold is drawn once for all its listeners, so a nearer one hears all that a
 // farther one does.
 pub fn split(remark: Str, edit rng: random.Rng) -> List<Word> {
+  // Punctuation is shown undisguised, and beside a missing word, so no part of a word is in it.
+  claim every word in result { is_punctuation(word.before) and is_punctuation(word.after) }
+
+  // A word's key depends only on how it's spelled, and not on its neighbors or its speaker.
+  claim every word in result { word.key == key_of(word.spelling) }
+
   chars = remark.char_list()
   in_word = mark_words(chars)
   var words = List<Word>(), at = 0
   loop {
+    invariant every word in words { is_punctuation(word.before) and is_punctuation(word.after) }
+    invariant every word in words { word.key == key_of(word.spelling) }
+
     gap = take_run(chars, in_word, edit at, is_word: false)
     spelling = take_run(chars, in_word, edit at, is_word: true)
-    (after, before) = if words.is_empty() {
-      ("", gap[..])
-    } else if not spelling.is_empty() and gap.find_last(' ') is some(space) {
-      (gap[..space + 1], gap[space + 1..])
-    } else {
-      (gap[..], "")
-    }
-
+    (after, before) = divide_gap(gap, words.is_empty(), spelling.is_empty())
     if not words.is_empty() { words[words.size - 1].after = after }
     if spelling.is_empty() { return words }
 
@@ -40,10 +42,28 @@ pub fn split(remark: Str, edit rng: random.Rng) -> List<Word> {
   }
 }
 
+// Returns the part of a gap that follows one word, and the part that opens the next.
+fn divide_gap(gap: Str, is_first: Bool, is_last: Bool) -> (Text, Text) {
+  claim result.0 + result.1 == gap
+  claim if is_punctuation(gap) { is_punctuation(result.0) and is_punctuation(result.1) }
+
+  if is_first { return ("", gap) }
+  if is_last { return (gap, "") }
+  space = gap.find_last(' ') else return (gap, "")
+  proof utf8_chars_cut(gap, space + 1)
+  (gap[..space + 1], gap[space + 1..])
+}
+
 // Returns the word, or the gap between two, that begins at `at`, and moves past it.
 fn take_run(chars: [Char], in_word: [Bool], edit at: Int, is_word: Bool) -> Text {
+  proved require in_word.size == chars.size
+    and every i, char in chars { in_word[i] or not has_meaning(char) }
+  claim is_word or is_punctuation(result)
+
   var run = ""
   while at < chars.size and in_word[at] == is_word {
+    invariant is_word or is_punctuation(run)
+
     run.push_char(chars[at])
     at += 1
   }
@@ -53,6 +73,9 @@ fn take_run(chars: [Char], in_word: [Bool], edit at: Int, is_word: Bool) -> Text
 
 // Returns whether each character is part of a word. An invisible one goes with the one before it.
 fn mark_words(chars: [Char]) -> List<Bool> {
+  claim result.size == chars.size
+  claim every at, char in chars { result[at] or not has_meaning(char) }
+
   var in_word = List<Bool>()
   for at, char in chars {
     follows_word = in_word.last() else false
@@ -91,4 +114,12 @@ fn key_of(spelling: Str) -> Text {
   }
 
   unicode.name_key(visible).replace("’", "'")
+}
+
+// ## Terms for claims
+
+spec fn is_punctuation(text: Str) -> Bool {
+  opaque
+
+  every char in text.chars { not has_meaning(char) }
 }

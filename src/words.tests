@@ -38,3 +38,14 @@ test "a remark has the same words without its invisible characters" (pieces: [Pi
   seen = pieces.filter_map(piece => visible.get(piece)).join("")
   expect words_of(typed).map(word => word.key) == words_of(seen).map(word => word.key)
 }
+
+// The claims on `split` take `has_meaning` at its word.
+test "letters of every script, digits and pictures have meaning" {
+  for code in 0..0x11_0000 {
+    char = Char.of(u32(code)) else continue
+    is_picture = code is 0x1f300..=0x1f64f
+    if unicode.is_letter(char) or char.is_digit() or is_picture {
+      expect has_meaning(char) or unicode.is_default_ignorable(char)
+    }
+  }
+}
