@@ -5,15 +5,21 @@ import server/config
 import server/credentials
 import server/listener
 import server/rules
+import server/saved_state
 import ./names { Name }
 import ./pace
 import ./protocol
 import ./refusal { Refusal }
 import ./stage
-import ./state { database, Character }
+import ./state { database, Character, State }
 
 // Returns the character that the client may play, or none if the connection should close.
 pub fn sign_in(edit connection: listener.Connection) -> Name? {
+  // A client only gets a character that it has just created, or whose password it has given.
+  claim if succeeds and result is some(name) {
+    create(name: name) returned _ or check_password(name: name) returned _
+  }
+
   connection.send("HELLO This is the Old World. Try: help\n")
   loop {
     connection.mark_idle()
@@ -46,6 +52,10 @@ pub fn sign_in(edit connection: listener.Connection) -> Name? {
 }
 
 fn create(name: Name, native: Str, password: Str) {
+  claim if succeeds {
+    State.add_character(name: name) returned _ and saved_state.Database.change returned _
+  }
+
   if not stage.world().has_tongue(native) { fail Refusal.no_tongue }
   if not config.has_memory_for_growth() { fail Refusal.full }
   password_hash = account.check_and_hash(password, account.PasswordRules {}) catch e {
@@ -63,6 +73,12 @@ fn create(name: Name, native: Str, password: Str) {
 }
 
 fn check_password(connection: listener.Connection, name: Name, password: Str) {
+  claim if succeeds { account.authenticate_conn returned :known(_) }
+  claim before login_of(asked) { asked == name }
+  claim before credentials.wrap_password(given_name, given) {
+    given_name == name and given == password
+  }
+
   attempt = credentials.wrap_password(name, password)
   match account.authenticate_conn(connection.socket, attempt, _ => login_of(name)) {
     :known(_) => {}
@@ -73,6 +89,12 @@ fn check_password(connection: listener.Connection, name: Name, password: Str) {
 
 // Returns the name, the password's hash and the role, which is 0 for everyone.
 fn login_of(name: Name) -> (Text, Text, Int)? {
+  claim if result is some((_, hash, _)) {
+    any saved_state.Database<State>.state returned saved {
+      saved.characters.row(name)?.password_hash == hash
+    }
+  }
+
   character = try database.state().characters.get(name)
   (name, character.password_hash, 0)
 }

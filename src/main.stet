@@ -10,10 +10,21 @@ import server/account
 import server/listener
 import server/rules
 import server/saved_state
+import ./commands
+import ./speech
 import ./stage
 import ./state { ChangedTongue, database }
 import ./talk
+import ./teaching
 import ./world { World }
+
+// No other path teaches a word, hands out a remark or plays a character, so the claims on these
+// functions cover the whole server.
+claim never uses state.State.count_hearing except [teaching.teach]
+claim never uses teaching.teach except [speech.speak]
+claim never uses speech.speak except [commands.run]
+claim never uses commands.run except [talk.handle_connection]
+claim never uses stage.Stage.enter except [talk.handle_connection]
 
 data Options is cli.Cli {
   listen: net.Address,  // where players connect

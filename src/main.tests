@@ -59,9 +59,33 @@ test "nobody else can log in as a character, or create it again" {
   })
 }
 
+test "a password opens only its own character, even just after a login" {
+  with_server(() => {
+    _ = connect("ann", "create ann common {password}")
+    _ = connect("bo", "create bo common another password")
+    expect connect("ann's phone", "login ann {password}").ends_with("OK Welcome, Ann.\n")
+    expect connect("bo's phone", "login bo another password").ends_with("OK Welcome, Bo.\n")
+
+    guess = each("another password", password.upper_ascii(), "{password}0", "open")
+    expect connect("thief", "login ann {guess}") == Refusal.wrong_password.line()
+    expect send("ann's phone", "look").ends_with("OK\n")
+  })
+}
+
+test "a client that doesn't log in is sent away" {
+  with_server(() => {
+    _ = connect("idler", "help")
+    wait(299s)
+    expect receive("idler") == ""
+    wait(2s)
+    expect receive("idler") == "BYE You took too long to log in.\n"
+  })
+}
+
 test "a mistake in the lobby can be put right" {
   with_server(() => {
     expect connect("ann", "create ann") == Refusal.usage.line()
+    expect send("ann", "login ann") == Refusal.usage.line()
     expect send("ann", "create a1 common {password}") == Refusal.bad_name.line()
     expect send("ann", "create ann orcish {password}") == Refusal.no_tongue.line()
     expect send("ann", "create ann common short") == Refusal.weak_password.line()
@@ -151,6 +175,8 @@ test "a player's mistake is refused, and the connection stays open" {
     expect send("ann", "go") == Refusal.usage.line()
     expect send("ann", "dance") == Refusal.unknown.line()
     expect send("ann", "go \u{1b}[2J") == Refusal.bad_text.line()
+    expect write_bytes("ann", concat(["say ", [0xff], "\n"]), 5s).bytes() == Refusal.bad_text.line()
+    expect send("ann", "say hi\rLEARN nothing") == Refusal.bad_text.line()
     expect send("ann", "a".repeat(100_000)) == Refusal.too_long.line()
     wait(24h)
     expect send("ann", "\nhelp").starts_with("HELP look")

@@ -45,6 +45,11 @@ pub State is saved_state.Stored {
 }
 
 pub fn State.add_character(edit self, name: Name, take character: Character) {
+  // Creating a character is no way to take over another.
+  claim if succeeds {
+    (old @characters).row(name) is none and @characters.row(name) == old character
+  }
+
   if @characters.has(name) { fail Refusal.name_taken }
   if @characters.size() >= max_characters { fail Refusal.full }
   @characters.insert(name, character)

@@ -27,3 +27,14 @@ test "a character and a tongue stay as they were made" {
   expect not is_allowed(state => state.characters.remove("Ann"))
   expect not is_allowed(state => state.first_tongues.put("baby", baby_talk("u")))
 }
+
+test "there's room for just 100,000 characters" {
+  var state = State.new()
+  character = Character { password_hash: "", native: "common" }
+  for number in 0..100_000 {
+    letters = number.zero_pad(5).bytes.map(digit => "{Char(digit - '0' + 'a')}").join("")
+    state.add_character("A{letters}", character)
+  }
+
+  expect state.add_character("Bo", character) fails Refusal.full
+}

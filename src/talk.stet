@@ -8,7 +8,7 @@ import ./names { Name }
 import ./outboxes { Session }
 import ./protocol
 import ./refusal { Refusal }
-import ./stage { Live }
+import ./stage { Live, Stage }
 
 pub const options: listener.Options = listener.Options {
   max_connections: 1_000,
@@ -25,6 +25,10 @@ fn leave(name: Name, session: Session) {
 }
 
 pub fn handle_connection(edit connection: listener.Connection) {
+  // A connection only ever enters and acts as the character that it signed in as.
+  claim before Stage.enter(_, _, name) { lobby.sign_in returned some(name) }
+  claim before commands.run(name, _, _) { lobby.sign_in returned some(name) }
+
   name = lobby.sign_in(edit connection) else return
   session = shared_state.change(Live, (stage, tx) => stage.enter(edit tx, name))
   seat = Seat { name, session }
