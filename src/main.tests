@@ -353,6 +353,25 @@ test "a player who stops reading is dropped, and holds up nobody" {
   })
 }
 
+test "a player who leaves the server waiting to write is dropped after a minute" {
+  with_server(() => {
+    speakers = ["ann", "cy", "di", "ed", "flo", "gus"]
+    gather([("bo", ""), ("sleeper", "")])
+
+    // This is more than the sleeper's socket holds, and much less than its outbox does.
+    for name in speakers {
+      join(name)
+      _ = send(name, "say {"a".repeat(500)}\n".repeat(27) + "quit")
+      _ = receive("bo")
+    }
+
+    wait(50s)
+    expect receive("bo") == ""
+    wait(15s)
+    expect receive("bo") == "EVENT Sleeper fades away.\n"
+  })
+}
+
 // ## Tongues
 
 // Creates an elf who is speaking elvish, in the hall.
@@ -535,6 +554,26 @@ test "whatever fails, a word that a player has understood is kept" {
   })
 }
 
+test "whatever fails while two speakers say a word, a player who has understood it keeps it" {
+  with_server(() => {
+    join_as_elf("cy")
+    meet_elf()
+    for _ in 0..2 { _ = hear_gold() }
+    heard = simulate(() => {
+      _ = tasks.map(["ann", "cy"], name => send(name, "say gold"))
+      receive("bo")
+    })
+
+    power_loss()
+    start([])
+    meet_again()
+    expect heard.count("LEARN") <= 1
+    if heard.contains("gold") {
+      expect send("bo", "words elvish") == "WORD In elvish, limimo means gold.\nOK\n"
+    }
+  })
+}
+
 test "a player can list the words that they've learned, but not those that they haven't yet" {
   with_server(() => {
     meet_elf()
@@ -552,6 +591,79 @@ test "a player can list the words that they've learned, but not those that they 
     expect send("bo", "words orcish") == Refusal.no_tongue.line()
     expect send("bo", "words common") == "OK You know every word of common.\n"
     expect send("ann", "words elvish") == "OK You know every word of elvish.\n"
+  })
+}
+
+// ## A slow disk
+
+// Has Ann say "gold", and returns while what it teaches is still being saved.
+fn begin_slow_remark() {
+  _ = receive("ann")
+  set_disk_fault(:slow(10s))
+  expect write_bytes("ann", "say gold\n", 200ms).bytes().is_empty()
+}
+
+fn finish_slow_remark() {
+  set_disk_fault(:ok)
+  wait(30s)
+}
+
+test "a remark goes to those who were in earshot as it was spoken, however slow the disk is" {
+  with_server(() => {
+    meet_elf()
+    for name in ["cy", "di"] { join(name) }
+    join("ed", ["yard", "road", "bridge"])
+    for _ in 0..2 { _ = hear_gold() }
+    begin_slow_remark()
+
+    _ = send("bo", "go yard\ngo road\ngo bridge")
+    _ = send("cy", "quit")
+    _ = connect("di's phone", "login di {password}")
+    _ = send("ed", "go road\ngo yard\ngo hall")
+    for name in ["bo", "di's phone"] { _ = receive(name) }
+    finish_slow_remark()
+
+    for name in ["bo", "di's phone"] { expect receive(name) == gold_plain + gold_lesson }
+    expect not receive("di").contains(gold_plain)
+    expect receive("ed") == ""
+
+    close("cy")
+    _ = connect("cy", "login cy {password}")
+    expect send("cy", "words elvish") == "WORD In elvish, limimo means gold.\nOK\n"
+  })
+}
+
+test "a word's meaning isn't shown by any command until its lesson is on the disk" {
+  with_server(() => {
+    join_as_elf("cy")
+    meet_elf()
+    _ = send("bo", "speak elvish")
+    for _ in 0..2 { _ = hear_gold() }
+    begin_slow_remark()
+
+    // This second remark has nothing left to teach, but only if the first one is saved.
+    _ = write_bytes("cy", "say gold\n", 200ms)
+    expect send("bo", "words elvish\nsay gold") == "OK\n" + Refusal.unlearned.line()
+
+    finish_slow_remark()
+    heard = receive("bo")
+    expect heard.count(gold_plain + gold_lesson) == 1
+    expect heard.replace(gold_plain + gold_lesson, "") == "HEAR Cy says in elvish: gold\n"
+  })
+}
+
+test "a connection that has been taken over can do nothing more, even with commands waiting" {
+  with_server(() => {
+    meet_elf()
+    begin_slow_remark()
+    _ = write_bytes("ann", "open cellar\nsay hide\n", 200ms)
+    expect connect("phone", "login ann {password}").ends_with("OK Welcome, Ann.\n")
+    has_quit = each(false, true)
+    if has_quit { _ = send("phone", "quit") }
+    finish_slow_remark()
+
+    expect receive("ann") == "BYE You've logged in from somewhere else.\n"
+    expect receive("bo") == (if has_quit { "EVENT Ann fades away.\n" } else { "" }) + gold_disguised
   })
 }
 
