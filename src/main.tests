@@ -5,6 +5,7 @@ import server/scenarios {
   start_command, wait, write_bytes,
 }
 
+import ./model { Language, Model, Person, Place, Term, Utterance, Voice }
 import ./refusal { Refusal }
 import ./samples
 import ./speech
@@ -687,5 +688,108 @@ test "babbling in an invented tongue is limited by the word" {
     for _ in 0..4 { expect send("ann", babble).starts_with("OK ") }
     expect send("ann", babble) == Refusal.too_fast.line()
     expect send("ann", "speak common\n{babble}").count("OK ") == 2
+  })
+}
+
+// ## Against a model
+
+type Step =
+  | talk(Utterance)
+  | chatter(Person, Voice)  // every term in their native tongue, which is never refused
+  | walk(Person, List<Place>)
+  | use_door(Person)
+  | return_later(Person)
+  | lose_power
+
+type Steps = List<Step> where it.size <= 30
+
+fn log_in_again(person: Person) {
+  close(person.name)
+  expect connect(person.name, "login {person.name} {password}").contains("ROOM hall: ")
+}
+
+fn check_remark(edit expected: Model, said: Utterance) {
+  text = said.terms.map(term => term.name).join(" ")
+  for person in Person.all { _ = receive(person.name) }
+  _ = send(said.speaker.name, "speak {said.language.name}")
+  reply = send(said.speaker.name, "{said.voice.name} {text}")
+  if not said.terms.all(term => expected.knows(said.speaker, said.language, term)) {
+    expect reply == Refusal.unlearned.line()
+    expect Person.all.all(person => receive(person.name) == "")
+    return
+  }
+
+  expect reply.starts_with("OK You ") and reply.count("\n") == 1
+
+  // A nearer listener hears all that a farther one does.
+  var heard_farther = List<Term>()
+  for listener in Person.all.sorted_by(person => expected.strength_for(said, person)) {
+    sent = receive(listener.name)
+    heard = model.terms_in(sent, said)
+    expect heard_farther.all(term => heard.has(term))
+    expect expected.strength_for(said, listener) < 100 or heard == said.terms
+    expect sent == expected.hear(said, listener, heard)
+    heard_farther = heard
+  }
+}
+
+fn take_step(edit expected: Model, step: Step) {
+  match step {
+    :talk(said) => {
+      terms = Set.of(said.terms + [Term.gold]).keys()
+      check_remark(edit expected, Utterance { ..said, terms })
+    }
+    :chatter(speaker, voice) => for _ in 0..2 {
+      check_remark(edit expected, Utterance {
+        speaker,
+        voice,
+        language: speaker.native,
+        terms: Term.all,
+      })
+    }
+    :walk(person, route) => for place in route.first_items(12) {
+      can_walk = expected.can_walk(expected.place_of(person), place)
+      expect send(person.name, "go {place.name}").ends_with("OK\n") == can_walk
+      if can_walk { expected.places[Int(person)] = place }
+    }
+    :use_door(person) => {
+      here = expected.place_of(person)
+      verb = if expected.is_door_closed { "open" } else { "close" }
+      reply = send(person.name, "{verb} {if here is :hall { "cellar" } else { "hall" }}")
+      expect reply.ends_with("OK\n") == (here is :hall | :cellar)
+      if here is :hall | :cellar { expected.is_door_closed = not expected.is_door_closed }
+    }
+    :return_later(person) => {
+      log_in_again(person)
+      expected.places[Int(person)] = :hall
+    }
+    :lose_power => {
+      power_loss()
+      start([])
+      for person in Person.all { log_in_again(person) }
+      (expected.places, expected.is_door_closed) = (Model.new().places, true)
+    }
+  }
+}
+
+test "every player is sent just what a plain model of the rules says" (steps: Steps) {
+  with_server(() => {
+    var expected = Model.new()
+    for person in Person.all { join(person.name, native: person.native.name) }
+    take_step(edit expected, :walk(:cy, [:yard]))
+    take_step(edit expected, :walk(:di, [:yard, :cellar]))
+    for step in steps {
+      wait(10s)  // to keep within the players' pace
+      take_step(edit expected, step)
+    }
+
+    for person in Person.all {
+      _ = receive(person.name)
+      for language in [Language.elvish, :goblin].filter(language => language != person.native) {
+        learned = Term.all.filter(term => expected.knows(person, language, term))
+        expect send(person.name, "words {language.name}")
+          == learned.map(term => "WORD {model.gloss(language, term)}\n").join("") + "OK\n"
+      }
+    }
   })
 }

@@ -1,0 +1,125 @@
+// A slow, plain version of the rules in SPEC.md and NOTES.md, for the map in samples.tests. It
+// shares no code with the server, which main.tests compares with it.
+
+pub table Person | title: Str | native: Language {
+  ann            | "Ann"      | :elvish
+  bo             | "Bo"       | :common
+  cy             | "Cy"       | :goblin
+  di             | "Di"       | :elvish
+}
+
+pub type Language = elvish | goblin | common
+pub type Place = hall | cellar | yard | road | bridge | mill | moor
+
+pub table Voice | strength: Int {
+  say           | 160
+  whisper       | 100
+  shout         | 280
+}
+
+// The disguises were worked out by a separate program.
+pub table Term | elvish: Str | goblin: Str {
+  gold         | "limimo"    | "snisnusnax"
+  hide         | "raemithal" | "zigrusnax"
+  the          | "thenan"    | "kuzat"
+}
+
+pub data Utterance { speaker: Person, voice: Voice, language: Language, terms: List<Term> }
+
+pub type Model {
+  pub places: List<Place> = List.filled(Person.all.size, Place.hall),  // for each Person
+  pub is_door_closed: Bool = true,
+  hearings: Map<(Person, Language, Term), Int> = Map(),
+}
+
+pub fn Model.new() -> Model { Model {} }
+
+pub fn Model.place_of(self, person: Person) -> Place { @places[Int(person)] }
+
+// Returns none if no passage joins the two.
+fn Model.loss(self, a: Place, b: Place) -> Int? {
+  match if Int(a) < Int(b) { (a, b) } else { (b, a) } {
+    (:hall, :cellar) => if @is_door_closed { 130 } else { 60 }
+    (:cellar, :yard) => 90
+    (:hall, :yard) | (:yard, :road) | (:road, :bridge) | (:bridge, :mill) | (:mill, :moor) => 60
+    else => none
+  }
+}
+
+pub fn Model.can_walk(self, from: Place, to: Place) -> Bool {
+  is_through_door = (from, to) is (:hall, :cellar) | (:cellar, :hall)
+  @loss(from, to) is not none and not (is_through_door and @is_door_closed)
+}
+
+// Tries every route on from the last of `visited`. Returns the most strength that's left at the
+// goal, and the place before the goal on that route.
+fn Model.best_route(self, visited: [Place], strength: Int, goal: Place) -> (Int, Place?) {
+  here = visited[visited.size - 1]
+  if here == goal { return (strength, visited.get(visited.size - 2)) }
+
+  var best: (Int, Place?) = (0, none)
+  for next in Place.all {
+    if visited.has(next) { continue }
+    loss = @loss(here, next) else continue
+    found = @best_route(visited + [next], strength - loss, goal)
+    if found.0 > best.0 { best = found }
+  }
+
+  best
+}
+
+fn Model.arrival(self, said: Utterance, listener: Person) -> (Int, Place?) {
+  if listener == said.speaker { return (0, none) }
+  @best_route([@place_of(said.speaker)], said.voice.strength, @place_of(listener))
+}
+
+pub fn Model.strength_for(self, said: Utterance, listener: Person) -> Int {
+  @arrival(said, listener).0
+}
+
+pub fn Model.knows(self, person: Person, language: Language, term: Term) -> Bool {
+  language is :common
+    or language == person.native
+    or (@hearings.get((person, language, term)) else 0) >= 3
+}
+
+pub fn gloss(language: Language, term: Term) -> Text {
+  "In {language.name}, {disguise(language, term)} means {term.name}."
+}
+
+fn disguise(language: Language, term: Term) -> Str {
+  if language is :elvish { term.elvish } else { term.goblin }
+}
+
+// Has the listener hear just those terms of the remark, and returns all that they should be sent.
+pub fn Model.hear(edit self, said: Utterance, listener: Person, heard: [Term]) -> Text {
+  (strength, from) = @arrival(said, listener)
+  if strength == 0 { return "" }
+
+  var shown = List<Text>(), lessons = ""
+  for term in said.terms {
+    if not heard.has(term) {
+      if shown.last() != "..." { shown.push("...") }
+    } else if @knows(listener, said.language, term) {
+      shown.push(term.name)
+    } else {
+      @hearings.increment((listener, said.language, term))
+      is_learned = @knows(listener, said.language, term)
+      shown.push(if is_learned { term.name } else { disguise(said.language, term) })
+      if is_learned { lessons.add("LEARN {gloss(said.language, term)}\n") }
+    }
+  }
+
+  who = if strength >= 100 { said.speaker.title } else { "Someone" }
+  tongue = if said.language is :common { "" } else { " in {said.language.name}" }
+  direction = if from is some(place) { ", from {place.name}" } else { "" }
+  "HEAR {who} {said.voice.name}s{tongue}{direction}: {shown.join(" ")}\n{lessons}"
+}
+
+// Which terms get through is a matter of chance, so this reads them from what a listener was sent.
+pub fn terms_in(sent: Str, said: Utterance) -> List<Term> {
+  spellings = sent.cut('\n').0.words().list()
+  said.terms.filter(
+    term => spellings.has(term.name) or spellings.has(disguise(said.language, term))
+  )
+}
