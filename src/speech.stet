@@ -21,7 +21,8 @@ pub data Remark { speaker: Name, volume: Volume, tongue: Tongue?, words: List<Wo
 
 // Returns the reply for the speaker.
 pub fn speak(speaker: Name, volume: Volume, text: Str) -> Text {
-  // The audience is that of this speaker, at this volume.
+  // The remark and its audience are each worked out once, for this speaker and this volume.
+  claim compose.calls.size <= 1 and Stage.audience.calls.size <= 1
   claim before Stage.audience(_, who, how) { who == speaker and how == volume }
   claim before compose(who, how, what) { who == speaker and how == volume and what == text }
 
@@ -165,6 +166,14 @@ fn Remark.heading(self, listener: Listener) -> Text {
 }
 
 fn Remark.lesson_lines(self, lesson: Lesson?) -> Text {
+  // There's a line for each word of the lesson, and none for the remark's other words.
+  claim match (@tongue, lesson) {
+    (some(spoken), some(:learned(keys))) =>
+      result == keys.map(key => "LEARN {spoken.gloss(key)}\n").join("")
+    (some(_), some(:unsaved)) => result == unsaved_warning
+    else => result.is_empty()
+  }
+
   tongue = @tongue else return ""
   match lesson else return "" {
     :learned(keys) => keys.map(key => "LEARN {tongue.gloss(key)}\n").join("")
