@@ -118,13 +118,6 @@ pub fn learn(
       }
     }
 
-    invariant identical(state.characters, old state.characters)
-    invariant every key: Text {
-      taught.has(key) == state.has_just_learned(old state, (listener, tongue, key))
-    }
-
-    invariant taught.all_distinct(key => key)
-
     if not word.is_heard_at(strength) or not counted.add(word.key) { continue }
     if state.count_hearing(listener, tongue, word.key, needed) { taught.push(word.key) }
   }

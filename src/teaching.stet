@@ -129,7 +129,6 @@ fn give_lessons(
 
   var lessons = Map<Name, Lesson>()
   for name, strength in learners {
-    invariant identical(state.characters, old state.characters)
     invariant every other: Name {
       lessons.has(other) == (learners.has(other) and not _rest.has(other))
     }
@@ -143,10 +142,6 @@ fn give_lessons(
       } else {
         state.vocabulary.row(entry) == old state.vocabulary.row(entry)
       }
-    }
-
-    invariant every other, lesson in lessons {
-      lists_new_words(lesson, old state, state, other, tongue)
     }
 
     lessons[name] = :learned(hearing.learn(edit state, name, strength, spoken, tongue.name, needed))

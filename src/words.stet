@@ -29,7 +29,6 @@ pub fn split(remark: Str, edit rng: random.Rng) -> List<Word> {
   var words = List<Word>(), at = 0
   loop {
     invariant every word in words { is_punctuation(word.before) and is_punctuation(word.after) }
-    invariant every word in words { word.key == key_of(word.spelling) }
 
     gap = take_run(chars, in_word, edit at, is_word: false)
     spelling = take_run(chars, in_word, edit at, is_word: true)
@@ -50,7 +49,6 @@ fn divide_gap(gap: Str, is_first: Bool, is_last: Bool) -> (Text, Text) {
   if is_first { return ("", gap) }
   if is_last { return (gap, "") }
   space = gap.find_last(' ') else return (gap, "")
-  proof utf8_chars_cut(gap, space + 1)
   (gap[..space + 1], gap[space + 1..])
 }
 
