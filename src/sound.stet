@@ -72,6 +72,17 @@ pub fn spread(
     drop_across(arrivals, passage) <= loss_of(passage, is_closed[i])
   }
 
+  // The passage that a sound comes through is the last edge of its shortest path.
+  prove every room in 0..arrivals.size {
+    if room != source and arrivals[room] is not none {
+      paths.last_step(room) is some((from, i))
+        and i < edges.size
+        and (edges[i] == (Int(from), room) or edges[i] == (room, Int(from)))
+        and paths.cost_spec(room) == paths.cost_spec(from) + losses[i]
+        and paths.has_path(from)
+    }
+  }
+
   arrivals
 }
 
