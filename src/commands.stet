@@ -7,11 +7,23 @@ import ./protocol { Command }
 import ./refusal { Refusal }
 import ./speech
 import ./stage { Live }
-import ./state { database }
+import ./state { database, State }
 
 const words_per_page = 100
 
 pub fn run(name: Name, session: Session, command: Command) {
+  // A remark is made once, by this player, and as they typed it.
+  claim speech.speak.calls.size <= 1
+  claim before speech.speak(speaker, volume, text) {
+    speaker == name
+      and command is :remark(typed_volume, typed)
+      and volume == typed_volume
+      and text == typed
+  }
+
+  // Players can list only their own words.
+  claim before State.learned_words(_, learner, _, _, _) { learner == name }
+
   if command is not :quit { pace.allow_command(name) }
   match command {
     :look => reply(session, look(name))

@@ -4,6 +4,7 @@ import shared_state
 import server/saved_state
 import ./hearing
 import ./names { Name }
+import ./outboxes { Outboxes }
 import ./pace
 import ./refusal { Refusal }
 import ./sound { clear_strength, Volume }
@@ -36,6 +37,7 @@ pub fn speak(speaker: Name, volume: Volume, text: Str) -> Text {
 
   // A remark that's accepted is then delivered once, to that audience, with those lessons.
   claim if succeeds { deliver.calls.size == 1 }
+  claim never uses Outboxes.send except [deliver]
   claim before deliver(remark, audience, lessons) {
     any compose returned composed { composed == remark }
       and any Stage.audience returned found { identical(found, audience) }
@@ -95,6 +97,7 @@ fn compose(speaker: Name, volume: Volume, text: Str) -> Remark {
 
 fn deliver(remark: Remark, audience: Map<Name, Listener>, lessons: Map<Name, Lesson>) {
   claim shared_state.change.calls.size == 1
+  claim never uses Outboxes.send except [hand_out]
   claim before hand_out(_, _, state, spoken, listeners, taught) {
     spoken == remark
       and identical(listeners, audience)
@@ -107,10 +110,11 @@ fn deliver(remark: Remark, audience: Map<Name, Listener>, lessons: Map<Name, Les
   // Other remarks may have taught words while the lessons were being saved. Nothing waits from here
   // on, so nobody is told that they've learned a word and then hears it disguised.
   state = database.state()
-  shared_state.change(
-    Live,
-    (stage, tx) => hand_out(edit stage, edit tx, state, remark, audience, lessons),
-  )
+  shared_state.change(Live, (stage, tx) => {
+    claim hand_out.calls.size == 1  // A change may be run again, but only one run is kept.
+
+    hand_out(edit stage, edit tx, state, remark, audience, lessons)
+  })
 }
 
 fn hand_out(
@@ -122,6 +126,7 @@ fn hand_out(
   lessons: Map<Name, Lesson>,
 ) {
   // Only a listener is told anything, and that's their own copy and their own lesson.
+  claim never uses Outboxes.send except [Stage.tell]
   claim before Stage.tell(_, _, name, text) {
     audience.get(name) is some(listener)
       and text == remark.copy_for(state, name, listener) + remark.lesson_lines(lessons.get(name))

@@ -27,6 +27,7 @@ pub fn teach(
 ) -> Map<Name, Lesson> {
   // It's this remark that's taught, in one change, to the learners in this audience.
   claim saved_state.Database.change.calls.size <= 1
+  claim never uses State.count_hearing except [give_lessons]
   claim before learners_among(state, among, heard, in_tongue) {
     identical(among, audience)
       and heard == spoken
@@ -65,10 +66,11 @@ pub fn teach(
     return warnings_for(learners)
   }
 
-  database.change(
-    rules.no_caller(),
-    (state, _) => give_lessons(edit state, learners, spoken, tongue, needed),
-  ) catch e {
+  database.change(rules.no_caller(), (state, _) => {
+    claim give_lessons.calls.size == 1  // A change may be run again, but only one run is kept.
+
+    give_lessons(edit state, learners, spoken, tongue, needed)
+  }) catch e {
     Log.line("can't save what listeners learned: {e}")
     warnings_for(learners)
   }
