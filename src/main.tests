@@ -373,6 +373,16 @@ test "a player who leaves the server waiting to write is dropped after a minute"
   })
 }
 
+test "a player who is partway through a line that's too long still hears" {
+  with_server(() => {
+    gather([("ann", ""), ("bo", "")])
+    _ = write_bytes("bo", "say {"a".repeat(600)}", 200ms)
+    _ = send("ann", "say hello")
+    expect receive("bo") == "HEAR Ann says: hello\n"
+    expect send("bo", "say the end of it") == Refusal.too_long.line()
+  })
+}
+
 // ## Tongues
 
 // Creates an elf who is speaking elvish, in the hall.
