@@ -383,6 +383,44 @@ test "a player who is partway through a line that's too long still hears" {
   })
 }
 
+type PieceSize = Int where 0 <= it <= 1_500
+type PieceSizes = List<PieceSize> where it.size <= 5
+type Ending = newline | takeover | shutdown
+
+test "however much of a line has arrived, a player is sent all that's theirs" (
+  pieces: PieceSizes,
+  ending: Ending,
+) {
+  with_server(() => {
+    gather([("ann", ""), ("bo", "")])
+    var line = "say a"
+    _ = write_bytes("bo", line, 200ms)
+    for size in pieces {
+      line.add("a".repeat(size))
+      _ = write_bytes("bo", "a".repeat(size), 200ms)
+      _ = send("ann", "say hello")
+      expect receive("bo") == "HEAR Ann says: hello\n"
+    }
+
+    match ending {
+      :newline => {
+        expect send("bo", "\nspeak common")
+          == (if line.size <= 512 { "OK You say: {line[4..]}\n" } else { Refusal.too_long.line() })
+            + "OK You're speaking common.\n"
+      }
+      :takeover => {
+        _ = connect("phone", "login bo {password}")
+        reply = write_bytes("bo", "", 1s)
+        expect reply.bytes() == "BYE You've logged in from somewhere else.\n" and reply.is_closed()
+      }
+      :shutdown => {
+        send_sigterm()
+        expect receive("bo").ends_with("BYE The server is shutting down.\n")
+      }
+    }
+  })
+}
+
 // ## Tongues
 
 // Creates an elf who is speaking elvish, in the hall.
