@@ -33,6 +33,7 @@ pub fn handle_connection(edit connection: listener.Connection) {
   session = shared_state.change(Live, (stage, tx) => stage.enter(edit tx, name))
   seat = Seat { name, session }
   connection.idle_timeout = forever  // A player may only listen. TCP keepalive drops a dead one.
+  var is_too_long = false
   loop {
     output = shared_state.change(Live, (stage, _) => stage.outboxes.take_output(session))
     connection.send(output.text)
@@ -40,7 +41,7 @@ pub fn handle_connection(edit connection: listener.Connection) {
 
     connection.mark_idle()
     {
-      line = next_line(edit connection, session) else continue
+      line = next_line(edit connection, session, edit is_too_long) else continue
       if protocol.parse_command(line) is some(command) { commands.run(seat.name, session, command) }
     } catch Refusal(refusal) {
       commands.reply(session, refusal.line())
@@ -48,16 +49,25 @@ pub fn handle_connection(edit connection: listener.Connection) {
   }
 }
 
-// Returns none if there's output to send first, or if the session is over.
-fn next_line(edit connection: listener.Connection, session: Session) -> List<u8>? {
+// Returns none if there's output to send first, or if the session is over. `is_too_long` says
+// whether the start of the line that's arriving has been dropped.
+fn next_line(
+  edit connection: listener.Connection,
+  session: Session,
+  edit is_too_long: Bool,
+) -> List<u8>? {
   line = connection.read_line_or(
     protocol.max_line_size,
     outboxes.signal(session),
     () => shared_state.read(Live, stage => stage.outboxes.has_output(session)),
   ) catch :too_long {
-    connection.skip_line()
-    fail Refusal.too_long
+    // `skip_line` would wait for the line's end, and the player would be sent nothing till then.
+    connection.skip(protocol.max_line_size)
+    is_too_long = true
+    return none
   }
+
+  if line is not none and replace(edit is_too_long, false) { fail Refusal.too_long }
 
   // Another login may have taken over the character during that wait.
   if shared_state.read(Live, stage => stage.outboxes.is_closed(session)) { none } else { line }
