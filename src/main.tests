@@ -729,6 +729,15 @@ test "a flood of commands is refused, and nobody else is slowed or flooded" {
   })
 }
 
+test "a second login takes over from a connection that's flooding the server" {
+  with_server(() => {
+    join("ann")
+    _ = receive("phone")
+    expect send("ann", "look\n".repeat(40)).ends_with(Refusal.too_fast.line())
+    expect send("phone", "login ann {password}").ends_with("OK Welcome, Ann.\n")
+  })
+}
+
 test "babbling in an invented tongue is limited by the word" {
   with_server(() => {
     join_as_elf("ann")
