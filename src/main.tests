@@ -738,6 +738,34 @@ test "a second login takes over from a connection that's flooding the server" {
   })
 }
 
+table Habit  | lines: Str {
+  looking    | "look\n"
+  pacing     | "go yard\ngo hall\n"
+  talking    | "say hello\n"
+  babbling   | "speak elvish\nsay a b c d e f g h i j k l m n o p q r s t u v w x y z\n"
+  blundering | "dance\ngo moor\n"
+  rambling   | "say and so on, and "
+}
+
+type Repeats = Int where 0 <= it <= 60
+type Habits = List<(Habit, Repeats)> where it.size <= 4
+
+test "whatever a connection has been sending, the right password takes over from it" (
+  habits: Habits,
+) {
+  with_server(() => {
+    join("ann", native: "elvish")
+    _ = receive("phone")
+    _ = write_bytes(
+      "ann",
+      habits.map(((habit, times)) => habit.lines.repeat(times)).join(""),
+      100ms,
+    )
+    expect send("phone", "login ann {password}").ends_with("OK Welcome, Ann.\n")
+    expect receive("ann").ends_with("BYE You've logged in from somewhere else.\n")
+  })
+}
+
 test "babbling in an invented tongue is limited by the word" {
   with_server(() => {
     join_as_elf("ann")
