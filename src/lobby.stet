@@ -33,7 +33,7 @@ pub fn sign_in(edit connection: listener.Connection) -> Name? {
         }
         :login(name, password) => {
           check_password(connection, name, password)
-          pace.allow_command(name)  // Others see each login, as they see a command.
+          pace.allow_login(name)
           return name
         }
         :help => connection.send("{protocol.lobby_help}{stage.world().tongues_line()}OK\n")

@@ -766,6 +766,15 @@ test "whatever a connection has been sending, the right password takes over from
   })
 }
 
+test "a flood of logins is refused" {
+  with_server(() => {
+    join("ann")
+    replies = tasks.map_index(40, i => connect("client-{i}", "login ann {password}"))
+    expect replies.count(reply => reply.contains("OK Welcome, Ann.")) == 30
+    expect replies.count(reply => reply == Refusal.too_fast.line()) == 10
+  })
+}
+
 test "babbling in an invented tongue is limited by the word" {
   with_server(() => {
     join_as_elf("ann")

@@ -7,12 +7,18 @@ import ./refusal { Refusal }
 
 const commands = rate.Rate { name: "commands", n: 3, per: 1s, burst: 30 }
 
+// Others see each login. It has an allowance of its own, or a runaway client could use it all up,
+// and couldn't be taken over.
+const logins = rate.Rate { name: "logins", n: 3, per: 1s, burst: 30 }
+
 // Each word of an invented tongue may add a row for every listener.
 const foreign_words = rate.Rate { name: "foreign words", n: 2, per: 1s, burst: 1_000 }
 
 const new_characters = rate.Rate { name: "new characters", n: 20, per: 1h }
 
 pub fn allow_command(name: Name) { spend(commands, name, 1) }
+
+pub fn allow_login(name: Name) { spend(logins, name, 1) }
 
 pub fn allow_foreign_words(name: Name, count: Size) { spend(foreign_words, name, count) }
 
