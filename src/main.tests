@@ -334,6 +334,10 @@ test "when several players talk at once, each hears every remark once and in its
   })
 }
 
+fn crowd_name(number: Int) -> Text {
+  "{Char(u8('A' + number / 10))}{Char(u8('a' + number % 10))}x"
+}
+
 test "a player who stops reading is dropped, and holds up nobody" {
   with_server(() => {
     gather([("bo", ""), ("sleeper", "")])
@@ -341,7 +345,7 @@ test "a player who stops reading is dropped, and holds up nobody" {
 
     // One speaker would be kept to a pace, so each of many has a turn.
     for turn in 0..90 {
-      name = "{Char(u8('A' + turn / 10))}{Char(u8('a' + turn % 10))}x"
+      name = crowd_name(turn)
       join(name)
       expect send(name, "say {text}\n".repeat(27) + "quit")
         == "OK You say: {text}\n".repeat(27) + "BYE Farewell.\n"
@@ -640,6 +644,25 @@ test "a player can list the words that they've learned, but not those that they 
     expect send("bo", "words orcish") == Refusal.no_tongue.line()
     expect send("bo", "words common") == "OK You know every word of common.\n"
     expect send("ann", "words elvish") == "OK You know every word of elvish.\n"
+  })
+}
+
+test "a player who is being dropped learns nothing from remarks that they'll never be sent" {
+  with_server(() => {
+    join("sleeper")
+    for turn in 0..90 {
+      join(crowd_name(turn))
+      _ = send(crowd_name(turn), "say {"a".repeat(500)}\n".repeat(27) + "quit")
+    }
+
+    join_as_elf("ann")
+    _ = send("ann", "say gold\n".repeat(3))
+    sent = receive("sleeper")
+    expect sent.ends_with("BYE You fell too far behind.\n") and not sent.contains("elvish")
+
+    close("sleeper")
+    _ = connect("sleeper", "login sleeper {password}")
+    expect send("sleeper", "words elvish") == "OK\n"
   })
 }
 
