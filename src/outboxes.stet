@@ -32,6 +32,11 @@ pub fn Outboxes.remove(edit self, session: Session) { @rows.remove(session) }
 
 pub fn Outboxes.is_closed(self, session: Session) -> Bool { @rows.at(session).is_closed }
 
+// Whether the next text that the session is sent would be queued.
+pub fn Outboxes.takes_more(self, session: Session) -> Bool {
+  @rows.get(session) is some(outbox) and not outbox.is_closed and outbox.size <= max_backlog
+}
+
 pub fn Outboxes.has_output(self, session: Session) -> Bool {
   not @rows.at(session).texts.is_empty()
 }
@@ -45,6 +50,11 @@ pub fn Outboxes.send(edit self, edit tx: Tx, session: Session, text: Str) {
   // The text is queued, once, unless the client is too far behind.
   claim if (old @rows).at(session).size <= max_backlog {
     Outboxes.push.calls.size == 1 and Outboxes.push(session: session, text: text) called
+  }
+
+  // An outbox that says it takes more really does.
+  claim if (old self).takes_more(session) {
+    @rows.at(session).size == (old @rows).at(session).size + text.size and not @is_closed(session)
   }
 
   if @rows.at(session).size > max_backlog {

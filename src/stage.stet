@@ -176,6 +176,11 @@ pub fn Stage.audience(self, speaker: Name, volume: Volume) -> Map<Name, Listener
     }
   }
 
+  // The audience learns from the remark, so it has nobody who can no longer be sent it.
+  claim every name, _ in result {
+    @players.get(name) is some(player) and @outboxes.takes_more(player.session)
+  }
+
   // Whatever route leads to another player, they hear at least as well as it allows.
   claim every name: Name {
     every route: List<Int> {
