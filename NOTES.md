@@ -20,7 +20,7 @@
 - A word is a run of letters, digits or pictures, which may have apostrophes inside it. A hyphen separates two words. Case and invisible characters don't make a different word, and invisible characters alone aren't one.
 - Which words are lost is drawn afresh for each remark, and is shared by its listeners: a nearer one hears all that a farther one does.
 - A remark's listeners are those in earshot as it's spoken. If the disk is slow, one who has walked off still gets it, and one who has logged out learns from it unseen.
-- Only remarks that a character hears while logged in count, and a character's own never do.
+- Only remarks that a character hears while logged in count, and a character's own never do. A player who is being disconnected hears no more, though they keep what they learned from remarks that were still on their way.
 - A player starts each visit speaking `common`. A second login keeps the first one's room and tongue.
 - A remark with no words, such as `?!`, is refused. So is any line with a control character.
 - A disguise is spelled the same however its word was capitalized, and keeps the word's punctuation. The remark that teaches a word already shows it plainly.

@@ -186,6 +186,7 @@ pub fn Stage.audience(self, speaker: Name, volume: Volume) -> Map<Name, Listener
     every route: List<Int> {
       if name != speaker
           and @players.get(name) is some(player)
+          and @outboxes.takes_more(player.session)
           and sound.follow(@world.passages, @is_closed, source, route) is some((room, loss))
           and room == player.room {
         (result.get(name)?.strength else 0) >= volume.strength - loss
@@ -209,7 +210,9 @@ fn Stage.listeners(self, speaker: Name, arrivals: [Arrival?]) -> Map<Name, Liste
 
   var audience = Map<Name, Listener>()
   @players.each((name, player) => {
-    if name != speaker and arrivals[player.room] is some(arrival) {
+    if name != speaker
+        and arrivals[player.room] is some(arrival)
+        and @outboxes.takes_more(player.session) {
       audience[name] = listener_of(arrival, @world)
     }
   })
@@ -225,8 +228,10 @@ fn listener_of(arrival: Arrival, map: World) -> Listener {
 
 // ## Terms for claims
 
+// Nothing reaches a player who is being disconnected.
 spec fn Stage.arrival_for(self, name: Name, arrivals: [Arrival?]) -> Arrival? {
   player = try @players.get(name)
+  if not @outboxes.takes_more(player.session) { return none }
   try arrivals.get(player.room)
 }
 
