@@ -50,6 +50,16 @@ class Player:
             if reply.startswith((b"HEAR", b"LEARN", b"WARN")):
                 self.heard.append(reply.decode().rstrip("\n"))
 
+    async def hear(self, count):
+        """Waits for that many remarks, without sending anything, and returns them."""
+        while len(self.heard) < count:
+            line = await self.reader.readline()
+            assert line and not line.startswith(b"BYE"), line
+            if line.startswith(b"HEAR"):
+                self.heard.append(line.decode().rstrip("\n"))
+        heard, self.heard = self.heard, []
+        return heard
+
     async def take_heard(self):
         await self.command("words common")
         heard, self.heard = self.heard, []
