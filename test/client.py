@@ -38,23 +38,31 @@ def start_server(**environment):
 
 class Player:
     async def connect(self):
-        self.heard = []
+        self.heard, self.company, self.was_warned = [], [], False
         self.reader, self.writer = await asyncio.open_connection("127.0.0.1", PORT)
         return await self.reader.readline()
 
     async def command(self, line):
-        """Sends a command, and keeps what's heard, learned and warned of before its OK."""
         self.writer.write(f"{line}\n".encode())
-        while not (reply := await self.reader.readline()).startswith(b"OK"):
-            assert reply and not reply.startswith((b"ERR", b"BYE")), reply
+        reply = await self.reply()
+        assert reply.startswith(b"OK"), reply
+
+    async def reply(self):
+        """Returns a reply's last line, and keeps what's heard, learned and warned of before it."""
+        while not (reply := await self.reader.readline()).startswith((b"OK", b"ERR")):
+            assert reply and not reply.startswith(b"BYE"), reply
             if reply.startswith((b"HEAR", b"LEARN", b"WARN")):
                 self.heard.append(reply.decode().rstrip("\n"))
+            elif reply.startswith(b"HERE"):
+                self.company = reply.decode()[5:].rstrip("\n").split(", ")
+        return reply
 
     async def hear(self, count):
         """Waits for that many remarks, without sending anything, and returns them."""
         while len(self.heard) < count:
             line = await self.reader.readline()
             assert line and not line.startswith(b"BYE"), line
+            self.was_warned |= line.startswith(b"WARN")
             if line.startswith(b"HEAR"):
                 self.heard.append(line.decode().rstrip("\n"))
         heard, self.heard = self.heard, []
