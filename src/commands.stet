@@ -24,7 +24,11 @@ pub fn run(name: Name, session: Session, command: Command) {
   // Players can list only their own words.
   claim before State.learned_words(_, learner, _, _, _) { learner == name }
 
-  if command is not :quit { pace.allow_command(name) }
+  if command is not :quit {
+    pace.allow_command(name)
+    if not stage.make_room() { fail Refusal.try_later }
+  }
+
   match command {
     :look => reply(session, look(name))
     :go(room) => {

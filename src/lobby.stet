@@ -34,6 +34,7 @@ pub fn sign_in(edit connection: listener.Connection) -> Name? {
         :login(name, password) => {
           check_password(connection, name, password)
           pace.allow_login(name)
+          if not stage.make_room() { fail Refusal.try_later }
           return name
         }
         :help => connection.send("{protocol.lobby_help}{stage.world().tongues_line()}OK\n")

@@ -7,13 +7,29 @@ import tasks
 // remark before its task gets a turn, so this has to hold that many.
 const max_backlog = 1 << 20
 
+// The most memory that all the outboxes together may use while it's short.
+const max_total_when_short = 1 << 20
+
+// A generous estimate of what a queue needs for each text, besides the text itself.
+const memory_per_text = 300
+
+const fell_behind = "BYE You fell too far behind.\n"
+
 const output_added = tasks.Notify.new()
 
 // A session is one connection's time in the world.
 pub type Session = distinct Int
 
 // Once it `is_closed`, an outbox takes nothing more, and its connection ends when it's been sent.
-type Outbox { texts: Queue<Text> = Queue(), size: Int = 0, is_closed: Bool = false }
+// While it `is_sending`, its task is waiting for the client to read what was last taken.
+type Outbox {
+  texts: Queue<Text> = Queue(),
+  size: Int = 0,
+  is_closed: Bool = false,
+  is_sending: Bool = false,
+}
+
+fn Outbox.memory(self) -> Int { @size + @texts.size() * memory_per_text }
 
 pub type Outboxes { rows: Table<Session, Outbox> = Table() }
 
@@ -58,7 +74,7 @@ pub fn Outboxes.send(edit self, edit tx: Tx, session: Session, text: Str) {
   }
 
   if @rows.at(session).size > max_backlog {
-    @close(edit tx, session, "BYE You fell too far behind.\n")
+    @close(edit tx, session, fell_behind)
   } else {
     @push(edit tx, session, text)
   }
@@ -84,7 +100,29 @@ pub fn Outboxes.take_output(edit self, session: Session) -> Output {
   var text = ""
   while outbox.texts.pop_front() is some(next) { text.add(next) }
   outbox.size = 0
+  outbox.is_sending = not text.is_empty()
   Output { text, is_last: outbox.is_closed }
+}
+
+pub fn Outboxes.mark_sent(edit self, session: Session) {
+  @rows.at_to_edit(session).is_sending = false
+}
+
+// Frees memory by dropping the clients that aren't reading, the furthest behind first, along with
+// all that they have waiting. Returns false if too much is still waiting for the others, whose
+// tasks will soon take it.
+pub fn Outboxes.make_room(edit self, edit tx: Tx) -> Bool {
+  var total = 0
+  @rows.each((_, outbox) => { total += outbox.memory() })
+  stalled = @rows.keys_where((_, outbox) => outbox.is_sending and outbox.size > 0)
+  for session in stalled.sorted_by(session => -@rows.at(session).memory()) {
+    if total <= max_total_when_short { break }
+    total -= @rows.at(session).memory()
+    @rows.put(session, Outbox {})
+    @close(edit tx, session, fell_behind)
+  }
+
+  total <= max_total_when_short
 }
 
 test "a client that falls far behind is sent all that came before, and then a farewell" {
@@ -99,4 +137,26 @@ test "a client that falls far behind is sent all that came before, and then a fa
 
   expect outboxes.take_output(slow)
     == Output { text: line.repeat(1_025) + "BYE You fell too far behind.\n", is_last: true }
+}
+
+test "to make room, only clients that aren't reading are dropped, and no more than it takes" {
+  var outboxes = Outboxes.new(), tx = Tx.for_test()
+  (far, near, reader) = (Session(1), Session(2), Session(3))
+  for (session, size) in [(far, 400_000), (near, 300_000), (reader, 500_000)] {
+    outboxes.open(session)
+    outboxes.send(edit tx, session, "first")
+    _ = outboxes.take_output(session)
+    outboxes.send(edit tx, session, "a".repeat(size))
+  }
+
+  outboxes.mark_sent(reader)
+  expect outboxes.make_room(edit tx)
+  expect outboxes.take_output(far) == Output { text: fell_behind, is_last: true }
+  expect outboxes.takes_more(near)
+
+  outboxes.send(edit tx, reader, "a".repeat(600_000))
+  expect not outboxes.make_room(edit tx)
+  expect outboxes.is_closed(near)
+  expect outboxes.take_output(reader) == Output { text: "a".repeat(1_100_000), is_last: false }
+  expect outboxes.make_room(edit tx)
 }

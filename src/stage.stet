@@ -1,5 +1,6 @@
 // Who is in the world now, where they are, and which doors are closed. None of this is saved.
 import shared_state { SharedState, Table, Tx, Visitor }
+import server/config
 import ./names { Id, Name }
 import ./outboxes { Outboxes, Session }
 import ./refusal { Refusal }
@@ -47,6 +48,13 @@ pub fn new(take map: World) -> SharedState<Stage> {
 
 pub fn world() -> Frozen<World> { shared_state.read(Live, stage => stage.world) }
 
+// Returns whether there's the memory to send players more. Ask first, since a change that adds to
+// the stage panics when there isn't.
+pub fn make_room() -> Bool {
+  config.has_memory_for_growth()
+    or shared_state.change(Live, (stage, tx) => stage.outboxes.make_room(edit tx))
+}
+
 // ## Coming and going
 
 // A second login takes over from the first, whose connection may have died without a word.
@@ -66,12 +74,12 @@ pub fn Stage.enter(edit self, edit tx: Tx, name: Name) -> Session {
   session
 }
 
-pub fn Stage.leave(edit self, edit tx: Tx, name: Name, session: Session) {
+pub fn Stage.leave(edit self, edit tx: Tx, name: Name, session: Session, is_announced: Bool) {
   @outboxes.remove(session)
   player = copy @players.get(name) else return
   if player.session != session { return }
   @players.remove(name)
-  @announce(edit tx, player.room, "{name} fades away.")
+  if is_announced { @announce(edit tx, player.room, "{name} fades away.") }
 }
 
 // Tells everyone in a room what they see happen there.

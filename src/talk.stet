@@ -21,7 +21,11 @@ pub const options: listener.Options = listener.Options {
 unique type Seat { name: Name, session: Session } cleanup leave(name, session)
 
 fn leave(name: Name, session: Session) {
-  shared_state.change(Live, (stage, tx) => stage.leave(edit tx, name, session))
+  has_room = stage.make_room()
+  shared_state.change(
+    Live,
+    (stage, tx) => stage.leave(edit tx, name, session, is_announced: has_room),
+  )
 }
 
 pub fn handle_connection(edit connection: listener.Connection) {
@@ -36,7 +40,7 @@ pub fn handle_connection(edit connection: listener.Connection) {
   var is_too_long = false
   loop {
     output = shared_state.change(Live, (stage, _) => stage.outboxes.take_output(session))
-    connection.send(output.text)
+    if not output.text.is_empty() { send_output(edit connection, session, output.text) }
     if output.is_last { return }
 
     connection.mark_idle()
@@ -47,6 +51,12 @@ pub fn handle_connection(edit connection: listener.Connection) {
       commands.reply(session, refusal.line())
     }
   }
+}
+
+fn send_output(edit connection: listener.Connection, session: Session, text: Str) {
+  connection.send(text)
+  connection.flush()  // so that any wait for the client comes before `mark_sent`
+  shared_state.change(Live, (stage, _) => stage.outboxes.mark_sent(session))
 }
 
 // Returns none if there's output to send first, or if the session is over. `is_too_long` says
