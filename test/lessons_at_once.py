@@ -3,6 +3,7 @@
 save what it learns. Nobody may be cut off, and talk and logins have to go on."""
 import asyncio
 import random
+import shutil
 
 from client import PASSWORD, create_players, make_names, sign_in, start_server, write_map
 
@@ -16,22 +17,31 @@ async def listen(listener):
         pass
 
 
-async def babble(elf, rng, is_full):
+def make_remark(rng, word_sizes):
+    """Returns as many new words as fit in a line, all of one of those sizes."""
+    size = rng.choice(word_sizes)
+    return " ".join(rng.randbytes(size // 2).hex() for _ in range(509 // (size + 1)))
+
+
+async def babble(elf, next_remark, is_full):
     await elf.command("speak elvish")
     while not is_full():
-        elf.writer.write(f"say {rng.randbytes(254).hex()}\n".encode())
+        elf.writer.write(f"say {next_remark()}\n".encode())
         reply = await elf.reply()
         assert reply.startswith((b"OK", b"ERR try_later")), reply
         await asyncio.sleep(0.35)  # to keep within its pace
 
 
-async def play(rng):
+async def play(next_remark):
     names = make_names(SPEAKERS + LISTENERS)
     elves = await create_players(names[:SPEAKERS], "elvish")
     listeners = await create_players(names[SPEAKERS:], "common")
 
+    def is_full():
+        return listeners[0].was_warned
+
     async def speak():
-        await asyncio.gather(*(babble(elf, rng, lambda: listeners[0].was_warned) for elf in elves))
+        await asyncio.gather(*(babble(elf, next_remark, is_full) for elf in elves))
         await asyncio.sleep(1)  # for the last copies to go out
         returner = await sign_in(f"login {names[0]} {PASSWORD}")
         await returner.command("say still here")
@@ -41,11 +51,15 @@ async def play(rng):
 
 def main():
     write_map(side=2)
-    server = start_server(STET_MEMORY=str(120 << 20))
-    try:
-        asyncio.run(asyncio.wait_for(play(random.Random(1)), 300))
-    finally:
-        server.kill()
+    rng = random.Random(1)
+    for word_sizes in [[4, 8, 16, 32, 64, 126, 252, 508], [508]]:
+        server = start_server(STET_MEMORY=str(120 << 20))
+        try:
+            asyncio.run(asyncio.wait_for(play(lambda: make_remark(rng, word_sizes)), 300))
+        finally:
+            server.kill()
+            server.wait()
+        shutil.rmtree("data")
 
 
 main()
