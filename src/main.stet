@@ -11,6 +11,7 @@ import server/listener
 import server/rules
 import server/saved_state
 import ./commands
+import ./memory
 import ./speech
 import ./stage
 import ./state { ChangedTongue, database }
@@ -72,6 +73,7 @@ fn main() {
   data: Path = options.data?.path() else "data"
   with saved_state.Store = database.open_in(data, saved_state.Options {}),
       account.LoginCache = account.MemoryLoginCache.new(),
+      memory.Reserved = memory.Ledger.new(),
       stage.Live = stage.new(old_world) {
     pin_tongues(stage.world())
     database.upkeep().run(() => serve(options.listen))

@@ -1,6 +1,6 @@
 // Who is in the world now, where they are, and which doors are closed. None of this is saved.
 import shared_state { SharedState, Table, Tx, Visitor }
-import server/config
+import ./memory
 import ./names { Id, Name }
 import ./outboxes { Outboxes, Session }
 import ./refusal { Refusal }
@@ -51,8 +51,7 @@ pub fn world() -> Frozen<World> { shared_state.read(Live, stage => stage.world) 
 // Returns whether there's the memory to send players more. Ask first, since a change that adds to
 // the stage panics when there isn't.
 pub fn make_room() -> Bool {
-  config.has_memory_for_growth()
-    or shared_state.change(Live, (stage, tx) => stage.outboxes.make_room(edit tx))
+  memory.has_room() or shared_state.change(Live, (stage, tx) => stage.outboxes.make_room(edit tx))
 }
 
 // ## Coming and going

@@ -1,9 +1,10 @@
 // Saves what a remark teaches its audience.
-import server/config
 import server/rules
 import server/saved_state
 import ./hearing
+import ./memory
 import ./names { Name }
+import ./refusal { Refusal }
 import ./sound { Strength }
 import ./stage { Listener }
 import ./state { database, State, WordOf }
@@ -11,8 +12,10 @@ import ./tongues { Tongue }
 import ./words { Word }
 import ./world { Hearings }
 
-// A generous estimate of the bytes that it takes to save one listener's hearing of one word.
+// Generous estimates of the bytes that it takes to save one listener's hearing of one word, besides
+// the word itself, and to queue one listener's copy of a remark.
 const memory_per_hearing = 500
+const memory_per_copy = 1_000
 
 // What a remark did for a listener who didn't know all of the words that reached them.
 pub type Lesson = learned(keys: List<Text>) | unsaved
@@ -43,26 +46,32 @@ pub fn teach(
   }
 
   // Every learner gets a lesson or a warning, and nobody else does.
-  claim any learners_among returned learners {
-    every name: Name { result.has(name) == learners.has(name) }
+  claim if succeeds {
+    any learners_among returned learners {
+      every name: Name { result.has(name) == learners.has(name) }
+    }
   }
 
   // Nobody is told of a lesson unless it was given and saved.
-  claim if any _, lesson in result { lesson is :learned(_) } {
+  claim if succeeds and any _, lesson in result { lesson is :learned(_) } {
     saved_state.Database.change returned _
       and any give_lessons returned given { identical(given, result) }
   }
 
   // Nobody is warned instead unless memory is short or the save failed.
-  claim if any _, lesson in result { lesson is :unsaved } {
-    config.has_memory_for_growth returned false or saved_state.Database.change failed _
+  claim if succeeds and any _, lesson in result { lesson is :unsaved } {
+    memory.reserve returned none or saved_state.Database.change failed _
   }
 
   learners = learners_among(database.state(), audience, spoken, tongue)
   if learners.is_empty() { return Map() }
 
   // Learning stops before memory is so short that the stage couldn't deliver a remark.
-  if not config.has_memory_for_growth(learners.size * spoken.size * memory_per_hearing) {
+  per_learner = spoken.sum(word => memory_per_hearing + 3 * word.key.size)
+  _reservation = memory.reserve(
+    learners.size * per_learner + audience.size * memory_per_copy
+  ) else {
+    if not stage.make_room() { fail Refusal.try_later }  // Others may have spoken during the wait.
     return warnings_for(learners)
   }
 

@@ -44,6 +44,7 @@ async def play(next_remark):
         await asyncio.gather(*(babble(elf, next_remark, is_full) for elf in elves))
         await asyncio.sleep(1)  # for the last copies to go out
         returner = await sign_in(f"login {names[0]} {PASSWORD}")
+        await returner.command("speak common")
         await returner.command("say still here")
 
     await asyncio.gather(speak(), *map(listen, listeners))

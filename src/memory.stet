@@ -1,0 +1,45 @@
+// Keeps memory free for talk. The stage can't grow once three quarters of it is in use, and what's
+// learned is never freed, so a lesson reserves its memory before it's saved.
+import tasks
+import server/config
+
+pub shared port Reserved = Ledger { total, add, remove }
+
+// The bytes that are reserved, by each reservation's id.
+pub type Ledger { amounts: Map<Int, Int> = Map(), last_id: Int = 0 }
+
+pub fn Ledger.new() -> Ledger { Ledger {} }
+
+fn Ledger.total(self) -> Int { @amounts.values().sum() }
+
+fn Ledger.add(edit self, bytes: Int) -> Reservation {
+  @last_id += 1
+  @amounts[@last_id] = bytes
+  Reservation { id: @last_id }
+}
+
+fn Ledger.remove(edit self, id: Int) { @amounts.swap_remove(id) }
+
+pub unique type Reservation { id: Int } cleanup release(id)
+
+const released = tasks.Notify.new()
+
+fn release(id: Int) {
+  Reserved.remove(id)
+  released.wake_all()
+}
+
+// Whether there's memory for that many more bytes, besides those that are reserved.
+pub fn has_room(bytes: Int = 0) -> Bool { config.has_memory_for_growth(Reserved.total() + bytes) }
+
+// Returns none if memory is short. Others usually reserve far more than they use, so if it's only
+// their reservations that are in the way, it waits for them.
+pub fn reserve(bytes: Int) -> Reservation? {
+  claim if result is none { last config.has_memory_for_growth returned false }
+
+  _ = released.wait_until(
+    forever,
+    () => Reserved.total() == 0 or has_room(bytes) or not config.has_memory_for_growth(bytes),
+  )
+  if has_room(bytes) { Reserved.add(bytes) } else { none }
+}
