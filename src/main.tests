@@ -666,6 +666,34 @@ test "a player who is being dropped learns nothing from remarks that they'll nev
   })
 }
 
+// Has Ann say each of these until Bo has learned its words.
+fn teach_bo(remarks: [Text]) {
+  for remark in remarks {
+    for _ in 0..3 { expect send("ann", "say {remark}").contains("OK You say") }
+  }
+
+  _ = receive("bo")
+}
+
+test "a list of words goes on after a word that's typed in any case" {
+  with_server(() => {
+    meet_elf()
+    teach_bo(["gold hide the"])
+    expect send("bo", "words elvish {each("hide", "Hide", "HIDE")}")
+      == "WORD In elvish, thenan means the.\nOK\n"
+  })
+}
+
+test "a list of words goes on after the longest word" {
+  with_server(() => {
+    meet_elf()
+    longest = "a".repeat(508)
+    teach_bo([List.filled_by(99, i => "{i}").join(" "), longest, "gold"])
+    expect send("bo", "words elvish").ends_with("OK For more, try: words elvish {longest}\n")
+    expect send("bo", "words elvish {longest}") == "WORD In elvish, limimo means gold.\nOK\n"
+  })
+}
+
 // ## A slow disk
 
 // Has Ann say "gold", and returns while what it teaches is still being saved.
