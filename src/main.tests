@@ -694,6 +694,37 @@ test "a list of words goes on after the longest word" {
   })
 }
 
+// The last of these takes three times the bytes once it's normalized.
+table Letter | typed: Str {
+  small      | "a"
+  capital    | "G"
+  accented   | "E\u{301}"
+  sharp      | "ß"
+  dotted     | "İ"
+  quoted     | "o’k"
+  joined     | "x\u{200d}"
+  growing    | "\u{1d160}"
+}
+
+type Length = Int where 0 <= it <= 508
+
+test "any word that can be learned can be given to go on from, as it was typed or listed" (
+  first: Letter,
+  rest: Letter,
+  length: Length,
+) {
+  with_server(() => {
+    meet_elf()
+    word = first.typed + rest.typed.repeat(max(length - first.typed.size, 0) / rest.typed.size)
+    teach_bo([word, "0 🗡"])
+
+    (_, listed) = send("bo", "words elvish").lines()[1].cut_text(" means ")
+    after = each(word, (listed else "").trim_suffix("."))
+    page = send("bo", "words elvish {after}")
+    expect page.count("WORD ") == 1 and page.ends_with(" means 🗡.\nOK\n")
+  })
+}
+
 // ## A slow disk
 
 // Has Ann say "gold", and returns while what it teaches is still being saved.
