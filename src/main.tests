@@ -387,7 +387,7 @@ test "a player who is partway through a line that's too long still hears" {
   })
 }
 
-type PieceSize = Int where 0 <= it <= 1_500
+type PieceSize = Int where 0 <= it <= 3_000
 type PieceSizes = List<PieceSize> where it.size <= 5
 type Ending = newline | takeover | shutdown
 

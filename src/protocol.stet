@@ -2,8 +2,12 @@
 import ./names { Name }
 import ./refusal { Refusal }
 import ./sound { Volume }
+import ./words
 
 pub const max_line_size = 512
+
+// A `words` line may name any word by its key, which can have three times the bytes of a remark.
+pub const max_words_line_size = 4 * max_line_size
 
 // What a client may send before it has a character.
 pub type LobbyCommand =
@@ -63,6 +67,10 @@ pub const help = """
 
 // Returns none for a blank line.
 pub fn parse_command(line: [u8]) -> Command? {
+  if line.size > max_line_size and not line.trim().cut(' ').0.equals_no_case_ascii("words") {
+    fail Refusal.too_long
+  }
+
   (verb, rest) = first_word(printable_text(line))
   match verb.lower_ascii() {
     "" => none
@@ -73,7 +81,7 @@ pub fn parse_command(line: [u8]) -> Command? {
     "speak" => :speak(only_word(rest))
     "words" => {
       (tongue, after) = first_word(rest)
-      :words(only_word(tongue), after)
+      :words(only_word(tongue), words.key_of(after))
     }
     "help" => :help
     "quit" => :quit

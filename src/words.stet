@@ -105,7 +105,7 @@ fn has_meaning(char: Char) -> Bool {
 }
 
 // Ignores case, how accents are encoded, the shape of an apostrophe and invisible characters.
-fn key_of(spelling: Str) -> Text {
+pub fn key_of(spelling: Str) -> Text {
   var visible = ""
   for char in spelling.chars {
     if not unicode.is_default_ignorable(char) { visible.push_char(char) }

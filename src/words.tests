@@ -17,6 +17,19 @@ test "a word has one key, however it's typed" {
   expect keys_of(each("café", "CAFE\u{301}")) == "café"
 }
 
+// `words` is given a key to go on from, and reads it as it would any spelling.
+test "a key is its own key" (spelling: Text) {
+  expect words_of(spelling).all(word => key_of(word.key) == word.key)
+}
+
+test "each character's key is its own key, and has at most three times its bytes" {
+  for code in 0..0x2_0000 {
+    char = Char.of(u32(code)) else continue
+    key = key_of("{char}")
+    expect key_of(key) == key and key.size <= 3 * char.utf8_size()
+  }
+}
+
 test "numbers and pictures are words" { expect keys_of("40 🗡, ⓖⓞ") == "40 🗡 ⓖⓞ" }
 
 test "the words of a remark add up to all of it" (remark: Text) {
