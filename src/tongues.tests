@@ -19,6 +19,12 @@ test "a word that would be its own disguise gets another" {
   expect baby_talk.disguise("bababa") == "bababaa"
 }
 
+test "a word isn't its own disguise in capitals either" {
+  loud_talk = Tongue { name: "loud", onsets: ["B"], vowels: ["a"], endings: [""] }
+  expect loud_talk.disguise("spoon") == "BaBaBa"
+  expect loud_talk.disguise("bababa") == "BaBaBaa"
+}
+
 test "different words seldom share a disguise" {
   elvish = tongue("elvish")
   disguises = Set.of(List.filled_by(500, i => elvish.disguise("w{100 + i}")))
