@@ -1,4 +1,5 @@
 // What one listener makes of a remark, and learns from it.
+import unicode
 import ./names { Name }
 import ./sound { clear_strength, Strength }
 import ./state { State, WordOf }
@@ -28,7 +29,9 @@ pub fn perceive(
 
   // Any other wears a disguise that depends on nothing but the tongue and the word's key.
   claim if result is :heard(_, spelling, _) and is_foreign(state, listener, word, tongue) {
-    tongue is some(spoken) and spelling == spoken.disguise(word.key) and spelling != word.key
+    tongue is some(spoken)
+      and spelling == spoken.disguise(word.key)
+      and unicode.name_key(spelling) != word.key
   }
 
   // It comes with its own punctuation, and nothing else.

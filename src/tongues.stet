@@ -22,8 +22,8 @@ pub Tongue is Json
 
 // Players learn to recognize what this returns, so it must never change for any tongue and word.
 pub fn Tongue.disguise(self, key: Str) -> Text uses nothing {
-  // A disguise is never the word itself.
-  claim result != key
+  // A disguise is never the word itself, in any case or with its accents encoded another way.
+  claim unicode.name_key(result) != key
 
   digest = sha256.sha256("{@name}:{key}")
   syllables = 2 + min(key.char_count() / 4, 2)
