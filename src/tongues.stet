@@ -34,7 +34,7 @@ pub fn Tongue.disguise(self, key: Str) -> Text uses nothing {
   }
 
   disguise.add(pick(@endings, digest[31]))
-  if disguise == key { disguise.add(@vowels[0]) }
+  while unicode.name_key(disguise) == key { disguise.add(@vowels[0]) }
   disguise
 }
 
