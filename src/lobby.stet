@@ -27,7 +27,7 @@ pub fn sign_in(edit connection: listener.Connection) -> Name? {
     {
       match protocol.parse_lobby_command(line) else continue {
         :create(name, native, password) => {
-          pace.allow_new_character(connection.address(), connection.source())
+          pace.allow_new_character(Net.peer_key(connection.socket))
           create(name, native, password)
           return name
         }

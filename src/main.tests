@@ -1,5 +1,7 @@
 // These tests run the real main on a simulated network, disk and clock.
+import fake_net
 import tasks
+import server/listener
 import server/scenarios {
   checkpoint, close, count_writes_containing, power_loss, send_sigterm, set_disk_fault, start,
   start_command, wait, write_bytes,
@@ -854,6 +856,33 @@ test "a flood of logins is refused" {
     replies = tasks.map_index(40, i => connect("client-{i}", "login ann {password}"))
     expect replies.count(reply => reply.contains("OK Welcome, Ann.")) == 30
     expect replies.count(reply => reply == Refusal.too_fast.line()) == 10
+  })
+}
+
+// Sends a line on a new connection from that address, and returns the last line of its reply.
+fn send_from(address: Str, line: Str) -> Text {
+  fake_net.at(address)
+  :ok(socket) = Net.connect("127.0.0.1", 8090) else panic("the server is listening")
+  var connection = listener.wrap_outgoing(socket.id(), 5s)
+  connection.send("{line}\n")
+  loop {
+    reply = connection.read_line(4_096).utf8_lossy()
+    if reply.starts_with("OK") or reply.starts_with("ERR") { return "{reply}\n" }
+  }
+}
+
+test "a public address can create only so many characters" {
+  with_server(() => {
+    for number in 0..20 {
+      expect send_from("8.8.8.8", "create {crowd_name(number)} common {password}").starts_with("OK")
+    }
+
+    expect send_from("8.8.8.8", "create ann common {password}") == Refusal.too_fast.line()
+    expect send_from("8.8.4.4", "create ann common {password}") == "OK Welcome, Ann.\n"
+    for number in 20..120 {
+      expect send_from("127.0.0.1", "create {crowd_name(number)} common {password}")
+        .starts_with("OK")
+    }
   })
 }
 

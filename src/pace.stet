@@ -1,6 +1,6 @@
 // Limits how fast one player can fill other players' screens, or the server's memory. A person who
 // types never reaches these.
-import addr
+import net
 import server/rate
 import ./names { Name }
 import ./refusal { Refusal }
@@ -23,18 +23,10 @@ pub fn allow_login(name: Name) { spend(logins, name, 1) }
 pub fn allow_foreign_words(name: Name, count: Size) { spend(foreign_words, name, count) }
 
 // An address that isn't public may be a proxy, with every player behind it.
-pub fn allow_new_character(address: addr.Addr?, source: u64) {
-  if address?.scope() is some(:public) { spend(new_characters, "{source}", 1) }
+pub fn allow_new_character(peer: net.PeerKey?) {
+  if peer is some(key) and key.is_public { spend(new_characters, "{key.network}", 1) }
 }
 
 fn spend(limit: rate.Rate, key: Str, amount: Size) {
   if not rate.spend(limit, key, amount) { fail Refusal.too_fast }
-}
-
-test "a public address can create only so many characters" {
-  (public, loopback) = (addr.Addr.v4(0x0808_0808), addr.Addr.v4(0x7f00_0001))
-  for _ in 0..20 { allow_new_character(public, 1) }
-  expect allow_new_character(public, 1) fails Refusal.too_fast
-  allow_new_character(public, 2)
-  for _ in 0..100 { allow_new_character(loopback, 3) }
 }
