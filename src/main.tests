@@ -886,6 +886,17 @@ test "a public address can create only so many characters" {
   })
 }
 
+test "a newcomer who tries many names that are taken can still create a character" {
+  with_server(() => {
+    join("ann")
+    for _ in 0..20 {
+      expect send_from("8.8.8.8", "create ann common {password}") == Refusal.name_taken.line()
+    }
+
+    expect send_from("8.8.8.8", "create bo common {password}") == "OK Welcome, Bo.\n"
+  })
+}
+
 test "babbling in an invented tongue is limited by the word" {
   with_server(() => {
     join_as_elf("ann")
