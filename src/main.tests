@@ -897,6 +897,32 @@ test "a newcomer who tries many names that are taken can still create a characte
   })
 }
 
+type Mistake = taken_name | bad_name | unknown_tongue | weak_password
+type Mistakes = List<Mistake> where it.size <= 30
+
+test "whatever mistakes are made at an address, it can create just 20 characters" (
+  mistakes: Mistakes,
+) {
+  with_server(() => {
+    join("ann")
+    for mistake in mistakes {
+      (line, refusal) = match mistake {
+        :taken_name => ("create ann common {password}", Refusal.name_taken)
+        :bad_name => ("create b0 common {password}", Refusal.bad_name)
+        :unknown_tongue => ("create bo orcish {password}", Refusal.no_tongue)
+        :weak_password => ("create bo common short", Refusal.weak_password)
+      }
+
+      expect send_from("8.8.8.8", line) == refusal.line()
+    }
+
+    replies =
+      tasks.map_index(25, i => send_from("8.8.8.8", "create {crowd_name(i)} common {password}"))
+    expect replies.count(reply => reply.starts_with("OK Welcome")) == 20
+    expect replies.count(reply => reply == Refusal.too_fast.line()) == 5
+  })
+}
+
 test "babbling in an invented tongue is limited by the word" {
   with_server(() => {
     join_as_elf("ann")
