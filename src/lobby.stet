@@ -1,5 +1,6 @@
 // The start of a connection, until its client has created a character or logged in as one.
 import error
+import net
 import server/account
 import server/config
 import server/credentials
@@ -27,8 +28,7 @@ pub fn sign_in(edit connection: listener.Connection) -> Name? {
     {
       match protocol.parse_lobby_command(line) else continue {
         :create(name, native, password) => {
-          pace.allow_new_character(Net.peer_key(connection.socket))
-          create(name, native, password)
+          create(name, native, password, Net.peer_key(connection.socket))
           return name
         }
         :login(name, password) => {
@@ -52,17 +52,22 @@ pub fn sign_in(edit connection: listener.Connection) -> Name? {
   }
 }
 
-fn create(name: Name, native: Str, password: Str) {
+fn create(name: Name, native: Str, password: Str, peer: net.PeerKey?) {
   claim if succeeds {
     State.add_character(name: name) returned _ and saved_state.Database.change returned _
   }
 
   if not stage.world().has_tongue(native) { fail Refusal.no_tongue }
   if not config.has_memory_for_growth() { fail Refusal.full }
+
+  // A newcomer's mistakes are found before their address is charged for a character.
+  if database.state().characters.has(name) { fail Refusal.name_taken }
+  pace.check_new_character(peer)
   password_hash = account.check_and_hash(password, account.PasswordRules {}) catch e {
     fail if e.status == 400 { Refusal.weak_password } else { Refusal.try_later }
   }
 
+  pace.allow_new_character(peer)
   character = Character { password_hash, native }
   database.change(
     rules.no_caller(),

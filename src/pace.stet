@@ -27,6 +27,16 @@ pub fn allow_new_character(peer: net.PeerKey?) {
   if peer is some(key) and key.is_public { spend(new_characters, "{key.network}", 1) }
 }
 
+// Fails if `allow_new_character` would now, but spends nothing. It saves hashing a password in
+// vain.
+pub fn check_new_character(peer: net.PeerKey?) {
+  if peer is some(key)
+      and key.is_public
+      and rate.remaining(new_characters, "{key.network}").n == 0 {
+    fail Refusal.too_fast
+  }
+}
+
 fn spend(limit: rate.Rate, key: Str, amount: Size) {
   if not rate.spend(limit, key, amount) { fail Refusal.too_fast }
 }
