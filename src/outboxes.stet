@@ -68,7 +68,8 @@ pub fn Outboxes.send(edit self, edit tx: Tx, session: Session, text: Str) {
     Outboxes.push.calls.size == 1 and Outboxes.push(session: session, text: text) called
   }
 
-  // An outbox that says it takes more really does.
+  // An outbox that says it takes more really does, and any other is on its way to closing.
+  claim (old self).takes_more(session) or @is_closed(session)
   claim if (old self).takes_more(session) {
     @rows.at(session).size == (old @rows).at(session).size + text.size and not @is_closed(session)
   }
