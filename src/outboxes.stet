@@ -13,6 +13,9 @@ const max_total_when_short = 1 << 20
 // A generous estimate of what a queue needs for each text, besides the text itself.
 const memory_per_text = 300
 
+// A client that's reading may still keep a large write waiting for a moment.
+const stalled_after = 2s
+
 const fell_behind = "BYE You fell too far behind.\n"
 
 const output_added = tasks.Notify.new()
@@ -21,15 +24,19 @@ const output_added = tasks.Notify.new()
 pub type Session = distinct Int
 
 // Once it `is_closed`, an outbox takes nothing more, and its connection ends when it's been sent.
-// While it `is_sending`, its task is waiting for the client to read what was last taken.
+// `sending_since` is set while its task waits for the client to read what was last taken.
 type Outbox {
   texts: Queue<Text> = Queue(),
   size: Int = 0,
   is_closed: Bool = false,
-  is_sending: Bool = false,
+  sending_since: MonotonicTime? = none,
 }
 
 fn Outbox.memory(self) -> Int { @size + @texts.size() * memory_per_text }
+
+fn Outbox.is_stalled(self, now: MonotonicTime) -> Bool {
+  @sending_since is some(since) and now - since >= stalled_after
+}
 
 pub type Outboxes { rows: Table<Session, Outbox> = Table() }
 
@@ -101,21 +108,22 @@ pub fn Outboxes.take_output(edit self, session: Session) -> Output {
   var text = ""
   while outbox.texts.pop_front() is some(next) { text.add(next) }
   outbox.size = 0
-  outbox.is_sending = not text.is_empty()
+  if not text.is_empty() { outbox.sending_since = Clock.monotonic() }
   Output { text, is_last: outbox.is_closed }
 }
 
 pub fn Outboxes.mark_sent(edit self, session: Session) {
-  @rows.at_to_edit(session).is_sending = false
+  @rows.at_to_edit(session).sending_since = none
 }
 
 // Frees memory by dropping the clients that aren't reading, the furthest behind first, along with
-// all that they have waiting. Returns false if too much is still waiting for the others, whose
-// tasks will soon take it.
+// all that they have waiting. Returns false if too much is still waiting for the others, who
+// will soon take it or count as stalled.
 pub fn Outboxes.make_room(edit self, edit tx: Tx) -> Bool {
   var total = 0
   @rows.each((_, outbox) => { total += outbox.memory() })
-  stalled = @rows.keys_where((_, outbox) => outbox.is_sending and outbox.size > 0)
+  now = Clock.monotonic()
+  stalled = @rows.keys_where((_, outbox) => outbox.is_stalled(now) and outbox.size > 0)
   for session in stalled.sorted_by(session => -@rows.at(session).memory()) {
     if total <= max_total_when_short { break }
     total -= @rows.at(session).memory()
@@ -150,6 +158,11 @@ test "to make room, only clients that aren't reading are dropped, and no more th
     outboxes.send(edit tx, session, "a".repeat(size))
   }
 
+  // At first, any of them might be about to read.
+  expect not outboxes.make_room(edit tx)
+  expect [far, near, reader].all(session => outboxes.takes_more(session))
+
+  _ = tasks.sleep(2s)
   outboxes.mark_sent(reader)
   expect outboxes.make_room(edit tx)
   expect outboxes.take_output(far) == Output { text: fell_behind, is_last: true }

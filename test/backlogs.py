@@ -34,11 +34,21 @@ def log_in_and_sleep(name):
     return sleeper
 
 
+async def command_when_there_is_room(player, line):
+    """There may be none for two seconds, until the server can tell who has stopped reading."""
+    for _ in range(6):
+        player.writer.write(f"{line}\n".encode())
+        if not (reply := await player.reply()).startswith(b"ERR try_later"):
+            break
+        await asyncio.sleep(0.5)
+    assert reply.startswith(b"OK"), reply
+
+
 async def talk_past_sleepers(regulars):
     sleepers = [log_in_and_sleep(name) for name in VISITORS[:200]]
     for name, speaker in zip(REGULARS, regulars):
         for _ in range(20):
-            await speaker.command(f"say {REMARK}")
+            await command_when_there_is_room(speaker, f"say {REMARK}")
         for listener in regulars:
             if listener is not speaker:
                 assert await listener.hear(20) == [f"HEAR {name} says: {REMARK}"] * 20
@@ -70,7 +80,7 @@ async def leave_at_once(server, visitors):
 async def wait_for_visitors_to_go(watcher):
     for _ in range(60):
         await asyncio.sleep(0.5)
-        await watcher.command("look")
+        await command_when_there_is_room(watcher, "look")
         if watcher.company == REGULARS[1:]:
             return
     raise AssertionError(f"{len(watcher.company)} others are still here")

@@ -39,7 +39,7 @@ def start_server(**environment):
 class Player:
     async def connect(self):
         self.heard, self.company, self.was_warned = [], [], False
-        self.reader, self.writer = await asyncio.open_connection("127.0.0.1", PORT)
+        self.reader, self.writer = await asyncio.open_connection("127.0.0.1", PORT, limit=1 << 22)
         return await self.reader.readline()
 
     async def command(self, line):
