@@ -71,9 +71,9 @@ fn main() {
   old_world = load_world(options.map.path())
   account.reserve_hash_memory()
   data: Path = options.data?.path() else "data"
-  with saved_state.Store = database.open_in(data, saved_state.Options {}),
+  with memory.Reserved = memory.Ledger.new(),
+      saved_state.Store = database.open_in(data, saved_state.Options {}),
       account.LoginCache = account.MemoryLoginCache.new(),
-      memory.Reserved = memory.Ledger.new(),
       stage.Live = stage.new(old_world) {
     pin_tongues(stage.world())
     database.upkeep().run(() => serve(options.listen))

@@ -3,12 +3,26 @@
 import tasks
 import server/config
 
-pub shared port Reserved = Ledger { total, add, remove }
+pub shared port Reserved = Ledger { margin, total, add, remove }
 
-// The bytes that are reserved, by each reservation's id.
-pub type Ledger { amounts: Map<Int, Int> = Map(), last_id: Int = 0 }
+pub type Ledger {
+  for_store: Int,
+  amounts: Map<Int, Int> = Map(),  // the bytes that are reserved, by each reservation's id
+  last_id: Int = 0,
+}
 
-pub fn Ledger.new() -> Ledger { Ledger {} }
+// Call it before the data is loaded. A busy store briefly uses up to a tenth more than it holds, so
+// this sets aside an eighth of all that it could hold.
+pub fn Ledger.new() -> Ledger {
+  var free = 0
+  for bit in reverse 0..48 {
+    if config.has_memory_for_growth(free + (1 << bit)) { free += 1 << bit }
+  }
+
+  Ledger { for_store: free / 8 }
+}
+
+fn Ledger.margin(self) -> Int { @for_store }
 
 fn Ledger.total(self) -> Int { @amounts.values().sum() }
 
@@ -30,7 +44,9 @@ fn release(id: Int) {
 }
 
 // Whether there's memory for that many more bytes, besides those that are reserved.
-pub fn has_room(bytes: Int = 0) -> Bool { config.has_memory_for_growth(Reserved.total() + bytes) }
+pub fn has_room(bytes: Int = 0) -> Bool { fits(Reserved.total() + bytes) }
+
+fn fits(bytes: Int) -> Bool { config.has_memory_for_growth(Reserved.margin() + bytes) }
 
 // Returns none if memory is short. Others usually reserve far more than they use, so if it's only
 // their reservations that are in the way, it waits for them.
@@ -39,7 +55,7 @@ pub fn reserve(bytes: Int) -> Reservation? {
 
   _ = released.wait_until(
     forever,
-    () => Reserved.total() == 0 or has_room(bytes) or not config.has_memory_for_growth(bytes),
+    () => Reserved.total() == 0 or has_room(bytes) or not fits(bytes),
   )
   if has_room(bytes) { Reserved.add(bytes) } else { none }
 }
