@@ -1,14 +1,7 @@
 # Notes
 
 ## Open questions about the spec
-- **What is "hearing a word clearly"?** Here a word is either heard or missing, and every word that's heard counts, even if its neighbors were lost. The stricter reading would count only remarks that arrive whole, and then nobody could learn by eavesdropping.
-- **How often is "often enough"?** Five remarks, unless the map says otherwise. Repeating a word within one remark counts once.
-- **Is there a limit to what one character can learn?** There's none, since a babbler could use up another player's quota for good. Speakers are kept to a pace instead, so a determined one can still slowly fill the server's memory, which stops all learning until it's given more.
-- **Whose character is it?** The spec has no accounts, but what's learned is kept for good, so each character has a password.
-- **Should a disguise be a secret?** It isn't: a short script with the map and a word list reads any remark, and anyone can create a native speaker. A secret key for each server would stop the script, but would change every disguise that players already know.
-- **May two words wear the same disguise?** They can. Among 3,000 English words, each of Harrowgate's tongues has one or two such pairs. Handing out unique disguises would mean saving each one, and changing a few.
-- **Will the server be behind a proxy?** If so, all players have one address, and the limits by address stop protecting them. One client can then hold all 1,000 connections without logging in, create all 100,000 characters, or keep a player from logging in by guessing at their password. Unless the proxy limits each client, the server needs to be told their real addresses.
-- **How large a crowd must one room hold?** With 1,000 listeners, a line of 100 unknown words takes about 0.4 s of the server's one core. So 20 players who babble their whole allowance keep it busy for over a minute, in which others' commands take up to 0.2 s. A lower pace, or a limit on a room's crowd, would bound that.
+None.
 
 ## Rules that must always hold
 1. I hear each remark once, and as well as the least muffled route allows.
@@ -17,8 +10,14 @@
 4. I learn a word by hearing it often enough, and words that were too faint teach me nothing.
 5. Once I've learned a word, I never lose it, even if the server crashes.
 6. Nobody else can play my character, and a player who stops reading can't hold up the rest of us.
+7. Nothing that a client does, short of logging in, buys it more time.
+8. A server that's given a certificate never sends a client a line, or carries out a command, unencrypted.
+9. A stranger at another address who guesses at my password doesn't keep me from logging in.
 
 ## Other rules
+- A word that gets through is heard clearly, even in a muffled remark. It takes five hearings to learn, unless the map says otherwise, and a remark gives one however often it repeats the word.
+- Every character has a password.
+- Disguises aren't secret: the map and a word list are enough to read any remark. Two words may share one, and none ever changes.
 - Names and commands are read in any case, as is the word that `words` goes on from. A blank line is ignored.
 - A line that's too long is refused when its end arrives, and the player goes on hearing meanwhile.
 - A `create` that's refused for its name, tongue or password doesn't count toward an address's limit.
