@@ -127,6 +127,50 @@ test "when several clients create the same name at once, one gets it" {
   })
 }
 
+// ## Five minutes to log in
+
+const took_too_long = "BYE You took too long to log in.\n"
+
+fn wait_until(time: MonotonicTime) { wait(time - Clock.monotonic()) }
+
+test "clients that keep sending, but don't log in, are sent away after five minutes" {
+  with_server(() => {
+    opened = Clock.monotonic()
+    clients = [("blank", "\n"), ("helpless", "help\n"), ("unfinished", "a")]
+    for (name, _) in clients { _ = receive(name) }
+    for turn in 1..=5 {
+      wait_until(opened + 50s * turn)
+      for (name, text) in clients { _ = write_bytes(name, text, 200ms) }
+    }
+
+    wait_until(opened + 299s)
+    for (name, _) in clients {
+      reply = write_bytes(name, "", 100ms)
+      expect reply.bytes().is_empty() and not reply.is_closed()
+    }
+
+    wait_until(opened + 300.5s)
+    for (name, _) in clients {
+      reply = write_bytes(name, "", 100ms)
+      expect reply.bytes() == took_too_long and reply.is_closed()
+    }
+  })
+}
+
+test "a player who logs in just in time may then be silent for ever" {
+  with_server(() => {
+    join("bo")
+    join("ann")
+    close("ann")
+    _ = receive("ann")
+    wait(290s)
+    expect send("ann", "login ann {password}").ends_with("OK Welcome, Ann.\n")
+    wait(1h)
+    _ = send("bo", "say hello")
+    expect receive("ann") == "HEAR Bo says: hello\n"
+  })
+}
+
 // ## The map
 
 test "a bad map stops the server, which says what's wrong" {
