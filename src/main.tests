@@ -171,6 +171,64 @@ test "a player who logs in just in time may then be silent for ever" {
   })
 }
 
+// What a client may do in the lobby. A flood's replies are more than its socket holds.
+table Antic  | sends: Str                  | times: Size | reads: Size {
+  blank      | "\n"                        | 1           | 0
+  help       | "help\n"                    | 1           | 0
+  unfinished | " "                         | 1           | 0
+  mistake    | "create ann common short\n" | 1           | 0
+  flood      | "help\n"                    | 2_000       | 0
+  sip        | ""                          | 0           | 20_000
+}
+
+table LastWords | line: Text {
+  nothing       | ""
+  farewell      | "quit\n"
+  guess         | "login ann {password}\n"
+  rant          | "a".repeat(600)
+}
+
+type Pause = Int where 0 <= it <= 55
+type Antics = List<(Pause, Antic)> where it.size <= 12
+
+// Returns how long the server has kept its end of the only connection, once it has let go.
+fn time_held() -> Duration? {
+  events = fake_net.Network.recorded_events().filter(event => event.side is :server)
+  ended = try events.first_where(event => event.kind is :closed | :reset)
+  Duration.from_ms(ended.at - events[0].at)
+}
+
+test "whatever a client does short of logging in, its connection lasts five minutes" (
+  antics: Antics,
+  last_words: LastWords,
+) {
+  with_server(() => {
+    wait(1s)  // for the connection by which the scene saw that the server was up to end
+    fake_net.Network.set_recording(true)
+    :ok(socket) = Net.connect("127.0.0.1", 8090) else panic("the server is listening")
+    last_moment = Clock.monotonic() + 299s
+    var received = List<u8>()
+    for (pause, antic) in antics {
+      wait_until(min(Clock.monotonic() + 1s * pause, last_moment))
+      _ = Net.write_some(socket, antic.sends.repeat(antic.times))
+      _ = Net.read_some(socket, edit received, antic.reads)
+    }
+
+    // A server that's closing may wait for a client that's still sending.
+    wait_until(last_moment)
+    _ = Net.write_some(socket, last_words.line)
+    for _ in 0..30 {
+      wait(100ms)
+      _ = Net.write_some(socket, " ")
+    }
+
+    expect time_held() is some(held) and held <= 301s
+
+    // Only a client that leaves the server waiting to write may be dropped sooner.
+    expect antics.any(((_, antic)) => antic is :flood) or (time_held() else 0s) >= 299s
+  })
+}
+
 // ## The map
 
 test "a bad map stops the server, which says what's wrong" {
