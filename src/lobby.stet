@@ -7,6 +7,7 @@ import server/credentials
 import server/listener
 import server/rules
 import server/saved_state
+import ./deadline { Deadline }
 import ./names { Name }
 import ./pace
 import ./protocol
@@ -15,17 +16,23 @@ import ./stage
 import ./state { database, Character, State }
 
 // Returns the character that the client may play, or none if the connection should close.
-pub fn sign_in(edit connection: listener.Connection) -> Name? {
+pub fn sign_in(edit connection: listener.Connection, deadline: Deadline) -> Name? {
   // A client only gets a character that it has just created, or whose password it has given.
   claim if succeeds and result is some(name) {
     create(name: name) returned _ or check_password(name: name) returned _
   }
 
-  connection.send("HELLO This is the Old World. Try: help\n")
+  // Each of these waits for the client, so none is made without the deadline.
+  claim never uses listener.Connection.read_line except [Deadline.read_line]
+  claim never uses listener.Connection.send except [Deadline.send]
+
+  deadline.send(edit connection, "HELLO This is the Old World. Try: help\n")
   loop {
-    connection.mark_idle()
-    line = connection.read_line(protocol.max_line_size)
     {
+      line = deadline.read_line(edit connection, protocol.max_line_size) catch :too_long {
+        fail Refusal.too_long
+      }
+
       match protocol.parse_lobby_command(line) else continue {
         :create(name, native, password) => {
           create(name, native, password, Net.peer_key(connection.socket))
@@ -37,17 +44,18 @@ pub fn sign_in(edit connection: listener.Connection) -> Name? {
           if not stage.make_room() { fail Refusal.try_later }
           return name
         }
-        :help => connection.send("{protocol.lobby_help}{stage.world().tongues_line()}OK\n")
+        :help =>
+          deadline.send(edit connection, "{protocol.lobby_help}{stage.world().tongues_line()}OK\n")
         :quit => {
-          connection.send("BYE Farewell.\n")
+          deadline.send(edit connection, "BYE Farewell.\n")
           return none
         }
       }
     } catch Refusal(refusal) {
-      connection.send(refusal.line())
+      deadline.send(edit connection, refusal.line())
 
       // This client may be guessing passwords, or speaking some other protocol.
-      if refusal is :wrong_password | :unknown | :bad_text { return none }
+      if refusal is :wrong_password | :unknown | :bad_text | :too_long { return none }
     }
   }
 }

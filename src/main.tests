@@ -171,6 +171,25 @@ test "a player who logs in just in time may then be silent for ever" {
   })
 }
 
+test "a command that's under way when the time is up is answered, but no other is begun" {
+  with_server(() => {
+    clients = ["first", "second"]
+    for name in clients { _ = receive(name) }
+    wait(298s)
+    set_disk_fault(:slow(3s))
+    _ = tasks.map(clients, name => {
+      write_bytes(name, "create ann common {password}\ncreate bo common {password}\n", 200ms)
+    })
+
+    wait(2s)
+    expect clients.all(name => receive(name) == "")
+    wait(1h)
+    replies = clients.map(name => receive(name))
+    expect replies.has(Refusal.name_taken.line() + took_too_long)
+    expect replies.any(reply => reply.ends_with("OK Welcome, Ann.\n" + Refusal.unknown.line()))
+  })
+}
+
 // What a client may do in the lobby. A flood's replies are more than its socket holds.
 table Antic  | sends: Str                  | times: Size | reads: Size {
   blank      | "\n"                        | 1           | 0

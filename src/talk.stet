@@ -1,8 +1,10 @@
 // Handles one connection.
 import net
 import shared_state
+import tasks
 import server/listener
 import ./commands
+import ./deadline { Deadline, last_line_timeout, time_to_log_in }
 import ./lobby
 import ./names { Name }
 import ./outboxes { Session }
@@ -13,7 +15,7 @@ import ./stage { Live, Stage }
 pub const options: listener.Options = listener.Options {
   max_connections: 1_000,
   files_per_connection: 0,
-  idle_timeout: 5m,
+  idle_timeout: time_to_log_in,
   shutdown_timeout: 4s,
 }
 
@@ -33,7 +35,9 @@ pub fn handle_connection(edit connection: listener.Connection) {
   claim before Stage.enter(_, _, name) { lobby.sign_in returned some(name) }
   claim before commands.run(name, _, _) { lobby.sign_in returned some(name) }
 
-  name = lobby.sign_in(edit connection) else return
+  deadline = Deadline.start()
+  name =
+    lobby.sign_in(edit connection, deadline) else return deadline.close_in_time(edit connection)
   session = shared_state.change(Live, (stage, tx) => stage.enter(edit tx, name))
   seat = Seat { name, session }
   connection.idle_timeout = forever  // A player may only listen. TCP keepalive drops a dead one.
@@ -92,5 +96,6 @@ pub fn send_goodbye(socket: net.Conn, reason: listener.EndReason) {
     :stopped(_) | :closed | :aborted => return
   }
 
-  _ = Net.write(socket, line)
+  timeout = if reason is :idle { last_line_timeout } else { forever }
+  _ = tasks.limit_waits(timeout, () => Net.write(socket, line))
 }
