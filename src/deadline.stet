@@ -1,4 +1,4 @@
-// A client's five minutes to log in. Until it has, every wait for it goes through this module. The
+// A client's five minutes to log in. Until it has, every wait for it goes by its Deadline. The
 // server's own work on a command doesn't, so that's never cut short.
 import tasks
 import server/listener
@@ -15,7 +15,7 @@ pub type Deadline { at: MonotonicTime }
 
 pub fn Deadline.start() -> Deadline { Deadline { at: Clock.monotonic() + time_to_log_in } }
 
-fn Deadline.time_left(self) -> Duration { @at - Clock.monotonic() }
+pub fn Deadline.time_left(self) -> Duration { @at - Clock.monotonic() }
 
 // Fails with `:idle` once the time is up, even if a line has already arrived.
 pub fn Deadline.read_line(self, edit connection: listener.Connection, max_size: Int) -> List<u8> {

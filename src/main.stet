@@ -1,4 +1,4 @@
-// old-world --listen HOST:PORT --map FILE [--data DIR]
+// old-world --listen HOST:PORT --map FILE [--data DIR] [--cert FILE --key FILE]
 //
 // A chat server in which speech travels through rooms and doors. README.md has the protocol.
 import cli
@@ -6,11 +6,13 @@ import net
 import settings
 import system
 import tasks
+import tls
 import server/account
 import server/listener
 import server/rules
 import server/saved_state
 import ./commands
+import ./encryption
 import ./memory
 import ./speech
 import ./stage
@@ -31,6 +33,8 @@ data Options is cli.Cli {
   listen: net.Address,  // where players connect
   map: cli.File,        // the rooms and passages, in JSON
   data: cli.File?,      // the folder that holds the characters (data by default)
+  cert: cli.File?,      // a certificate chain in PEM, with which the server speaks only TLS
+  key: cli.File?,       // that certificate's private key, in PEM
 }
 
 fn load_world(file: Path) -> World {
@@ -51,14 +55,14 @@ fn pin_tongues(old_world: World) {
   }
 }
 
-fn serve(address: net.Address) {
+fn serve(address: net.Address, identity: tls.Identity?) {
   has_listened = listener.serve(
     address.host,
     address.port,
     talk.options,
     port => Console.line("listening on {address.line_with_port(port)}"),
-    connection => talk.handle_connection(edit connection),
-    talk.send_goodbye,
+    connection => talk.handle_connection(edit connection, identity),
+    (socket, reason) => talk.send_goodbye(socket, reason, needs_tls: identity is not none),
   )
   if not has_listened { tasks.quit(1) }
 }
@@ -69,6 +73,7 @@ fn main() {
   system.private_file_modes()  // so that this machine's other users can't read what it saves
   options = cli.read<Options>("old-world")
   old_world = load_world(options.map.path())
+  identity = encryption.load_identity(options.cert, options.key)
   account.reserve_hash_memory()
   data: Path = options.data?.path() else "data"
   with memory.Reserved = memory.Ledger.new(),
@@ -76,6 +81,6 @@ fn main() {
       account.LoginCache = account.MemoryLoginCache.new(),
       stage.Live = stage.new(old_world) {
     pin_tongues(stage.world())
-    database.upkeep().run(() => serve(options.listen))
+    database.upkeep().run(() => serve(options.listen, identity))
   }
 }

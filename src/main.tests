@@ -16,10 +16,17 @@ with scenarios
 
 const password = "open sesame 42"
 
-fn with_server(scene: fn()) {
+// A simulated handshake sends nothing and reads no files, so test/encrypted.py has the real ones.
+table Wire  | options: Str {
+  plain     | ""
+  encrypted | "--cert cert.pem --key key.pem"
+}
+
+fn with_server(wire: Wire = :plain, scene: fn()) {
+  options = "--listen 127.0.0.1:8090 --map map.json {wire.options}"
   scenarios.run(
     main,
-    settings: ["--listen", "127.0.0.1:8090", "--map", "map.json"],
+    settings: options.words().list(),
     files: [("map.json", samples.inn_json)],
     scene,
   )
@@ -134,7 +141,7 @@ const took_too_long = "BYE You took too long to log in.\n"
 fn wait_until(time: MonotonicTime) { wait(time - Clock.monotonic()) }
 
 test "clients that keep sending, but don't log in, are sent away after five minutes" {
-  with_server(() => {
+  with_server(each(Wire.all), () => {
     opened = Clock.monotonic()
     clients = [("blank", "\n"), ("helpless", "help\n"), ("unfinished", "a")]
     for (name, _) in clients { _ = receive(name) }
@@ -158,7 +165,7 @@ test "clients that keep sending, but don't log in, are sent away after five minu
 }
 
 test "a player who logs in just in time may then be silent for ever" {
-  with_server(() => {
+  with_server(each(Wire.all), () => {
     join("bo")
     join("ann")
     close("ann")
@@ -220,8 +227,9 @@ fn time_held() -> Duration? {
 test "whatever a client does short of logging in, its connection lasts five minutes" (
   antics: Antics,
   last_words: LastWords,
+  wire: Wire,
 ) {
-  with_server(() => {
+  with_server(wire, () => {
     wait(1s)  // for the connection by which the scene saw that the server was up to end
     fake_net.Network.set_recording(true)
     :ok(socket) = Net.connect("127.0.0.1", 8090) else panic("the server is listening")
@@ -335,7 +343,7 @@ test "of several logins at once, one keeps the character" {
 }
 
 test "players are told of a shutdown, which doesn't wait for them" {
-  with_server(() => {
+  with_server(each(Wire.all), () => {
     join("ann")
     since = checkpoint()
     send_sigterm()

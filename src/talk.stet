@@ -2,9 +2,11 @@
 import net
 import shared_state
 import tasks
+import tls
 import server/listener
 import ./commands
 import ./deadline { Deadline, last_line_timeout, time_to_log_in }
+import ./encryption
 import ./lobby
 import ./names { Name }
 import ./outboxes { Session }
@@ -30,12 +32,13 @@ fn leave(name: Name, session: Session) {
   )
 }
 
-pub fn handle_connection(edit connection: listener.Connection) {
+pub fn handle_connection(edit connection: listener.Connection, identity: tls.Identity?) {
   // A connection only ever enters and acts as the character that it signed in as.
   claim before Stage.enter(_, _, name) { lobby.sign_in returned some(name) }
   claim before commands.run(name, _, _) { lobby.sign_in returned some(name) }
 
   deadline = Deadline.start()
+  if identity is some(own) { encryption.secure(edit connection, own, deadline) }
   name =
     lobby.sign_in(edit connection, deadline) else return deadline.close_in_time(edit connection)
   session = shared_state.change(Live, (stage, tx) => stage.enter(edit tx, name))
@@ -87,7 +90,9 @@ fn next_line(
   if shared_state.read(Live, stage => stage.outboxes.is_closed(session)) { none } else { line }
 }
 
-pub fn send_goodbye(socket: net.Conn, reason: listener.EndReason) {
+pub fn send_goodbye(socket: net.Conn, reason: listener.EndReason, needs_tls: Bool) {
+  // The listener also calls this for a client that it turns away before its handshake is done.
+  if needs_tls and Tls.agreed(socket) is none { return }
   line: Text = match reason {
     :full => "BYE The server is full.\n"
     :draining => "BYE The server is shutting down.\n"

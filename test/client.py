@@ -1,13 +1,16 @@
 """What the scripts here share: a map, the built server, and a client for it."""
 import asyncio
+import contextlib
 import itertools
 import json
 import os
 import resource
+import ssl
 import string
 import subprocess
 
 PORT = int(os.environ["PORT"])
+SERVER = [os.environ["PROGRAM"], "--listen", f"127.0.0.1:{PORT}", "--map", "map.json"]
 PASSWORD = "open sesame 42"
 
 
@@ -27,19 +30,37 @@ def write_map(side):
         json.dump({**world, "hearings_to_learn": 2}, file)
 
 
-def start_server(**environment):
+def make_certificate(name, kind="rsa:2048"):
+    """Writes NAME.crt and NAME.key, and returns the settings of a client that trusts only that."""
+    command = f"openssl req -x509 -newkey {kind} -nodes -out {name}.crt -keyout {name}.key"
+    names = f"-subj /CN={name} -addext subjectAltName=IP:127.0.0.1"
+    subprocess.run(f"{command} {names}".split(), check=True, capture_output=True)
+    return ssl.create_default_context(cafile=f"{name}.crt")
+
+
+def client_hello():
+    """Returns the first message of a TLS handshake."""
+    sent = ssl.MemoryBIO()
+    with contextlib.suppress(ssl.SSLWantReadError):
+        ssl.create_default_context().wrap_bio(ssl.MemoryBIO(), sent).do_handshake()
+    return sent.read()
+
+
+def start_server(*options, **environment):
     _, most_files = resource.getrlimit(resource.RLIMIT_NOFILE)
     resource.setrlimit(resource.RLIMIT_NOFILE, (min(most_files, 8192), most_files))
-    command = [os.environ["PROGRAM"], "--listen", f"127.0.0.1:{PORT}", "--map", "map.json"]
+    command = [*SERVER, *options]
     server = subprocess.Popen(command, stdout=subprocess.PIPE, env={**os.environ, **environment})
     assert server.stdout.readline().startswith(b"listening on")
     return server
 
 
 class Player:
-    async def connect(self):
+    async def connect(self, **how):
         self.heard, self.company, self.was_warned = [], [], False
-        self.reader, self.writer = await asyncio.open_connection("127.0.0.1", PORT, limit=1 << 22)
+        self.reader, self.writer = await asyncio.open_connection(
+            "127.0.0.1", PORT, limit=1 << 22, **how
+        )
         return await self.reader.readline()
 
     async def command(self, line):
@@ -74,9 +95,9 @@ class Player:
         return heard
 
 
-async def sign_in(line):
+async def sign_in(line, **how):
     player = Player()
-    assert (await player.connect()).startswith(b"HELLO")
+    assert (await player.connect(**how)).startswith(b"HELLO")
     await player.command(line)
     return player
 
