@@ -4,7 +4,6 @@ import net
 import settings
 import tasks
 import tls
-import server/config
 import server/listener
 import ./deadline { Deadline }
 
@@ -15,7 +14,32 @@ pub fn load_identity(cert: cli.File?, key: cli.File?) -> tls.Identity? {
     cert else fail settings.invalid("--cert", "it's missing, and a key needs its certificate")
   key_file =
     key else fail settings.invalid("--key", "it's missing, and a certificate needs its key")
-  config.load_identity(cert_file.path(), key_file.path())
+  match Tls.load_identity(cert_file.path(), key_file.path()) {
+    :ok(identity) => identity
+    :refused(problem) => fail blame(problem, cert_file.path())
+    :timed_out | :canceled | :malformed => fail NoAnswer {}
+  }
+}
+
+// A LoadError doesn't say which file it's about, so this tries the certificates by themselves.
+fn blame(problem: tls.LoadError, cert: Path) -> settings.Invalid {
+  match Tls.load_trust(cert) {
+    :refused(cert_problem) =>
+      settings.invalid("--cert", describe(cert_problem, "a certificate chain"))
+    else => settings.invalid("--key", describe(problem, "the first certificate's private key"))
+  }
+}
+
+fn describe(problem: tls.LoadError, wanted: Literal) -> LogLine {
+  match problem {
+    :missing => "the file can't be read, because it doesn't exist"
+    :path_not_allowed | :unreadable => "the file can't be read"
+    :not_pem => "the file isn't {wanted} in PEM"
+    :needs_password => "the key is protected by a password"
+    :mismatch => "the key and the certificate don't match"
+    :weak => "the key is too weak, or of a kind that isn't supported"
+    :too_many => "the file is too large"
+  }
 }
 
 pub fn secure(edit connection: listener.Connection, identity: tls.Identity, deadline: Deadline) {

@@ -1001,7 +1001,7 @@ fn send_from(address: Str, line: Str) -> Text {
 }
 
 test "a public address can create only so many characters" {
-  with_server(() => {
+  with_server(each(Wire.all), () => {
     for number in 0..20 {
       expect send_from("8.8.8.8", "create {crowd_name(number)} common {password}").starts_with("OK")
     }
@@ -1059,6 +1059,74 @@ test "babbling in an invented tongue is limited by the word" {
     for _ in 0..4 { expect send("ann", babble).starts_with("OK ") }
     expect send("ann", babble) == Refusal.too_fast.line()
     expect send("ann", "speak common\n{babble}").count("OK ") == 2
+  })
+}
+
+// ## Strangers
+
+// Opens connections from that address until one is turned away. Returns those that it holds, and
+// what the last one was sent.
+fn hog_from(address: Str) -> (List<net.Conn>, Text) {
+  fake_net.at(address)
+  var held = List<net.Conn>()
+  loop {
+    :ok(socket) = Net.connect("127.0.0.1", 8090) else panic("the server is listening")
+    var received = List<u8>()
+    _ = Net.read(socket, edit received, 4_096)
+    if not received.starts_with("HELLO ") { return (held, received.utf8_lossy()) }
+    _ = Net.write(socket, "\n")  // or a newcomer could take its place
+    held.push(socket)
+  }
+}
+
+test "one public address can hold three quarters of the connections, and others still get in" {
+  wire = each(Wire.all)
+  with_server(wire, () => {
+    wait(1s)  // for the connection by which the scene saw that the server was up to end
+    (held, last_sent) = hog_from("8.8.8.8")
+    expect last_sent == if wire is :plain { "BYE The server is full.\n" } else { "" }
+    expect send_from("8.8.4.4", "create ann common {password}") == "OK Welcome, Ann.\n"
+    expect held.size == 750
+  })
+}
+
+table Neighbors | stranger: Str       | owner: Str {
+  public        | "8.8.8.8"           | "8.8.8.9"
+  private       | "192.168.0.2"       | "192.168.0.3"
+  local         | "127.0.0.2"         | "127.0.0.1"
+  version_6     | "2001:4860:4860::1" | "2001:4860:4861::1"
+}
+
+type Guessing = List<(Pause, Repeats)> where it.size <= 12
+
+test "however a stranger guesses at a password, its owner can log in from another address" (
+  rounds: Guessing,
+  addresses: Neighbors,
+  wire: Wire,
+) {
+  with_server(wire, () => {
+    expect send_from("9.9.9.9", "create ann common {password}") == "OK Welcome, Ann.\n"
+    for round, (pause, guesses) in rounds {
+      wait(1s * pause)
+      replies =
+        tasks.map_index(guesses, i => send_from(addresses.stranger, "login ann guess {round} {i}"))
+      expect replies.all(reply => reply.starts_with("ERR "))
+    }
+
+    expect send_from(addresses.owner, "login ann {password}") == "OK Welcome, Ann.\n"
+  })
+}
+
+test "a stranger who guesses for half an hour doesn't use up the owner's tries" {
+  addresses = each(Neighbors.all)
+  with_server(:encrypted, () => {
+    expect send_from("9.9.9.9", "create ann common {password}") == "OK Welcome, Ann.\n"
+    for number in 0..1_200 {
+      wait(1.5s)
+      expect send_from(addresses.stranger, "login ann guess {number}").starts_with("ERR ")
+    }
+
+    expect send_from(addresses.owner, "login ann {password}") == "OK Welcome, Ann.\n"
   })
 }
 

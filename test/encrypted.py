@@ -3,9 +3,11 @@
 import asyncio
 import contextlib
 import ssl
+import subprocess
 
 from client import (
-    PASSWORD, PORT, Player, client_hello, make_certificate, sign_in, start_server, write_map,
+    PASSWORD, PORT, SERVER, Player, client_hello, make_certificate, sign_in, start_server,
+    write_map,
 )
 
 ENCRYPTED = ["--cert", "own.crt", "--key", "own.key"]
@@ -59,8 +61,9 @@ async def characters_are_kept(gold):
 
 async def nothing_is_done_without_a_handshake():
     line = f"create cy elvish {PASSWORD}"
-    for data in [f"{line}\n".encode(), b"\n", b"\x16\x03\x01\x00\x04\0\0\0\0" + f"\n{line}\n".encode()]:
-        reader, _writer = await send_raw(data)
+    bad_hello = "\x16\x03\x01\x00\x04\0\0\0\0"
+    for text in [f"{line}\n", "\n", f"{bad_hello}\n{line}\n"]:
+        reader, _writer = await send_raw(text.encode())
         await expect_no_line_before_close(reader)
     with contextlib.suppress(ssl.SSLCertVerificationError):
         await Player().connect(ssl=make_certificate("other"))
@@ -96,8 +99,32 @@ async def a_full_house_says_nothing_unencrypted():
     await expect_no_line_before_close(reader)
 
 
+def a_bad_option_is_named():
+    make_certificate("other")
+    make_certificate("weak", "rsa:1024")
+    for options, wrong, why in [
+        ("--cert own.crt", "--key", "missing"),
+        ("--key own.key", "--cert", "missing"),
+        ("--cert nowhere --key own.key", "--cert", "doesn't exist"),
+        ("--cert own.crt --key nowhere", "--key", "doesn't exist"),
+        ("--cert . --key own.key", "--cert", "can't be read"),
+        ("--cert own.crt --key .", "--key", "can't be read"),
+        ("--cert map.json --key own.key", "--cert", "PEM"),
+        ("--cert own.crt --key map.json", "--key", "PEM"),
+        ("--cert own.key --key own.key", "--cert", "PEM"),
+        ("--cert own.crt --key own.crt", "--key", "PEM"),
+        ("--cert own.crt --key other.key", "--key", "don't match"),
+        ("--cert weak.crt --key weak.key", "--key", "too weak"),
+    ]:
+        ended = subprocess.run(SERVER + options.split(), capture_output=True, text=True, timeout=60)
+        assert ended.returncode == 2 and ended.stdout == "", ended
+        [complaint] = [line for line in ended.stderr.splitlines() if line.startswith("error: ")]
+        assert complaint.startswith(f"error: {wrong}: ") and why in complaint, ended
+
+
 def main():
     write_map(side=2)
+    a_bad_option_is_named()
     gold = with_server([], learn_gold())
     with_server(ENCRYPTED, characters_are_kept(gold))
     with_server(ENCRYPTED, nothing_is_done_without_a_handshake())
