@@ -21,7 +21,7 @@ None.
 - Names and commands are read in any case, as is the word that `words` goes on from. A blank line is ignored.
 - A line that's too long is refused when its end arrives, and the player goes on hearing meanwhile.
 - A `create` that's refused for its name, tongue or password doesn't count toward an address's limit.
-- When a client's five minutes end, commands that it has sent but that haven't begun are dropped. It has half a second to take each line that it's still owed.
+- When a client's five minutes end, commands that it has sent but that haven't begun are dropped. If it's too far behind to take its last lines, it's closed without them.
 - Players begin each visit in the map's `start` room, and doors go back to how the map has them when the server restarts.
 - A word is a run of letters, digits or pictures, which may have apostrophes inside it. A hyphen separates two words. Case and invisible characters don't make a different word, and invisible characters alone aren't one.
 - Which words are lost is drawn afresh for each remark, and is shared by its listeners: a nearer one hears all that a farther one does.

@@ -15,6 +15,8 @@ import ./refusal { Refusal }
 import ./stage
 import ./state { database, Character, State }
 
+pub const took_too_long = "BYE You took too long to log in.\n"
+
 // Returns the character that the client may play, or none if the connection should close.
 pub fn sign_in(edit connection: listener.Connection, deadline: Deadline) -> Name? {
   // A client only gets a character that it has just created, or whose password it has given.
@@ -29,8 +31,11 @@ pub fn sign_in(edit connection: listener.Connection, deadline: Deadline) -> Name
   deadline.send(edit connection, "HELLO This is the Old World. Try: help\n")
   loop {
     {
-      line = deadline.read_line(edit connection, protocol.max_line_size) catch :too_long {
-        fail Refusal.too_long
+      line = deadline.read_line(edit connection, protocol.max_line_size) catch reason {
+        if reason is :too_long { fail Refusal.too_long }
+        if reason is :idle { deadline.send(edit connection, took_too_long) }
+        if reason is :idle | :closed { return none }
+        fail reason
       }
 
       match protocol.parse_lobby_command(line) else continue {

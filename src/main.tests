@@ -114,6 +114,19 @@ test "a wrong password, or a line that isn't a command, closes the lobby" {
   })
 }
 
+test "a client that stops sending partway through a line still gets its replies" {
+  with_server(() => {
+    :ok(socket) = Net.connect("127.0.0.1", 8090) else panic("the server is listening")
+    wait(each(1s, 295s))
+    _ = Net.write(socket, "help\nhel")
+    Net.shutdown(socket)
+    wait(1s)
+    var received = List<u8>()
+    _ = Net.read(socket, edit received, 4_096)
+    expect received.ends_with("OK\n") and Net.read(socket, edit received, 4_096) is :closed
+  })
+}
+
 test "a character that can't be saved is refused" {
   with_server(() => {
     set_disk_fault(:full)

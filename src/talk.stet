@@ -1,11 +1,10 @@
 // Handles one connection.
 import net
 import shared_state
-import tasks
 import tls
 import server/listener
 import ./commands
-import ./deadline { Deadline, last_line_timeout, time_to_log_in }
+import ./deadline { Deadline, time_to_log_in }
 import ./encryption
 import ./lobby
 import ./names { Name }
@@ -96,11 +95,10 @@ pub fn send_goodbye(socket: net.Conn, reason: listener.EndReason, needs_tls: Boo
   line: Text = match reason {
     :full => "BYE The server is full.\n"
     :draining => "BYE The server is shutting down.\n"
-    :idle => "BYE You took too long to log in.\n"
+    :idle => lobby.took_too_long  // A silent client has lost its place to a newcomer.
     :too_long => Refusal.too_long.line()
     :stopped(_) | :closed | :aborted => return
   }
 
-  timeout = if reason is :idle { last_line_timeout } else { forever }
-  _ = tasks.limit_waits(timeout, () => Net.write(socket, line))
+  _ = Net.write(socket, line)
 }

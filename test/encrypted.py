@@ -91,6 +91,14 @@ async def stalled_handshakes_delay_nobody():
 
 
 async def a_full_house_says_nothing_unencrypted():
+    # These vanish before their last line arrives, and mustn't keep their places.
+    for _ in range(20):
+        player = Player()
+        await player.connect(ssl=TLS)
+        player.writer.write(b"quit\n")
+        player.writer.transport.abort()
+    await asyncio.sleep(1)
+
     house = [Player() for _ in range(1000)]
     for player in house:
         await player.connect(ssl=TLS)
