@@ -9,6 +9,9 @@ import ./deadline { Deadline }
 
 // Returns none for a plain server.
 pub fn load_identity(cert: cli.File?, key: cli.File?) -> tls.Identity? {
+  // Whatever is wrong with either option, the server doesn't fall back to plain text.
+  claim if succeeds { (result is none) == (cert is none and key is none) }
+
   if cert is none and key is none { return none }
   cert_file =
     cert else fail settings.invalid("--cert", "it's missing, and a key needs its certificate")
@@ -43,6 +46,8 @@ fn describe(problem: tls.LoadError, wanted: Literal) -> LogLine {
 }
 
 pub fn secure(edit connection: listener.Connection, identity: tls.Identity, deadline: Deadline) {
+  claim if succeeds { Tls.accept returned :secured }
+
   tasks.limit_waits(
     deadline.time_left(),
     () => connection.start_tls(socket => shake_hands(socket, identity)),
@@ -50,6 +55,8 @@ pub fn secure(edit connection: listener.Connection, identity: tls.Identity, dead
 }
 
 fn shake_hands(socket: net.Conn, identity: tls.Identity) -> Bool {
+  claim result == (Tls.accept returned :secured)
+
   // `accept` gives up for good after ten seconds, so it isn't called until the client has begun.
   while Tls.hello(socket) is :timed_out {}
   Tls.accept(socket, identity, [], none) is :secured

@@ -56,13 +56,19 @@ fn pin_tongues(old_world: World) {
 }
 
 fn serve(address: net.Address, identity: tls.Identity?) {
+  claim before talk.handle_connection(_, given) { (given is none) == (identity is none) }
+
   has_listened = listener.serve(
     address.host,
     address.port,
     talk.options,
     port => Console.line("listening on {address.line_with_port(port)}"),
     connection => talk.handle_connection(edit connection, identity),
-    (socket, reason) => talk.send_goodbye(socket, reason, needs_tls: identity is not none),
+    (socket, reason) => {
+      claim before Net.write(_, _) { identity is none or Tls.agreed returned some(_) }
+
+      talk.send_goodbye(socket, reason, identity)
+    },
   )
   if not has_listened { tasks.quit(1) }
 }

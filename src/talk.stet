@@ -36,6 +36,10 @@ pub fn handle_connection(edit connection: listener.Connection, identity: tls.Ide
   claim before Stage.enter(_, _, name) { lobby.sign_in returned some(name) }
   claim before commands.run(name, _, _) { lobby.sign_in returned some(name) }
 
+  // With a certificate, no line is sent or read until the handshake has succeeded.
+  claim before listener.Connection.send(_, _) { identity is none or encryption.secure returned _ }
+  claim before lobby.sign_in(_, _) { identity is none or encryption.secure returned _ }
+
   deadline = Deadline.start()
   if identity is some(own) { encryption.secure(edit connection, own, deadline) }
   name =
@@ -89,9 +93,11 @@ fn next_line(
   if shared_state.read(Live, stage => stage.outboxes.is_closed(session)) { none } else { line }
 }
 
-pub fn send_goodbye(socket: net.Conn, reason: listener.EndReason, needs_tls: Bool) {
+pub fn send_goodbye(socket: net.Conn, reason: listener.EndReason, identity: tls.Identity?) {
+  claim before Net.write(_, _) { identity is none or Tls.agreed returned some(_) }
+
   // The listener also calls this for a client that it turns away before its handshake is done.
-  if needs_tls and Tls.agreed(socket) is none { return }
+  if identity is not none and Tls.agreed(socket) is none { return }
   line: Text = match reason {
     :full => "BYE The server is full.\n"
     :draining => "BYE The server is shutting down.\n"
