@@ -1,7 +1,8 @@
 # Notes
 
 ## Open questions about the spec
-None.
+- **May a handshake that has begun take the whole five minutes?** A client may wait that long to begin, but once its first message has arrived, the TLS library gives it ten seconds to finish, and has no setting for that.
+- **Does rule 9 cover a stranger who has many addresses?** Here it doesn't. The account library allows 600 wrong guesses at a name from all addresses together, and then one every six seconds, so guessers at twenty addresses can keep out an owner who hasn't lately logged in from their own. It also treats an IPv6 /48 as one address. Looser limits would make passwords quicker to guess.
 
 ## Rules that must always hold
 1. I hear each remark once, and as well as the least muffled route allows.
@@ -21,6 +22,7 @@ None.
 - Names and commands are read in any case, as is the word that `words` goes on from. A blank line is ignored.
 - A line that's too long is refused when its end arrives, and the player goes on hearing meanwhile.
 - A `create` that's refused for its name, tongue or password doesn't count toward an address's limit.
+- A `login` that's waiting for its password to be checked counts as being carried out. That wait is 30 seconds at most.
 - When a client's five minutes end, commands that it has sent but that haven't begun are dropped. If it's too far behind to take its last lines, it's closed without them.
 - Players begin each visit in the map's `start` room, and doors go back to how the map has them when the server restarts.
 - A word is a run of letters, digits or pictures, which may have apostrophes inside it. A hyphen separates two words. Case and invisible characters don't make a different word, and invisible characters alone aren't one.
