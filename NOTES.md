@@ -1,8 +1,7 @@
 # Notes
 
 ## Open questions about the spec
-- **May a handshake that has begun take the whole five minutes?** A client may wait that long to begin, but once its first message has arrived, the TLS library gives it ten seconds to finish, and has no setting for that.
-- **Does rule 9 cover a stranger who has many addresses?** Here it doesn't. The account library allows 600 wrong guesses at a name from all addresses together, and then one every six seconds, so guessers at twenty addresses can keep out an owner who hasn't lately logged in from their own. It also treats an IPv6 /48 as one address. Looser limits would make passwords quicker to guess.
+None.
 
 ## Rules that must always hold
 1. I hear each remark once, and as well as the least muffled route allows.
@@ -13,13 +12,25 @@
 6. Nobody else can play my character, and a player who stops reading can't hold up the rest of us.
 7. Nothing that a client does, short of logging in, buys it more time.
 8. A server that's given a certificate never sends a client a line, or carries out a command, unencrypted.
-9. A stranger at another address who guesses at my password doesn't keep me from logging in.
+9. A stranger at one other address who guesses at my password doesn't keep me from logging in.
+10. I come nearer to learning a word only by hearing it, in its own tongue, from someone who knows it. Repeating sounds never teaches anyone.
+11. Listing sounds, repeating them and being refused never show me the meaning of a word that I don't know, or anything of one that was too faint for me.
+12. I can repeat only a sound that my character has heard.
 
 ## Other rules
 - A word that gets through is heard clearly, even in a muffled remark. It takes five hearings to learn, unless the map says otherwise, and a remark gives one however often it repeats the word.
 - Every character has a password.
 - Disguises aren't secret: the map and a word list are enough to read any remark. Two words may share one, and none ever changes.
-- Names and commands are read in any case, as is the word that `words` goes on from. A blank line is ignored.
+- Disguises that differ only in case are one sound, and `sounds` orders them as if in lower case.
+- If several of my words share a disguise, it stands for the unlearned one with most hearings, or else for a learned one. A tie goes to the first in the order of `words`. `sounds` has one line for that disguise, by the same choice.
+- A word that has enough hearings only because the map now asks for fewer still needs 1 more.
+- A native never hears their own tongue disguised, so has no sounds of it to repeat.
+- A `~` repeats a sound if only invisible characters come between it and the word, even if it also touches the word before. Any other `~` is punctuation.
+- Inside `[` and `]`, a `~` or a second `[` is only punctuation, as is a `]` that closes nothing. All three are for a player who is speaking `common`.
+- A remark that mixes tongues is one remark, headed with the speaker's tongue. Every word of it fades like any other, and counts toward the pace for invented tongues. Listeners see `~`, `[` and `]` as they do other punctuation.
+- A remark is refused for the first of `no_words`, `unclosed`, `unlearned` and `unheard` that applies, and then uses none of the pace for words. The last two list each such word once, in the order typed, as `words` would spell it.
+- A character who has heard 100,000 different words can use `sounds` and `~` at full pace without holding up other players.
+- Names and commands are read in any case, as is what `words` or `sounds` goes on from. A blank line is ignored.
 - A line that's too long is refused when its end arrives, and the player goes on hearing meanwhile.
 - A `create` that's refused for its name, tongue or password doesn't count toward an address's limit.
 - A `login` that's waiting for its password to be checked counts as being carried out. That wait is 30 seconds at most.
@@ -27,7 +38,7 @@
 - Players begin each visit in the map's `start` room, and doors go back to how the map has them when the server restarts.
 - A word is a run of letters, digits or pictures, which may have apostrophes inside it. A hyphen separates two words. Case and invisible characters don't make a different word, and invisible characters alone aren't one.
 - Which words are lost is drawn afresh for each remark, and is shared by its listeners: a nearer one hears all that a farther one does.
-- A remark's listeners are those in earshot as it's spoken. If the disk is slow, one who has walked off still gets it, and one who has logged out learns from it unseen.
+- A remark's listeners are those in earshot as it's spoken. If the disk is slow, or its sounds take a moment to recall, one who has walked off still gets it, and one who has logged out learns from it unseen.
 - Only remarks that a character hears while logged in count, and a character's own never do. A player who is being disconnected hears no more, though they keep what they learned from remarks that were still on their way.
 - A player starts each visit speaking `common`. A second login keeps the first one's room and tongue.
 - A remark with no words, such as `?!`, is refused. So is any line with a control character.
