@@ -4,12 +4,14 @@ import ./names { Name }
 import ./outboxes { Session }
 import ./pace
 import ./protocol { Command }
+import ./recall
 import ./refusal { Refusal }
 import ./speech
 import ./stage { Live }
 import ./state { database, State }
+import ./tongues { Tongue }
 
-const words_per_page = 100
+const lines_per_page = 100
 
 pub fn run(name: Name, session: Session, command: Command) {
   // A remark is made once, by this player, and as they typed it.
@@ -21,8 +23,9 @@ pub fn run(name: Name, session: Session, command: Command) {
       and text == typed
   }
 
-  // Players can list only their own words.
+  // Players can list only their own words and sounds.
   claim before State.learned_words(_, learner, _, _, _) { learner == name }
+  claim before recall.unlearned_sounds(_, learner, _, _, _) { learner == name }
 
   if command is not :quit {
     pace.allow_command(name)
@@ -45,6 +48,7 @@ pub fn run(name: Name, session: Session, command: Command) {
       reply(session, "OK You're speaking {tongue}.\n")
     }
     :words(tongue, after) => reply(session, list_words(name, tongue, after))
+    :sounds(tongue, after) => reply(session, list_sounds(name, tongue, after))
     :remark(volume, text) => reply(session, speech.speak(name, volume, text))
     :help => reply(session, "{protocol.help}{stage.world().tongues_line()}OK\n")
     :quit => shared_state.change(
@@ -61,15 +65,33 @@ pub fn reply(session: Session, text: Str) {
 fn look(name: Name) -> Text { shared_state.read(Live, stage => "{stage.look(name)}OK\n") }
 
 fn list_words(name: Name, tongue_name: Str, after: Str) -> Text {
-  world = stage.world()
   state = database.state()
-  if not world.has_tongue(tongue_name) { fail Refusal.no_tongue }
-  if state.is_fluent(name, tongue_name) { return "OK You know every word of {tongue_name}.\n" }
-
-  tongue = world.tongues.get(tongue_name) else panic("everyone is fluent in the common tongue")
-  keys = state.learned_words(name, tongue_name, after, words_per_page + 1)
-  page = keys.first_items(words_per_page)
+  tongue = tongue_to_learn(state, name, tongue_name) else return nothing_to_learn(tongue_name)
+  keys = state.learned_words(name, tongue_name, after, lines_per_page + 1)
+  page = keys.first_items(lines_per_page)
   lines = page.map(key => "WORD {tongue.gloss(key)}\n").join("")
   if keys.size == page.size { return "{lines}OK\n" }
   "{lines}OK For more, try: words {tongue_name} {page[page.size - 1]}\n"
 }
+
+fn list_sounds(name: Name, tongue_name: Str, after: Str) -> Text {
+  state = database.state()
+  tongue = tongue_to_learn(state, name, tongue_name) else return nothing_to_learn(tongue_name)
+  sounds =
+    recall.in_turns(() => recall.unlearned_sounds(state, name, tongue, after, lines_per_page + 1))
+  page = sounds.first_items(lines_per_page)
+  needed = stage.world().hearings_to_learn
+  lines = page.map(sound => sound.line(tongue, needed)).join("")
+  if sounds.size == page.size { return "{lines}OK\n" }
+  "{lines}OK For more, try: sounds {tongue_name} {page[page.size - 1].disguise}\n"
+}
+
+// Returns none if the character knows every word of it.
+fn tongue_to_learn(state: State, name: Name, tongue_name: Str) -> Tongue? {
+  world = stage.world()
+  if not world.has_tongue(tongue_name) { fail Refusal.no_tongue }
+  if state.is_fluent(name, tongue_name) { return none }
+  world.tongues.get(tongue_name) else panic("everyone is fluent in the common tongue")
+}
+
+fn nothing_to_learn(tongue_name: Str) -> Text { "OK You know every word of {tongue_name}.\n" }

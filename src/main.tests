@@ -869,6 +869,93 @@ test "any word that can be learned can be given to go on from, as it was typed o
   })
 }
 
+// ## Joining the conversation
+
+const harrowgate: [u8] = embed "../maps/harrowgate.json"
+
+// Runs a scene on the supplied map, in which Ann is an elf, and Bo and Cy are dwarves who have just
+// heard her say "Hide the gold!" and "gold". All three are speaking elvish.
+fn with_learners(scene: fn()) {
+  options = "--listen 127.0.0.1:8090 --map map.json"
+  scenarios.run(main, settings: options.words().list(), files: [("map.json", harrowgate)], () => {
+    join_as_elf("ann")
+    for name in ["bo", "cy"] { join_as_dwarf(name) }
+    _ = send("ann", "say Hide the gold!\nsay gold")
+    for name in ["ann", "bo", "cy"] { _ = receive(name) }
+    scene()
+  })
+}
+
+fn join_as_dwarf(name: Str) {
+  join(name, native: "dwarvish")
+  _ = send(name, "speak elvish")
+}
+
+fn needs(disguise: Str, hearings: Int) -> Text {
+  "SOUND In elvish, {disguise} needs {hearings} more.\n"
+}
+
+const first_sounds = """
+  SOUND In elvish, ciamomawen needs 3 more.
+  SOUND In elvish, romivan needs 4 more.
+  SOUND In elvish, thafas needs 4 more.
+  OK
+
+  """
+
+test "a learner can list the sounds that they've heard, until they learn them" {
+  with_learners(() => {
+    expect send("bo", "sounds elvish") == first_sounds
+    expect send("bo", "sounds elvish ROMIVAN") == needs("thafas", 4) + "OK\n"
+    expect send("bo", "SOUNDS Elvish d") == needs("romivan", 4) + needs("thafas", 4) + "OK\n"
+    expect send("ann", "sounds elvish") == "OK You know every word of elvish.\n"
+
+    _ = send("ann", "say gold\n".repeat(3))
+    _ = receive("bo")
+    expect send("bo", "sounds elvish") == needs("romivan", 4) + needs("thafas", 4) + "OK\n"
+  })
+}
+
+test "a list of sounds is refused, or is empty, just when a list of words is" {
+  with_learners(() => {
+    long = each(600, 2_100)
+    rest = each("", "orcish", "common", "dwarvish", "goblin", "goblin {"a".repeat(long)}")
+    expect send("bo", "sounds {rest}") == send("bo", "words {rest}")
+  })
+}
+
+test "sounds are listed a hundred at a time" {
+  with_learners(() => {
+    count = each(97, 98)
+    _ = send("ann", "say {List.filled_by(count, i => "{1_000 + i}").join(" ")}")
+    _ = receive("bo")
+
+    lines = send("bo", "sounds elvish").lines()
+    expect lines.size == 101 and lines[..100].is_sorted()
+    if count == 97 {
+      expect lines[100] == "OK"
+    } else {
+      last = lines[99].words().list()[3]
+      expect lines[100] == "OK For more, try: sounds elvish {last}"
+      rest = send("bo", "sounds elvish {last}").lines()
+      expect rest.size == 2 and rest[0] > lines[99] and rest[1] == "OK"
+    }
+  })
+}
+
+test "a word that was too faint isn't among a listener's sounds" {
+  with_server(() => {
+    meet_elf()
+    _ = send("bo", "go yard")
+    _ = send("ann", "whisper {List.filled_by(60, i => "w{i}").join(" ")}")
+    heard = receive("bo").trim_prefix("HEAR Someone whispers in elvish, from hall: ")
+    disguises = Set.of(heard.words().list().filter(word => word != "...")).keys().sorted()
+    expect 0 < disguises.size < 60
+    expect send("bo", "sounds elvish")
+      == disguises.map(each_one => needs(each_one, 2)).join("") + "OK\n"
+  })
+}
+
 // ## A slow disk
 
 // Has Ann say "gold", and returns while what it teaches is still being saved.

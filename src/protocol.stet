@@ -6,7 +6,8 @@ import ./words
 
 pub const max_line_size = 512
 
-// A `words` line may name any word by its key, which can have three times the bytes of a remark.
+// A `words` line may name any word by its key, which can have three times the bytes of a remark. A
+// `sounds` line has the same limit.
 pub const max_words_line_size = 4 * max_line_size
 
 // What a client may send before it has a character.
@@ -50,6 +51,7 @@ pub type Command =
   | close(room: Text)
   | speak(tongue: Text)
   | words(tongue: Text, after: Text)
+  | sounds(tongue: Text, after: Text)
   | remark(volume: Volume, text: Text)
   | help
   | quit
@@ -61,15 +63,14 @@ pub const help = """
   HELP whisper TEXT, say TEXT, shout TEXT: be heard, and maybe overheard
   HELP speak TONGUE: use that tongue from now on
   HELP words TONGUE [AFTER]: list the words that you've learned, or those after that one
+  HELP sounds TONGUE [AFTER]: list the sounds that you've heard but not learned, in the same way
   HELP quit: leave
 
   """
 
 // Returns none for a blank line.
 pub fn parse_command(line: [u8]) -> Command? {
-  if line.size > max_line_size and not line.trim().cut(' ').0.equals_no_case_ascii("words") {
-    fail Refusal.too_long
-  }
+  if line.size > max_line_size and not asks_for_list(line) { fail Refusal.too_long }
 
   (verb, rest) = first_word(printable_text(line))
   match verb.lower_ascii() {
@@ -83,10 +84,19 @@ pub fn parse_command(line: [u8]) -> Command? {
       (tongue, after) = first_word(rest)
       :words(only_word(tongue), words.key_of(after))
     }
+    "sounds" => {
+      (tongue, after) = first_word(rest)
+      :sounds(only_word(tongue), words.key_of(after))
+    }
     "help" => :help
     "quit" => :quit
     other => :remark(Volume.from_name(other) else fail Refusal.unknown, rest)
   }
+}
+
+fn asks_for_list(line: [u8]) -> Bool {
+  verb = line.trim().cut(' ').0
+  verb.equals_no_case_ascii("words") or verb.equals_no_case_ascii("sounds")
 }
 
 // With a control character, such as CR, a player could forge a line on another's screen.

@@ -1,0 +1,47 @@
+// Finds a character's words by how they sound.
+//
+// Disguises aren't saved, so each search works out those of all the character's words in a tongue.
+// An index would save that, but it would double the time and the memory that every lesson takes.
+import cores
+import sorted { SortedMap }
+import ./names { Name }
+import ./refusal { Refusal }
+import ./state { State }
+import ./tongues { Tongue }
+import ./words
+import ./world { Hearings }
+
+// A word that's been heard but isn't yet learned. It leaves out which word that is.
+pub data Progress { disguise: Text, hearings: Hearings }
+
+pub fn Progress.line(self, tongue: Tongue, needed: Hearings) -> Text {
+  // If the map now asks for fewer hearings than a word has, it's the next one that teaches it.
+  "SOUND In {tongue.name}, {@disguise} needs {max(needed - @hearings, 1)} more.\n"
+}
+
+// Runs a search, and lets other players take their turns meanwhile.
+pub fn in_turns<R: Copy + Owned>(search: pure fn() -> R) -> R {
+  cores.compute(search) else fail Refusal.try_later
+}
+
+// Returns the first sounds after `after` that a character has heard but not learned, in order.
+pub fn unlearned_sounds(
+  state: State,
+  name: Name,
+  tongue: Tongue,
+  after: Str,
+  limit: Size,
+) -> List<Progress> {
+  var first = SortedMap<Text, Progress>()
+  for row in state.vocabulary.all().under((name, tongue.name)) {
+    :heard(hearings) = row.value() else continue
+    disguise = tongue.disguise(row.key().2)
+    sound = words.key_of(disguise)
+    if sound <= after { continue }
+    if first.get(sound) is some(rival) and rival.hearings >= hearings { continue }
+    _ = first.put(sound, Progress { disguise, hearings })
+    if first.size > limit { _ = first.pop_last() }
+  }
+
+  first.values()
+}
