@@ -600,13 +600,18 @@ test "each listener gets a copy of their own, and a word's disguise is always th
   })
 }
 
-test "nobody can say words that they don't know" {
+fn unlearned(keys: Str, tongue: Str = "elvish") -> Text {
+  "ERR unlearned You don't know these words in {tongue}: {keys}\n"
+}
+
+test "nobody can say words that they don't know, and they're told which those are" {
   with_server(() => {
     gather([("ann", ""), ("bo", "")])
     expect send("ann", "help").ends_with("TONGUES common, elvish, goblin\nOK\n")
     expect send("ann", "speak orcish") == Refusal.no_tongue.line()
     _ = send("ann", "speak elvish")
-    expect send("ann", "say gold") == Refusal.unlearned.line()
+    expect send("ann", "say gold") == unlearned("gold")
+    expect send("ann", "say Where’s the GOLD, where's gold?") == unlearned("where's, the, gold")
     expect receive("bo") == ""
   })
 }
@@ -676,7 +681,7 @@ test "the third hearing teaches a word for good, and then it can be spoken" {
     expect receive("bo") == "HEAR Ann says in elvish: raemithal thenan gold!\n"
 
     _ = send("bo", "speak elvish")
-    expect send("bo", "say hide gold") == Refusal.unlearned.line()
+    expect send("bo", "say hide gold") == unlearned("hide")
     expect send("bo", "say Gold?") == "OK You say in elvish: Gold?\n"
   })
 }
@@ -1005,7 +1010,7 @@ test "a word's meaning isn't shown by any command until its lesson is on the dis
 
     // This second remark has nothing left to teach, but only if the first one is saved.
     _ = write_bytes("cy", "say gold\n", 200ms)
-    expect send("bo", "words elvish\nsay gold") == "OK\n" + Refusal.unlearned.line()
+    expect send("bo", "words elvish\nsay gold") == "OK\n" + unlearned("gold")
 
     finish_slow_remark()
     heard = receive("bo")
@@ -1252,8 +1257,9 @@ fn check_remark(edit expected: Model, said: Utterance) {
   for person in Person.all { _ = receive(person.name) }
   _ = send(said.speaker.name, "speak {said.language.name}")
   reply = send(said.speaker.name, "{said.voice.name} {text}")
-  if not said.terms.all(term => expected.knows(said.speaker, said.language, term)) {
-    expect reply == Refusal.unlearned.line()
+  unknown = said.terms.filter(term => not expected.knows(said.speaker, said.language, term))
+  if not unknown.is_empty() {
+    expect reply == unlearned(unknown.map(term => term.name).join(", "), said.language.name)
     expect Person.all.all(person => receive(person.name) == "")
     return
   }

@@ -17,8 +17,15 @@ pub table Refusal | advice: Str {
   door_open       | "The door is open."
   no_words        | "A remark needs at least one word."
   no_tongue       | "There's no such tongue. Try: help"
-  unlearned       | "You don't know all of those words in the tongue that you're speaking."
+  unlearned       | "You don't know these words"
   too_fast        | "You're going too fast. Wait a while."
 }
 
 pub fn Refusal.line(self) -> Text { "ERR {@name} {@advice}\n" }
+
+// A refusal that names the words of a remark that are at fault.
+pub data RefusedWords { reason: Refusal, tongue: Text, keys: List<Text> }
+
+pub fn RefusedWords.line(self) -> Text {
+  "ERR {@reason.name} {@reason.advice} in {@tongue}: {@keys.join(", ")}\n"
+}

@@ -6,7 +6,7 @@ import ./hearing
 import ./names { Name }
 import ./outboxes { Outboxes }
 import ./pace
-import ./refusal { Refusal }
+import ./refusal { Refusal, RefusedWords }
 import ./sound { clear_strength, Volume }
 import ./stage { Listener, Live, Stage }
 import ./state { database, State }
@@ -85,14 +85,17 @@ fn compose(speaker: Name, volume: Volume, text: Str) -> Remark {
   tongue = shared_state.read(Live, stage => stage.tongue_of(speaker))
   if tongue is some(foreign) {
     state = database.state()
-    if not spoken.all(word => state.knows(speaker, foreign.name, word.key)) {
-      fail Refusal.unlearned
-    }
-
+    unlearned = spoken.filter(word => not state.knows(speaker, foreign.name, word.key))
+    if not unlearned.is_empty() { fail refuse(:unlearned, foreign, unlearned) }
     pace.allow_foreign_words(speaker, spoken.size)
   }
 
   Remark { speaker, volume, tongue, words: spoken }
+}
+
+// It has only what the speaker typed, so it tells them nothing of what a word means.
+fn refuse(reason: Refusal, tongue: Tongue, at_fault: [Word]) -> RefusedWords {
+  RefusedWords { reason, tongue: tongue.name, keys: Set.of(at_fault.map(word => word.key)).keys() }
 }
 
 fn deliver(remark: Remark, audience: Map<Name, Listener>, lessons: Map<Name, Lesson>) {

@@ -10,7 +10,7 @@ import ./lobby
 import ./names { Name }
 import ./outboxes { Session }
 import ./protocol
-import ./refusal { Refusal }
+import ./refusal { Refusal, RefusedWords }
 import ./stage { Live, Stage }
 
 pub const options: listener.Options = listener.Options {
@@ -57,8 +57,12 @@ pub fn handle_connection(edit connection: listener.Connection, identity: tls.Ide
     {
       line = next_line(edit connection, session, edit is_too_long) else continue
       if protocol.parse_command(line) is some(command) { commands.run(seat.name, session, command) }
-    } catch Refusal(refusal) {
-      commands.reply(session, refusal.line())
+    } catch e {
+      match e {
+        Refusal(refusal) => commands.reply(session, refusal.line())
+        RefusedWords(refusal) => commands.reply(session, refusal.line())
+        listener.EndReason(reason) => fail reason
+      }
     }
   }
 }
