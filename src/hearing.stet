@@ -38,7 +38,9 @@ pub fn perceive(
   claim if result is :heard(before, _, after) { before == word.before and after == word.after }
 
   if not word.is_heard_at(strength) { return :missing }
-  if tongue is some(foreign) and not state.knows(listener, foreign.name, word.key) {
+  if tongue is some(foreign)
+      and word.role is not :in_common
+      and not state.knows(listener, foreign.name, word.key) {
     return :heard(word.before, foreign.disguise(word.key), word.after)
   }
 
@@ -47,6 +49,7 @@ pub fn perceive(
 
 pub spec fn is_foreign(state: State, listener: Name, word: Word, tongue: Tongue?) -> Bool {
   tongue is some(spoken)
+    and word.role is not :in_common
     and not state.was_born_to(listener, spoken.name)
     and not state.has_learned((listener, spoken.name, word.key))
 }

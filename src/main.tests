@@ -961,6 +961,43 @@ test "a word that was too faint isn't among a listener's sounds" {
   })
 }
 
+test "words in brackets are understood by everyone, and teach nothing" {
+  with_learners(() => {
+    _ = send("ann", "say gold [means gold, so hide it]")
+    expect receive("bo") == "HEAR Ann says in elvish: ciamomawen [means gold, so hide it]\n"
+    expect send("bo", "sounds elvish") == first_sounds.replace("needs 3", "needs 2")
+
+    expect send("bo", "say [Hide what?]") == "OK You say in elvish: [Hide what?]\n"
+    expect receive("ann") == "HEAR Bo says in elvish: [Hide what?]\n"
+    _ = receive("cy")
+    expect send("cy", "sounds elvish") == first_sounds.replace("needs 3", "needs 2")
+  })
+}
+
+test "a bracket that isn't closed is refused, except in common, where it's only punctuation" {
+  with_learners(() => {
+    expect send("bo", "say [") == Refusal.no_words.line()
+    expect send("bo", "say where [oops") == Refusal.unclosed.line()
+    expect send("bo", "say [where] is [it] is]") == unlearned("is")
+    expect receive("ann") == ""
+
+    _ = send("bo", "speak common\nsay ~romivan [oops")
+    expect receive("ann") == "HEAR Bo says: ~romivan [oops\n"
+  })
+}
+
+test "words in brackets fade, and count toward the pace, like any others" {
+  with_server(() => {
+    meet_elf()
+    _ = send("bo", "go yard")
+    babble = "whisper [{"a ".repeat(249)}a]"
+    expect send("ann", babble).contains("OK ")
+    expect is_faint(receive("bo"), "Someone whispers in elvish, from hall")
+    for _ in 0..3 { expect send("ann", babble).starts_with("OK ") }
+    expect send("ann", babble) == Refusal.too_fast.line()
+  })
+}
+
 // ## A slow disk
 
 // Has Ann say "gold", and returns while what it teaches is still being saved.

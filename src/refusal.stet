@@ -17,6 +17,7 @@ pub table Refusal | advice: Str {
   door_open       | "The door is open."
   no_words        | "A remark needs at least one word."
   no_tongue       | "There's no such tongue. Try: help"
+  unclosed        | "Put a ] after the words that are in common."
   unlearned       | "You don't know these words"
   too_fast        | "You're going too fast. Wait a while."
 }

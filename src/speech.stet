@@ -3,6 +3,7 @@ import random
 import shared_state
 import server/saved_state
 import ./hearing
+import ./marks
 import ./names { Name }
 import ./outboxes { Outboxes }
 import ./pace
@@ -27,11 +28,13 @@ pub fn speak(speaker: Name, volume: Volume, text: Str) -> Text {
   claim before Stage.audience(_, who, how) { who == speaker and how == volume }
   claim before compose(who, how, what) { who == speaker and how == volume and what == text }
 
-  // A remark in an invented tongue is taught once, to that audience.
+  // The ordinary words of a remark in an invented tongue are taught once, to that audience.
   claim teaching.teach.calls.size <= 1
   claim before teaching.teach(audience, spoken, tongue, needed) {
     any Stage.audience returned found { identical(found, audience) }
-      and any compose returned remark { remark.words == spoken and remark.tongue == tongue }
+      and any compose returned remark {
+        spoken == remark.words.filter(word => word.role is :ordinary) and remark.tongue == tongue
+      }
       and any stage.world returned map { map.hearings_to_learn == needed }
   }
 
@@ -51,7 +54,8 @@ pub fn speak(speaker: Name, volume: Volume, text: Str) -> Text {
   remark = compose(speaker, volume, text)
   audience = shared_state.read(Live, stage => stage.audience(speaker, volume))
   lessons = if remark.tongue is some(tongue) {
-    teaching.teach(audience, remark.words, tongue, stage.world().hearings_to_learn)
+    ordinary = remark.words.filter(word => word.role is :ordinary)
+    teaching.teach(audience, ordinary, tongue, stage.world().hearings_to_learn)
   } else {
     Map<Name, Lesson>()
   }
@@ -65,7 +69,14 @@ fn compose(speaker: Name, volume: Volume, text: Str) -> Remark {
   claim if succeeds {
     result.speaker == speaker
       and result.volume == volume
-      and any words.split(typed, _) returned spoken { typed == text and spoken == result.words }
+      and any words.split(line, _) returned typed {
+        line == text
+          and if result.tongue is none {
+            result.words == typed
+          } else {
+            any marks.read(given) returned marked { given == typed and result.words == marked }
+          }
+      }
       and any Stage.tongue_of(_, name) returned tongue {
         name == speaker and tongue == result.tongue
       }
@@ -79,17 +90,19 @@ fn compose(speaker: Name, volume: Volume, text: Str) -> Remark {
   }
 
   var rng = random.new(Random.below(1 << 62))
-  spoken = words.split(text, edit rng)
-  if spoken.is_empty() { fail Refusal.no_words }
+  typed = words.split(text, edit rng)
+  if typed.is_empty() { fail Refusal.no_words }
 
   tongue = shared_state.read(Live, stage => stage.tongue_of(speaker))
-  if tongue is some(foreign) {
-    state = database.state()
-    unlearned = spoken.filter(word => not state.knows(speaker, foreign.name, word.key))
-    if not unlearned.is_empty() { fail refuse(:unlearned, foreign, unlearned) }
-    pace.allow_foreign_words(speaker, spoken.size)
-  }
+  foreign = tongue else return Remark { speaker, volume, tongue, words: typed }
+  spoken = marks.read(typed)
+  state = database.state()
+  unlearned = spoken.filter(
+    word => word.role is :ordinary and not state.knows(speaker, foreign.name, word.key)
+  )
+  if not unlearned.is_empty() { fail refuse(:unlearned, foreign, unlearned) }
 
+  pace.allow_foreign_words(speaker, spoken.size)
   Remark { speaker, volume, tongue, words: spoken }
 }
 

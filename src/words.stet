@@ -5,12 +5,16 @@ import ./sound { clear_strength, Strength }
 
 pub type Threshold = Int where 1 <= it <= clear_strength
 
+// Only an ordinary word is in its remark's tongue, and only one of those can teach.
+pub type Role = ordinary | in_common
+
 pub data Word {
   spelling: Text,        // as it was typed
   key: Text,             // the same for every way of typing this word
   before: Text,          // the punctuation that opens it
   after: Text,           // the punctuation and spaces that follow it
   threshold: Threshold,  // the least strength at which it's heard, this time
+  role: Role = :ordinary,
 }
 
 pub fn Word.is_heard_at(self, strength: Strength) -> Bool { strength >= @threshold }
