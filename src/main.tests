@@ -878,11 +878,15 @@ test "any word that can be learned can be given to go on from, as it was typed o
 
 const harrowgate: [u8] = embed "../maps/harrowgate.json"
 
+fn with_map(map: [u8], scene: fn()) {
+  options = "--listen 127.0.0.1:8090 --map map.json"
+  scenarios.run(main, settings: options.words().list(), files: [("map.json", map)], scene)
+}
+
 // Runs a scene on the supplied map, in which Ann is an elf, and Bo and Cy are dwarves who have just
 // heard her say "Hide the gold!" and "gold". All three are speaking elvish.
 fn with_learners(scene: fn()) {
-  options = "--listen 127.0.0.1:8090 --map map.json"
-  scenarios.run(main, settings: options.words().list(), files: [("map.json", harrowgate)], () => {
+  with_map(harrowgate, () => {
     join_as_elf("ann")
     for name in ["bo", "cy"] { join_as_dwarf(name) }
     _ = send("ann", "say Hide the gold!\nsay gold")
@@ -995,6 +999,95 @@ test "words in brackets fade, and count toward the pace, like any others" {
     expect is_faint(receive("bo"), "Someone whispers in elvish, from hall")
     for _ in 0..3 { expect send("ann", babble).starts_with("OK ") }
     expect send("ann", babble) == Refusal.too_fast.line()
+  })
+}
+
+fn unheard(keys: Str, tongue: Str = "elvish") -> Text {
+  "ERR unheard You haven't heard these sounds in {tongue}: {keys}\n"
+}
+
+// The ticket's cases 2 to 5, which follow one another.
+test "a learner can repeat a sound that they've heard, which teaches nobody" {
+  with_learners(() => {
+    question = "[What is] ~Ciamomawen?"
+    expect send("bo", "say {question}") == "OK You say in elvish: {question}\n"
+    expect receive("ann") == "HEAR Bo says in elvish: [What is] ~gold?\n"
+    expect receive("cy") == "HEAR Bo says in elvish: [What is] ~ciamomawen?\n"
+    for name in ["bo", "cy"] {
+      expect send(name, "say {question}\n".repeat(5)).count("OK You say") == 5
+    }
+
+    _ = receive("bo")
+    for name in ["bo", "cy"] { expect send(name, "sounds elvish") == first_sounds }
+
+    _ = send("ann", "say gold [means gold, so hide it]\nsay gold\nsay gold")
+    expect receive("bo").ends_with("LEARN In elvish, ciamomawen means gold.\n")
+    expect send("bo", "sounds elvish") == needs("romivan", 4) + needs("thafas", 4) + "OK\n"
+    _ = receive("cy")
+    expect send("bo", "say Where is the gold, where? ~hide") == unlearned("where, is, the")
+    expect send("bo", "say ~romivan ~Hide") == unheard("hide")
+    expect send("bo", "say where [oops") == Refusal.unclosed.line()
+    expect receive("ann") == "" and receive("cy") == ""
+
+    join_as_dwarf("di")
+    for name in ["ann", "cy"] { _ = receive(name) }
+    _ = send("bo", "say gold ~romivan")
+    expect receive("ann") == "HEAR Bo says in elvish: gold ~hide\n"
+    expect receive("cy") == "HEAR Bo says in elvish: gold ~romivan\n"
+    expect receive("di") == "HEAR Bo says in elvish: ciamomawen ~romivan\n"
+    expect send("di", "sounds elvish") == needs("ciamomawen", 4) + "OK\n"
+    expect send("di", "say ~romivan") == unheard("romivan")
+
+    // Repeating a word teaches nothing even if the speaker knows it.
+    _ = send("bo", "say ~CIAMOMAWEN")
+    expect receive("ann") == "HEAR Bo says in elvish: ~gold\n"
+    expect send("di", "sounds elvish")
+      == "HEAR Bo says in elvish: ~ciamomawen\n" + needs("ciamomawen", 4) + "OK\n"
+  })
+}
+
+test "a sound can't be repeated by a native, or in another tongue, or by its meaning" {
+  with_learners(() => {
+    expect send("ann", "say ~Thafas ~romivan ~thafas") == unheard("thafas, romivan")
+    expect send("bo", "say ~gold") == unheard("gold")
+    expect send("bo", "speak goblin\nsay ~romivan").ends_with(unheard("romivan", "goblin"))
+    expect receive("cy") == ""
+  })
+}
+
+test "a disguise that several words share stands for the one with most hearings" {
+  buzz = `"tongues": [{"name": "buzz", "onsets": ["z"], "vowels": ["a"], "endings": [""]},`
+  with_map(samples.inn_json.replace(`"tongues": [`, buzz).replace(`learn": 3`, `learn": 5`), () => {
+    join("ann", native: "buzz")
+    join("bo")
+    _ = send("ann", "speak buzz\nsay dog\nsay cat")
+    expect receive("bo") == "HEAR Ann says in buzz: zaza\n".repeat(2)
+    _ = send("bo", "speak buzz\nsay ~zaza")
+    expect receive("ann") == "HEAR Bo says in buzz: ~cat\n"
+
+    _ = send("ann", "say dog")
+    _ = send("bo", "say ~zaza")
+    expect receive("ann") == "HEAR Bo says in buzz: ~dog\n"
+    expect send("bo", "sounds buzz") == "SOUND In buzz, zaza needs 3 more.\nOK\n"
+  })
+}
+
+test "learners who repeat a sound while it's being taught add nothing to each other's hearings" {
+  with_learners(() => {
+    lines = [("ann", "say hide"), ("bo", "say ~romivan"), ("cy", "say ~romivan")]
+    _ = simulate(only: [], () => tasks.map(lines, ((name, line)) => send(name, "{line}\n{line}")))
+    for name in ["bo", "cy"] {
+      _ = receive(name)
+      expect send(name, "sounds elvish")
+        == first_sounds.replace("romivan needs 4", "romivan needs 2")
+    }
+  })
+}
+
+test "help shows how to join the conversation" {
+  with_server(() => {
+    join("ann")
+    expect send("ann", "help").contains(each("HELP sounds ", "~SOUND", "[TEXT]"))
   })
 }
 

@@ -62,6 +62,7 @@ pub const help = """
   HELP open ROOM, close ROOM: open or close the door to that room
   HELP whisper TEXT, say TEXT, shout TEXT: be heard, and maybe overheard
   HELP speak TONGUE: use that tongue from now on
+  HELP say ~SOUND: in an invented tongue, repeat a sound that you've heard
   HELP say [TEXT]: in an invented tongue, put the words between [ and ] in common
   HELP words TONGUE [AFTER]: list the words that you've learned, or those after that one
   HELP sounds TONGUE [AFTER]: list the sounds that you've heard but not learned, in the same way

@@ -6,7 +6,7 @@ import cores
 import sorted { SortedMap }
 import ./names { Name }
 import ./refusal { Refusal }
-import ./state { State }
+import ./state { Familiarity, State }
 import ./tongues { Tongue }
 import ./words
 import ./world { Hearings }
@@ -44,4 +44,34 @@ pub fn unlearned_sounds(
   }
 
   first.values()
+}
+
+pub data Recollection { key: Text, familiarity: Familiarity }
+
+// Returns the word that each of these sounds stands for, if the character has one.
+pub fn words_for(
+  state: State,
+  name: Name,
+  tongue: Tongue,
+  sounds: Set<Text>,
+) -> Map<Text, Recollection> {
+  var found = Map<Text, Recollection>()
+  for row in state.vocabulary.all().under((name, tongue.name)) {
+    key = row.key().2
+    sound = words.key_of(tongue.disguise(key))
+    if not sounds.has(sound) { continue }
+    familiarity = row.value()
+    if found.get(sound) is some(rival) and rank(rival.familiarity) >= rank(familiarity) { continue }
+    found[sound] = Recollection { key, familiarity }
+  }
+
+  found
+}
+
+// Of the words that share a sound, it stands for the first with the highest rank.
+fn rank(familiarity: Familiarity) -> Int {
+  match familiarity {
+    :heard(hearings) => hearings
+    :learned => 0
+  }
 }

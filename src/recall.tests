@@ -49,3 +49,14 @@ test "a word needs one more hearing, even if the map now asks for fewer than it 
   progress = Progress { disguise: "mama", hearings: 4 }
   expect progress.line(mumble, each(1, 4, 5)) == "SOUND In mumble, mama needs 1 more.\n"
 }
+
+test "a sound stands for its unlearned word with most hearings, or else for a learned one" (
+  numbers: [Number],
+) {
+  sounds = Set.of(every_sound()[1..] + ["zaza"])
+  found = words_for(after_hearing(numbers), "Bo", mumble, sounds)
+  for sound in every_sound() + ["zaza"] {
+    expected = if sounds.has(sound) { plain_choice(numbers, sound) } else { none }
+    expect found.get(sound)?.key == expected.map(((key, _)) => key)
+  }
+}

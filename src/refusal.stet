@@ -19,6 +19,7 @@ pub table Refusal | advice: Str {
   no_tongue       | "There's no such tongue. Try: help"
   unclosed        | "Put a ] after the words that are in common."
   unlearned       | "You don't know these words"
+  unheard         | "You haven't heard these sounds"
   too_fast        | "You're going too fast. Wait a while."
 }
 

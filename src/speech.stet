@@ -7,12 +7,13 @@ import ./marks
 import ./names { Name }
 import ./outboxes { Outboxes }
 import ./pace
-import ./refusal { Refusal, RefusedWords }
+import ./refusal { Refusal }
 import ./sound { clear_strength, Volume }
 import ./stage { Listener, Live, Stage }
 import ./state { database, State }
 import ./teaching { Lesson }
 import ./tongues { Tongue }
+import ./wording
 import ./words { Word }
 
 pub const unsaved_warning: Text =
@@ -51,8 +52,9 @@ pub fn speak(speaker: Name, volume: Volume, text: Str) -> Text {
       }
   }
 
-  remark = compose(speaker, volume, text)
+  // The audience comes first, since the speaker may be gone by the time that a sound is recalled.
   audience = shared_state.read(Live, stage => stage.audience(speaker, volume))
+  remark = compose(speaker, volume, text)
   lessons = if remark.tongue is some(tongue) {
     ordinary = remark.words.filter(word => word.role is :ordinary)
     teaching.teach(audience, ordinary, tongue, stage.world().hearings_to_learn)
@@ -74,7 +76,11 @@ fn compose(speaker: Name, volume: Volume, text: Str) -> Remark {
           and if result.tongue is none {
             result.words == typed
           } else {
-            any marks.read(given) returned marked { given == typed and result.words == marked }
+            any marks.read(given) returned marked {
+              given == typed and any wording.put_into_words(_, _, _, meant) returned spoken {
+                meant == marked and result.words == spoken
+              }
+            }
           }
       }
       and any Stage.tongue_of(_, name) returned tongue {
@@ -82,10 +88,16 @@ fn compose(speaker: Name, volume: Volume, text: Str) -> Remark {
       }
   }
 
-  // Nobody can teach, or try out on others, a word that they don't know.
+  // Nobody can teach a word that they don't know, or try one out on others unless they've heard it.
   claim if succeeds and result.tongue is some(tongue) {
     any saved_state.Database<State>.state returned state {
-      every word in result.words { not hearing.is_foreign(state, speaker, word, tongue) }
+      every word in result.words {
+        if word.role is :repeated {
+          state.vocabulary.row((speaker, tongue.name, word.key)) is not none
+        } else {
+          not hearing.is_foreign(state, speaker, word, tongue)
+        }
+      }
     }
   }
 
@@ -95,20 +107,9 @@ fn compose(speaker: Name, volume: Volume, text: Str) -> Remark {
 
   tongue = shared_state.read(Live, stage => stage.tongue_of(speaker))
   foreign = tongue else return Remark { speaker, volume, tongue, words: typed }
-  spoken = marks.read(typed)
-  state = database.state()
-  unlearned = spoken.filter(
-    word => word.role is :ordinary and not state.knows(speaker, foreign.name, word.key)
-  )
-  if not unlearned.is_empty() { fail refuse(:unlearned, foreign, unlearned) }
-
+  spoken = wording.put_into_words(database.state(), speaker, foreign, marks.read(typed))
   pace.allow_foreign_words(speaker, spoken.size)
   Remark { speaker, volume, tongue, words: spoken }
-}
-
-// It has only what the speaker typed, so it tells them nothing of what a word means.
-fn refuse(reason: Refusal, tongue: Tongue, at_fault: [Word]) -> RefusedWords {
-  RefusedWords { reason, tongue: tongue.name, keys: Set.of(at_fault.map(word => word.key)).keys() }
 }
 
 fn deliver(remark: Remark, audience: Map<Name, Listener>, lessons: Map<Name, Lesson>) {

@@ -5,8 +5,8 @@ import ./sound { clear_strength, Strength }
 
 pub type Threshold = Int where 1 <= it <= clear_strength
 
-// Only an ordinary word is in its remark's tongue, and only one of those can teach.
-pub type Role = ordinary | in_common
+// How a word of a remark in an invented tongue is meant. Only an ordinary one can teach.
+pub type Role = ordinary | repeated | in_common
 
 pub data Word {
   spelling: Text,        // as it was typed
