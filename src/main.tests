@@ -600,8 +600,8 @@ test "each listener gets a copy of their own, and a word's disguise is always th
   })
 }
 
-fn unlearned(keys: Str, tongue: Str = "elvish") -> Text {
-  "ERR unlearned You don't know these words in {tongue}: {keys}\n"
+fn unlearned(keys: Str) -> Text {
+  "ERR unlearned You don't know these words in elvish: {keys}\n"
 }
 
 test "nobody can say words that they don't know, and they're told which those are" {
@@ -1369,7 +1369,8 @@ test "a stranger who guesses for half an hour doesn't use up the owner's tries" 
 
 type Step =
   | talk(Utterance)
-  | chatter(Person, Voice)  // every term in their native tongue, which is never refused
+  | chatter(Person, Voice)         // every term in their native tongue, which is never refused
+  | echo(Person, Voice, Language)  // the sounds that they've heard, and that of gold
   | walk(Person, List<Place>)
   | use_door(Person)
   | return_later(Person)
@@ -1383,13 +1384,11 @@ fn log_in_again(person: Person) {
 }
 
 fn check_remark(edit expected: Model, said: Utterance) {
-  text = said.terms.map(term => term.name).join(" ")
   for person in Person.all { _ = receive(person.name) }
   _ = send(said.speaker.name, "speak {said.language.name}")
-  reply = send(said.speaker.name, "{said.voice.name} {text}")
-  unknown = said.terms.filter(term => not expected.knows(said.speaker, said.language, term))
-  if not unknown.is_empty() {
-    expect reply == unlearned(unknown.map(term => term.name).join(", "), said.language.name)
+  reply = send(said.speaker.name, "{said.voice.name} {said.typed()}")
+  if expected.refusal(said) is some(refusal) {
+    expect reply == refusal
     expect Person.all.all(person => receive(person.name) == "")
     return
   }
@@ -1412,6 +1411,7 @@ fn take_step(edit expected: Model, step: Step) {
   match step {
     :talk(said) => {
       terms = Set.of(said.terms + [Term.gold]).keys()
+      check_remark(edit expected, Utterance { ..said, terms, manners: [:plainly; 3] })
       check_remark(edit expected, Utterance { ..said, terms })
     }
     :chatter(speaker, voice) => for _ in 0..2 {
@@ -1420,6 +1420,16 @@ fn take_step(edit expected: Model, step: Step) {
         voice,
         language: speaker.native,
         terms: Term.all,
+      })
+    }
+    :echo(speaker, voice, language) => {
+      terms = Term.all.filter(term => term is :gold or expected.has_heard(speaker, language, term))
+      check_remark(edit expected, Utterance {
+        speaker,
+        voice,
+        language,
+        terms,
+        manners: [:by_sound; 3],
       })
     }
     :walk(person, route) => for place in route.first_items(12) {
@@ -1464,6 +1474,8 @@ test "every player is sent just what a plain model of the rules says" (steps: St
         learned = Term.all.filter(term => expected.knows(person, language, term))
         expect send(person.name, "words {language.name}")
           == learned.map(term => "WORD {model.gloss(language, term)}\n").join("") + "OK\n"
+        expect send(person.name, "sounds {language.name}")
+          == expected.sound_lines(person, language) + "OK\n"
       }
     }
   })

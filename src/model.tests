@@ -24,7 +24,35 @@ pub table Term | elvish: Str | goblin: Str {
   the          | "thenan"    | "kuzat"
 }
 
-pub data Utterance { speaker: Person, voice: Voice, language: Language, terms: List<Term> }
+pub table Manner | before: Str | after: Str {
+  plainly        | ""          | ""
+  by_sound       | "~"         | ""
+  in_common      | "["         | "]"
+}
+
+pub data Utterance {
+  speaker: Person,
+  voice: Voice,
+  language: Language,
+  terms: List<Term>,
+  manners: [Manner; 3] = [:plainly; 3],  // for each Term
+}
+
+fn Utterance.manner_of(self, term: Term) -> Manner { @manners[Int(term)] }
+
+fn Utterance.marked(self, term: Term, spelling: Str) -> Text {
+  "{@manner_of(term).before}{spelling}{@manner_of(term).after}"
+}
+
+// What the speaker types.
+pub fn Utterance.typed(self) -> Text {
+  @terms
+    .map(term => {
+      is_sound = @language is not :common and @manner_of(term) is :by_sound
+      @marked(term, if is_sound { disguise(@language, term) } else { term.name })
+    })
+    .join(" ")
+}
 
 pub type Model {
   pub places: List<Place> = List.filled(Person.all.size, Place.hall),  // for each Person
@@ -83,6 +111,41 @@ pub fn Model.knows(self, person: Person, language: Language, term: Term) -> Bool
     or (@hearings.get((person, language, term)) else 0) >= 3
 }
 
+pub fn Model.has_heard(self, person: Person, language: Language, term: Term) -> Bool {
+  @hearings.has((person, language, term))
+}
+
+// Returns none if the remark is accepted.
+pub fn Model.refusal(self, said: Utterance) -> Text? {
+  if said.language is :common { return none }
+  unknown = said.terms.filter(
+    term => said.manner_of(term) is :plainly and not @knows(said.speaker, said.language, term)
+  )
+  if not unknown.is_empty() {
+    list = unknown.map(term => term.name).join(", ")
+    return "ERR unlearned You don't know these words in {said.language.name}: {list}\n"
+  }
+
+  unheard = said.terms.filter(
+    term => said.manner_of(term) is :by_sound and not @has_heard(said.speaker, said.language, term)
+  )
+  if unheard.is_empty() { return none }
+  list = unheard.map(term => disguise(said.language, term)).join(", ")
+  "ERR unheard You haven't heard these sounds in {said.language.name}: {list}\n"
+}
+
+pub fn Model.sound_lines(self, person: Person, language: Language) -> Text {
+  var lines = List<Text>()
+  for term in Term.all {
+    times = @hearings.get((person, language, term)) else continue
+    if times < 3 {
+      lines.push("SOUND In {language.name}, {disguise(language, term)} needs {3 - times} more.\n")
+    }
+  }
+
+  lines.sorted().join("")
+}
+
 pub fn gloss(language: Language, term: Term) -> Text {
   "In {language.name}, {disguise(language, term)} means {term.name}."
 }
@@ -100,8 +163,10 @@ pub fn Model.hear(edit self, said: Utterance, listener: Person, heard: [Term]) -
   for term in said.terms {
     if not heard.has(term) {
       if shown.last() != "..." { shown.push("...") }
-    } else if @knows(listener, said.language, term) {
-      shown.push(term.name)
+    } else if said.manner_of(term) is :in_common or @knows(listener, said.language, term) {
+      shown.push(said.marked(term, term.name))
+    } else if said.manner_of(term) is :by_sound {
+      shown.push(said.marked(term, disguise(said.language, term)))
     } else {
       @hearings.increment((listener, said.language, term))
       is_learned = @knows(listener, said.language, term)
@@ -116,9 +181,11 @@ pub fn Model.hear(edit self, said: Utterance, listener: Person, heard: [Term]) -
   "HEAR {who} {said.voice.name}s{tongue}{direction}: {shown.join(" ")}\n{lessons}"
 }
 
+const marks = ascii_set("~[]")
+
 // Which terms get through is a matter of chance, so this reads them from what a listener was sent.
 pub fn terms_in(sent: Str, said: Utterance) -> List<Term> {
-  spellings = sent.cut('\n').0.words().list()
+  spellings = sent.cut('\n').0.words().map(word => word.trim_chars(marks))
   said.terms.filter(
     term => spellings.has(term.name) or spellings.has(disguise(said.language, term))
   )
