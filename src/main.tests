@@ -1084,6 +1084,18 @@ test "learners who repeat a sound while it's being taught add nothing to each ot
   })
 }
 
+test "a repeated sound that's accepted is heard, even if its speaker is taken over and leaves" {
+  with_learners(() => {
+    _ = receive("phone")
+    lines = [("bo", "say ~romivan"), ("phone", "login bo {password}\nquit")]
+    since = checkpoint()
+    replies = simulate(only: [], () => tasks.map(lines, ((name, line)) => send(name, line)))
+    heard = receive("ann").count("HEAR Bo says in elvish: ~hide\n")
+    expect heard <= 1 and (heard == 1 or not replies[0].contains("OK You say"))
+    expect not since.was_logged("panic")
+  })
+}
+
 test "help shows how to join the conversation" {
   with_server(() => {
     join("ann")

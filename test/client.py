@@ -78,6 +78,17 @@ class Player:
                 self.company = reply.decode()[5:].rstrip("\n").split(", ")
         return reply
 
+    async def ask(self, line):
+        """Returns a reply's SOUND lines and its last line, and drops all else."""
+        self.writer.write(f"{line}\n".encode())
+        lines = []
+        while not lines or lines[-1].startswith("SOUND"):
+            line = (await self.reader.readline()).decode()
+            assert line and not line.startswith("BYE"), line
+            if line.startswith(("SOUND", "OK", "ERR")):
+                lines.append(line.rstrip("\n"))
+        return lines
+
     async def hear(self, count):
         """Waits for that many remarks, without sending anything, and returns them."""
         while len(self.heard) < count:
