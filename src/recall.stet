@@ -32,14 +32,24 @@ pub fn unlearned_sounds(
   after: Str,
   limit: Size,
 ) -> List<Progress> {
+  // Each is the disguise of a word that this character has heard, as often as it says.
+  claim every progress in result { is_progress_of(progress, state, name, tongue) }
+
   var first = SortedMap<Text, Progress>()
   for row in state.vocabulary.all().under((name, tongue.name)) {
+    invariant first.is_valid()
+    invariant every entry in first.entries() { is_progress_of(entry.value, state, name, tongue) }
+
     :heard(hearings) = row.value() else continue
-    disguise = tongue.disguise(row.key().2)
+    key = row.key().2
+    disguise = tongue.disguise(key)
     sound = words.key_of(disguise)
     if sound <= after { continue }
     if first.get(sound) is some(rival) and rival.hearings >= hearings { continue }
-    _ = first.put(sound, Progress { disguise, hearings })
+    progress = Progress { disguise, hearings }
+    prove state.vocabulary.row((name, tongue.name, key)) == :heard(hearings)
+    prove is_progress_of(progress, state, name, tongue)
+    _ = first.put(sound, progress)
     if first.size > limit { _ = first.pop_last() }
   }
 
@@ -55,8 +65,32 @@ pub fn words_for(
   tongue: Tongue,
   sounds: Set<Text>,
 ) -> Map<Text, Recollection> {
+  // A sound only stands for a word that has that disguise, and that this character has heard.
+  claim every sound, word in result {
+    state.vocabulary.row((name, tongue.name, word.key)) == word.familiarity
+      and words.key_of(tongue.disguise(word.key)) == sound
+  }
+
+  // No such word is overlooked, and an unlearned one only gives way to one with as many hearings.
+  claim every key: Text {
+    sound = words.key_of(tongue.disguise(key))
+    if state.vocabulary.row((name, tongue.name, key)) is some(familiarity) and sounds.has(sound) {
+      result.get(sound) is some(chosen)
+        and if familiarity is :heard(times) { chosen.familiarity is :heard(most) and most >= times }
+    }
+  }
+
   var found = Map<Text, Recollection>()
   for row in state.vocabulary.all().under((name, tongue.name)) {
+    invariant every key: Text {
+      sound = words.key_of(tongue.disguise(key))
+      if state.vocabulary.row((name, tongue.name, key)) is some(familiarity)
+          and sounds.has(sound)
+          and not _rest.rows_left().has((name, tongue.name, key)) {
+        found.get(sound) is some(chosen) and rank(chosen.familiarity) >= rank(familiarity)
+      }
+    }
+
     key = row.key().2
     sound = words.key_of(tongue.disguise(key))
     if not sounds.has(sound) { continue }
@@ -73,5 +107,15 @@ fn rank(familiarity: Familiarity) -> Int {
   match familiarity {
     :heard(hearings) => hearings
     :learned => 0
+  }
+}
+
+// ## Terms for claims
+
+spec fn is_progress_of(progress: Progress, state: State, name: Name, tongue: Tongue) -> Bool {
+  any key: Text {
+    state.vocabulary.row((name, tongue.name, key)) is some(:heard(times))
+      and times == progress.hearings
+      and tongue.disguise(key) == progress.disguise
   }
 }

@@ -39,6 +39,16 @@ pub fn speak(speaker: Name, volume: Volume, text: Str) -> Text {
       and any stage.world returned map { map.hearings_to_learn == needed }
   }
 
+  // However a word was marked, nobody comes nearer to learning it unless its speaker knows it.
+  claim before teaching.teach(_, spoken, tongue, _) {
+    any saved_state.Database<State>.state returned state {
+      every word in spoken {
+        state.was_born_to(speaker, tongue.name)
+          or state.has_learned((speaker, tongue.name, word.key))
+      }
+    }
+  }
+
   // A remark that's accepted is then delivered once, to that audience, with those lessons.
   claim if succeeds { deliver.calls.size == 1 }
   claim never uses Outboxes.send except [deliver]
@@ -77,8 +87,11 @@ fn compose(speaker: Name, volume: Volume, text: Str) -> Remark {
             result.words == typed
           } else {
             any marks.read(given) returned marked {
-              given == typed and any wording.put_into_words(_, _, _, meant) returned spoken {
-                meant == marked and result.words == spoken
+              given == typed and any wording.put_into_words(_, who, tongue, meant) returned spoken {
+                who == speaker
+                  and result.tongue == tongue
+                  and meant == marked
+                  and result.words == spoken
               }
             }
           }

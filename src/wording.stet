@@ -1,4 +1,5 @@
 // What a speaker may say in an invented tongue.
+import ./hearing
 import ./names { Name }
 import ./recall
 import ./refusal { Refusal, RefusedWords }
@@ -8,6 +9,27 @@ import ./words { Word }
 
 // Returns the words as they're spoken, with each repeated sound as the word that it stands for.
 pub fn put_into_words(state: State, speaker: Name, tongue: Tongue, marked: [Word]) -> List<Word> {
+  // An ordinary word is one that the speaker knows. A repeated one is a word that they've heard,
+  // whose disguise is what they typed. Nothing else changes.
+  claim if succeeds {
+    result.size == marked.size and every at, word in result {
+      if marked[at].role is :repeated {
+        word == Word { ..marked[at], spelling: word.key, key: word.key }
+          and state.vocabulary.row((speaker, tongue.name, word.key)) is not none
+          and words.key_of(tongue.disguise(word.key)) == marked[at].key
+      } else {
+        word == marked[at] and not hearing.is_foreign(state, speaker, word, tongue)
+      }
+    }
+  }
+
+  // A refusal names only what the speaker typed, so it can't tell them what a sound means.
+  claim if fails RefusedWords(refused) {
+    every key in refused.keys {
+      any word in marked { word.key == key }
+    }
+  }
+
   unlearned = marked.filter(
     word => word.role is :ordinary and not state.knows(speaker, tongue.name, word.key)
   )
@@ -27,7 +49,6 @@ pub fn put_into_words(state: State, speaker: Name, tongue: Tongue, marked: [Word
   })
 }
 
-// It has only what the speaker typed, so it tells them nothing of what a word means.
 fn refuse(reason: Refusal, tongue: Tongue, at_fault: [Word]) -> RefusedWords {
   RefusedWords { reason, tongue: tongue.name, keys: Set.of(at_fault.map(word => word.key)).keys() }
 }
