@@ -1,7 +1,7 @@
 # Notes
 
 ## Open questions about the spec
-None.
+- **Should a repeated sound count for more in the pace if its word is very long?** Here it counts as one word, as the ticket says. So a player who has heard a word of 500 bytes can, within their pace, send up to 1.5 MB in a burst to each listener who knows it. A listener on a slow link could then fall 1 MB behind, and be disconnected.
 
 ## Rules that must always hold
 1. I hear each remark once, and as well as the least muffled route allows.
@@ -28,7 +28,7 @@ None.
 - A `~` repeats a sound if only invisible characters come between it and the word, even if it also touches the word before. Any other `~` is punctuation.
 - Inside `[` and `]`, a `~` or a second `[` is only punctuation, as is a `]` that closes nothing. All three are for a player who is speaking `common`.
 - A remark that mixes tongues is one remark, headed with the speaker's tongue. Every word of it fades like any other, and counts toward the pace for invented tongues. Listeners see `~`, `[` and `]` as they do other punctuation.
-- A remark is refused for the first of `no_words`, `unclosed`, `unlearned` and `unheard` that applies, and then uses none of the pace for words. The last two list each such word once, in the order typed, as `words` would spell it.
+- A remark is refused for the first of `no_words`, `unclosed`, `unlearned` and `unheard` that applies, and those use none of the pace for words. The last two list each such word once, in the order typed, as `words` would spell it.
 - A character who has heard 100,000 different words can use `sounds` and `~` at full pace without holding up other players.
 - Names and commands are read in any case, as is what `words` or `sounds` goes on from. A blank line is ignored.
 - A line that's too long is refused when its end arrives, and the player goes on hearing meanwhile.

@@ -8,7 +8,7 @@ import tasks
 const max_backlog = 1 << 20
 
 // The most memory that all the outboxes together may use while it's short.
-const max_total_when_short = 1 << 20
+pub const max_total_when_short = 1 << 20
 
 // A generous estimate of what a queue needs for each text, besides the text itself.
 const memory_per_text = 300

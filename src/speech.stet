@@ -65,6 +65,11 @@ pub fn speak(speaker: Name, volume: Volume, text: Str) -> Text {
   // The audience comes first, since the speaker may be gone by the time that a sound is recalled.
   audience = shared_state.read(Live, stage => stage.audience(speaker, volume))
   remark = compose(speaker, volume, text)
+
+  // A short sound may stand for a long word, so a copy can be far larger than what was typed.
+  repeated_size = remark.words.sum(word => if word.role is :repeated { word.key.size } else { 0 })
+  if not stage.has_room_to_send(audience.size * repeated_size) { fail Refusal.try_later }
+
   lessons = if remark.tongue is some(tongue) {
     ordinary = remark.words.filter(word => word.role is :ordinary)
     teaching.teach(audience, ordinary, tongue, stage.world().hearings_to_learn)

@@ -54,6 +54,12 @@ pub fn make_room() -> Bool {
   memory.has_room() or shared_state.change(Live, (stage, tx) => stage.outboxes.make_room(edit tx))
 }
 
+// Returns whether there's the memory to send players that many bytes at once. A text is copied on
+// its way to a socket, so it needs room for several times its size.
+pub fn has_room_to_send(bytes: Int) -> Bool {
+  bytes <= outboxes.max_total_when_short or memory.has_room(4 * bytes)
+}
+
 // ## Coming and going
 
 // A second login takes over from the first, whose connection may have died without a word.
