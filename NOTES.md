@@ -1,10 +1,10 @@
 # Notes
 
 ## Open questions about the spec
-- **Should a repeated sound count for more in the pace if its word is very long?** Here it counts as one word, as the ticket says. So a player who has heard a word of 500 bytes can, within their pace, send up to 1.5 MB in a burst to each listener who knows it. A listener on a slow link could then fall 1 MB behind, and be disconnected.
+- **May `ERR too_long` give away how long an unlearned word is?** Here it does, since the ticket counts the bytes of the words that sounds stand for. A player who pads a remark with long sounds can find the exact length of a word that they've heard but not learned. They're shown none of its letters, so rule 11 is taken to allow it.
 
 ## Rules that must always hold
-1. I hear each remark once, and as well as the least muffled route allows.
+1. I hear each remark once, and as well as the least muffled route allows. A door that I'm listening at counts as open for me.
 2. I'm never shown a word that was too faint for me, or the meaning of a word that I don't know.
 3. A word that I don't know always wears the same disguise, whoever says it and whenever.
 4. I learn a word by hearing it often enough, and words that were too faint teach me nothing.
@@ -16,6 +16,8 @@
 10. I come nearer to learning a word only by hearing it, in its own tongue, from someone who knows it. Repeating sounds never teaches anyone.
 11. Listing sounds, repeating them and being refused never show me the meaning of a word that I don't know, or anything of one that was too faint for me.
 12. I can repeat only a sound that my character has heard.
+13. My listening at a door changes nothing of what anyone else hears or learns.
+14. Listening at a door helps me only while I've stayed in that room and the door has stayed closed.
 
 ## Other rules
 - A word that gets through is heard clearly, even in a muffled remark. It takes five hearings to learn, unless the map says otherwise, and a remark gives one however often it repeats the word.
@@ -28,7 +30,7 @@
 - A `~` repeats a sound if only invisible characters come between it and the word, even if it also touches the word before. Any other `~` is punctuation.
 - Inside `[` and `]`, a `~` or a second `[` is only punctuation, as is a `]` that closes nothing. All three are for a player who is speaking `common`.
 - A remark that mixes tongues is one remark, headed with the speaker's tongue. Every word of it fades like any other, and counts toward the pace for invented tongues. Listeners see `~`, `[` and `]` as they do other punctuation.
-- A remark is refused for the first of `no_words`, `unclosed`, `unlearned` and `unheard` that applies, and those use none of the pace for words. The last two list each such word once, in the order typed, as `words` would spell it.
+- A remark is refused for the first of `no_words`, `unclosed`, `unlearned`, `unheard` and `too_long` (for what its sounds stand for) that applies, and those use none of the pace for words. `unlearned` and `unheard` list each such word once, in the order typed, as `words` would spell it.
 - A character who has heard 100,000 different words can use `sounds` and `~` at full pace without holding up other players.
 - Names and commands are read in any case, as is what `words` or `sounds` goes on from. A blank line is ignored.
 - A line that's too long is refused when its end arrives, and the player goes on hearing meanwhile.
@@ -38,8 +40,9 @@
 - Players begin each visit in the map's `start` room, and doors go back to how the map has them when the server restarts.
 - A word is a run of letters, digits or pictures, which may have apostrophes inside it. A hyphen separates two words. Case and invisible characters don't make a different word, and invisible characters alone aren't one.
 - Which words are lost is drawn afresh for each remark, and is shared by its listeners: a nearer one hears all that a farther one does.
-- A remark's listeners are those in earshot as it's spoken. If the disk is slow, or its sounds take a moment to recall, one who has walked off still gets it, and one who has logged out learns from it unseen.
+- A player who is listening at a door still hears all else. A remark is said to come through that door only if no other way is as good.
+- A remark's listeners are those in earshot as it's spoken. If the disk is slow, or its sounds take a moment to recall, one who has walked off or stopped listening at a door still gets it, and one who has logged out learns from it unseen.
 - Only remarks that a character hears while logged in count, and a character's own never do. A player who is being disconnected hears no more, though they keep what they learned from remarks that were still on their way.
-- A player starts each visit speaking `common`. A second login keeps the first one's room and tongue.
+- A player starts each visit speaking `common`. A second login keeps the first one's room and tongue, and goes on listening at any door.
 - A remark with no words, such as `?!`, is refused. So is any line with a control character.
 - A disguise is spelled the same however its word was capitalized, and keeps the word's punctuation. The remark that teaches a word already shows it plainly.
