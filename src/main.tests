@@ -1096,6 +1096,56 @@ test "a repeated sound that's accepted is heard, even if its speaker is taken ov
   })
 }
 
+// Has Ann say a word that's new to Bo, and returns how he would repeat it.
+fn sound_of(word: Str) -> Text {
+  _ = send("ann", "say {word}")
+  "~{receive("bo").trim_prefix("HEAR Ann says in elvish: ").trim()} "
+}
+
+test "the words that a remark's sounds stand for may have 2,048 bytes, as `words` spells them" {
+  with_learners(() => {
+    // Each of these comes to 408 bytes, and five of those and two of "gold" make 2,048.
+    long = sound_of(
+      each("a".repeat(408), "E\u{301}".repeat(4) + "é".repeat(200), "\u{1d160}".repeat(34))
+    )
+    letter = sound_of("b")
+    longest = "{long.repeat(5)}~ciamomawen ~ciamomawen [and these don't count]"
+    expect send("bo", "say {longest}") == "OK You say in elvish: {longest}\n"
+    for name in ["ann", "cy"] { expect receive(name).count("HEAR Bo says") == 1 }
+
+    expect send("bo", "say {letter}{longest}") == Refusal.too_long.line()
+    expect send("bo", "say {letter}{longest} ~zzz") == unheard("zzz")
+    expect receive("ann") == "" and receive("cy") == ""
+  })
+}
+
+test "sounds that stand for too much use none of the pace, and others count as one word each" {
+  with_learners(() => {
+    long = sound_of("a".repeat(500))
+    filler = "[{"a ".repeat(195)}a]"
+    for _ in 0..6 {
+      expect send("bo", "say {long.repeat(5)}{filler}") == Refusal.too_long.line()
+    }
+
+    for _ in 0..5 {
+      expect send("bo", "say {long.repeat(4)}{filler}").starts_with("OK ")
+    }
+
+    expect send("bo", "say {filler}") == Refusal.too_fast.line()
+    expect send("bo", "say {long.repeat(5)}{filler}") == Refusal.too_long.line()
+  })
+}
+
+test "a remark whose sounds stand for too much teaches none of its ordinary words" {
+  with_learners(() => {
+    long = sound_of("a".repeat(500))
+    teach_bo(["gold"])
+    join_as_dwarf("di")
+    expect send("bo", "say gold {long.repeat(5)}").ends_with(Refusal.too_long.line())
+    expect send("di", "sounds elvish") == "OK\n"
+  })
+}
+
 test "help shows how to join the conversation" {
   with_server(() => {
     join("ann")

@@ -67,7 +67,7 @@ pub fn speak(speaker: Name, volume: Volume, text: Str) -> Text {
   remark = compose(speaker, volume, text)
 
   // A short sound may stand for a long word, so a copy can be far larger than what was typed.
-  repeated_size = remark.words.sum(word => if word.role is :repeated { word.key.size } else { 0 })
+  repeated_size = wording.repeated_size(remark.words)
   if not stage.has_room_to_send(audience.size * repeated_size) { fail Refusal.try_later }
 
   lessons = if remark.tongue is some(tongue) {

@@ -7,6 +7,9 @@ import ./state { State }
 import ./tongues { Tongue }
 import ./words { Word }
 
+// A short sound may stand for a long word, so without this one line could flood a listener.
+const max_repeated_size = 2_048
+
 // Returns the words as they're spoken, with each repeated sound as the word that it stands for.
 pub fn put_into_words(state: State, speaker: Name, tongue: Tongue, marked: [Word]) -> List<Word> {
   // An ordinary word is one that the speaker knows. A repeated one is a word that they've heard,
@@ -42,11 +45,19 @@ pub fn put_into_words(state: State, speaker: Name, tongue: Tongue, marked: [Word
   unheard = repeated.filter(word => not recalled.has(word.key))
   if not unheard.is_empty() { fail refuse(:unheard, tongue, unheard) }
 
-  marked.map(word => {
+  spoken = marked.map(word => {
     if word.role is not :repeated { return word }
     found = recalled.get(word.key) else panic("a sound that wasn't heard has been refused")
     Word { ..word, spelling: found.key, key: found.key }
   })
+
+  if repeated_size(spoken) > max_repeated_size { fail Refusal.too_long }
+  spoken
+}
+
+// Returns the bytes in the words that a remark's sounds stand for, counting every repeat.
+pub fn repeated_size(spoken: [Word]) -> Int {
+  spoken.sum(word => if word.role is :repeated { word.key.size } else { 0 })
 }
 
 fn refuse(reason: Refusal, tongue: Tongue, at_fault: [Word]) -> RefusedWords {
