@@ -1,6 +1,6 @@
 // How sound travels through the rooms.
 import graph
-import ./world { Passage, RoomIndex, World }
+import ./world { Exit, Passage, RoomIndex, World }
 
 // At this strength or more, every word is heard. Below it, each word has that many chances in 100.
 pub const clear_strength = 100
@@ -84,6 +84,15 @@ pub fn spread(
   }
 
   arrivals
+}
+
+// Returns how a sound reaches someone in `room` who is listening at the door of that exit. No best
+// route leaves a room and comes back, so the door can only help as the last step of one.
+pub fn overhear(world: World, arrivals: [Arrival?], room: RoomIndex, door: Exit) -> Arrival? {
+  beyond = arrivals[door.to] else return arrivals[room]
+  strength = beyond.strength - world.passages[door.passage].loss
+  if strength <= (arrivals[room]?.strength else 0) { return arrivals[room] }
+  Arrival { strength, from: door.to }
 }
 
 fn loss_through(passage: Passage, is_closed: Bool) -> u32 {

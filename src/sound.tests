@@ -11,6 +11,17 @@ test "sound goes around a closed door if that's less muffled, and through an ope
   expect spread(world_of(inn_json), is_closed, 0, 160)[1] == Arrival { strength: 30, from: 0 }
 }
 
+test "a sound comes through the door that one listens at only if no other way is as good" {
+  (loss_around, strength, from) = each((29, 101, 2), (30, 100, 2), (31, 100, 0))
+  world = sample_world([
+    SamplePassage { a: 0, b: 1, loss: 60, door: Door { closed: true } },
+    SamplePassage { a: 0, b: 2, loss: 30, door: none },
+    SamplePassage { a: 2, b: 1, loss: loss_around, door: none },
+  ])
+  arrivals = spread(world, [true, false, false], 0, 160)
+  expect overhear(world, arrivals, 1, Exit { to: 0, passage: 0 }) == Arrival { strength, from }
+}
+
 const room_count = 6
 
 type SampleRoom = Int where 0 <= it < room_count
@@ -71,5 +82,31 @@ test "a sound arrives by the best of all the routes" (
     exit = world.find_exit(from, "{room}") else panic("no passage joins the two")
     last_loss = Int(loss_through(world.passages[exit.passage], is_closed[exit.passage]))
     expect arrivals[from]?.strength == arrival.strength + last_loss
+  }
+}
+
+// These are small enough that most sounds get through several passages.
+type SlightLoss = Int where 1 <= it <= 90
+
+test "one who listens at a door hears just as well as if it were open" (
+  passages: [(SampleRoom, SampleRoom, SlightLoss, SlightLoss)],
+  source: SampleRoom,
+  volume: Volume,
+) {
+  world = sample_world(passages.map(((a, b, loss, door_loss)) => {
+    SamplePassage { a, b, loss, door: Door { closed: true, loss: door_loss } }
+  }))
+
+  is_closed = List.filled(world.passages.size, true)
+  arrivals = spread(world, is_closed, source, volume.strength)
+  for room in 0..room_count {
+    for door in world.exits(room) {
+      opened = List.filled_by(is_closed.size, passage => passage != door.passage)
+      expected = spread(world, opened, source, volume.strength)[room]
+      heard = overhear(world, arrivals, room, door)
+      expect heard?.strength == expected?.strength
+      expect heard
+        == if expected?.strength == arrivals[room]?.strength { arrivals[room] } else { expected }
+    }
   }
 }
