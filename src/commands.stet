@@ -43,6 +43,10 @@ pub fn run(name: Name, session: Session, command: Command) {
       shared_state.change(Live, (stage, tx) => stage.move_door(edit tx, name, room, is_closing))
       reply(session, "OK\n")
     }
+    :listen(room) => {
+      shared_state.change(Live, (stage, tx) => stage.listen(edit tx, name, room))
+      reply(session, "OK You listen at the door to {room}.\n")
+    }
     :speak(tongue) => {
       shared_state.change(Live, (stage, _) => stage.set_tongue(name, tongue))
       reply(session, "OK You're speaking {tongue}.\n")

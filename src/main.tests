@@ -1153,6 +1153,180 @@ test "help shows how to join the conversation" {
   })
 }
 
+// ## Listening at a door
+
+// Runs a scene on the supplied map, in which Ann, an elf, has shut herself in the temple. Bo and Cy
+// are in the square, and Di is in the crypt.
+fn with_temple_shut(scene: fn()) {
+  with_map(harrowgate, () => {
+    join("di", ["temple", "crypt"], native: "dwarvish")
+    join("ann", ["temple"], native: "elvish")
+    _ = send("ann", "close square")
+    for name in ["bo", "cy"] { join(name, native: "dwarvish") }
+    discard_lines()
+    scene()
+  })
+}
+
+fn discard_lines() {
+  for name in ["ann", "bo", "cy", "di"] { _ = receive(name) }
+}
+
+fn listen(name: Str, room: Str) {
+  expect send(name, "listen {room}").ends_with("OK You listen at the door to {room}.\n")
+}
+
+// Returns what the listener is sent when the speaker says that.
+fn overheard(listener: Str, speaker: Str, text: Str) -> Text {
+  _ = receive(listener)
+  expect send(speaker, "say {text}").contains("OK You say")
+  receive(listener)
+}
+
+// The ticket's cases, which follow one another.
+test "a player can listen at a closed door, and learn from what's said beyond it" {
+  with_temple_shut(() => {
+    expect overheard("bo", "ann", "Hide the gold!") == "" and receive("cy") == ""
+    discard_lines()
+    expect send("bo", "listen temple") == "OK You listen at the door to temple.\n"
+    expect receive("cy") == "EVENT Bo listens at the door to temple.\n"
+    expect receive("ann") == "" and receive("di") == ""
+    expect overheard("bo", "ann", "Hide the gold!")
+      == "HEAR Ann says, from temple: Hide the gold!\n"
+    expect receive("cy") == ""
+
+    expect overheard("bo", "di", "run").trim_prefix("HEAR Someone says, from temple: ") is "run\n"
+      | "...\n"
+    expect receive("cy") == ""
+
+    heading = "HEAR Ann says in elvish, from temple:"
+    _ = send("ann", "speak elvish")
+    for _ in 0..4 {
+      expect overheard("bo", "ann", "gold") == "{heading} ciamomawen\n"
+    }
+
+    expect overheard("bo", "ann", "gold")
+      == "{heading} gold\nLEARN In elvish, ciamomawen means gold.\n"
+    expect send("cy", "sounds elvish\nwords elvish") == "OK\nOK\n"
+
+    expect send("bo", "listen") == Refusal.usage.line()
+    expect send("bo", "listen crypt") == Refusal.no_exit.line()
+    expect send("bo", "listen lane") == Refusal.no_door.line()
+    expect send("bo", "listen tavern") == Refusal.door_open.line()
+    expect send("bo", "go temple") == Refusal.door_closed.line()
+    expect receive("cy") == ""
+    expect overheard("ann", "bo", "hello") == ""
+    _ = connect("phone", "login bo {password}")
+    expect overheard("phone", "ann", "gold") == "{heading} gold\n"
+
+    _ = send("ann", "open square\nclose square")
+    expect overheard("phone", "ann", "gold") == ""
+    listen("phone", "temple")
+    _ = send("phone", "go lane\ngo square")
+    expect overheard("phone", "ann", "gold") == ""
+    listen("phone", "temple")
+    _ = send("phone", "quit")
+    close("bo")
+    _ = connect("bo", "login bo {password}")
+    expect overheard("bo", "ann", "gold") == ""
+
+    listen("bo", "temple")
+    listen("ann", "square")
+    discard_lines()
+    expect overheard("ann", "bo", "hello") == "HEAR Bo says, from square: hello\n"
+    expect receive("di") == ""
+
+    _ = send("ann", "open square\ngo square")
+    expect overheard("bo", "ann", "a".repeat(500)) == "HEAR Ann says in elvish: vuimoniemier\n"
+    _ = send("bo", "speak elvish")
+    sound = "~vuimoniemier "
+    expect send("bo", "say {sound.repeat(4)}").starts_with("OK You say in elvish: ")
+    discard_lines()
+    expect send("bo", "say {sound.repeat(5)}") == Refusal.too_long.line()
+    expect ["ann", "cy", "di"].all(name => receive(name) == "")
+    expect send("bo", "say {sound.repeat(5)}~zzz") == unheard("zzz")
+  })
+}
+
+const plot = "HEAR Ann says, from temple: plot\n"
+
+test "listening again at the same door gives the same reply and event" {
+  with_temple_shut(() => {
+    expect send("bo", "listen temple\nLISTEN Temple")
+      == "OK You listen at the door to temple.\n".repeat(2)
+    expect receive("cy") == "EVENT Bo listens at the door to temple.\n".repeat(2)
+    expect overheard("bo", "ann", "plot") == plot
+  })
+}
+
+test "a player stops listening at one door by listening at another, but not when another moves" {
+  with_temple_shut(() => {
+    listen("bo", "temple")
+    _ = send("bo", "close tavern\nopen tavern\nclose tavern\nclose temple\nlisten tavern lane")
+    expect overheard("bo", "ann", "plot") == plot
+
+    expect send("bo", "listen tavern") == "OK You listen at the door to tavern.\n"
+    expect overheard("bo", "ann", "plot") == ""
+    _ = send("cy", "open tavern")
+    expect overheard("bo", "ann", "plot") == ""
+  })
+}
+
+test "opening a door from either side stops all who listen at it, who are told only that it opens" {
+  with_temple_shut(() => {
+    for (name, room) in [("ann", "square"), ("bo", "temple"), ("cy", "temple")] {
+      listen(name, room)
+    }
+
+    expect overheard("bo", "ann", "plot") == plot and receive("cy") == plot
+
+    (opener, room, event) = each(("ann", "square", "The door to temple"), ("cy", "temple", "Cy"))
+    _ = send(opener, "open {room}\nclose {room}")
+    lines = receive("bo").lines()
+    expect lines.size == 2 and lines.all(line => line.starts_with("EVENT {event} "))
+    for (listener, speaker) in [("ann", "bo"), ("bo", "ann"), ("cy", "ann")] {
+      expect overheard(listener, speaker, "plot") == ""
+    }
+  })
+}
+
+test "a player who listens at a door still hears all else, once" {
+  with_temple_shut(() => {
+    listen("bo", "temple")
+    expect overheard("bo", "cy", "hello") == "HEAR Cy says: hello\n"
+    _ = send("cy", "go lane")
+    _ = receive("bo")
+    _ = send("cy", "shout hello")
+    _ = send("ann", "shout hello")
+    expect receive("bo")
+      == "HEAR Cy shouts, from lane: hello\nHEAR Ann shouts, from temple: hello\n"
+  })
+}
+
+test "however listening races with opening and closing, it only outlasts them if it came last" {
+  with_temple_shut(() => {
+    lines = [("bo", "listen temple"), ("cy", "listen temple"), ("ann", "open square\nclose square")]
+    sent = simulate(only: [], () => tasks.map(lines, ((name, line)) => send(name, line)))
+
+    // Each of the two sees the other's event in its place among the door's.
+    for (name, other, seen) in [
+      ("bo", "Bo", sent[1] + receive("cy")),
+      ("cy", "Cy", sent[0] + receive("bo")),
+    ] {
+      (_, since_closed) = seen.cut_text("EVENT The door to temple closes.\n")
+      came_last = (since_closed else panic("Ann closed it")).contains("EVENT {other} listens")
+      expect overheard(name, "ann", "plot") == if came_last { plot } else { "" }
+    }
+  })
+}
+
+test "help shows how to listen at a door" {
+  with_server(() => {
+    join("ann")
+    expect send("ann", "help").contains("HELP listen ROOM: ")
+  })
+}
+
 // ## A slow disk
 
 // Has Ann say "gold", and returns while what it teaches is still being saved.
@@ -1189,6 +1363,20 @@ test "a remark goes to those who were in earshot as it was spoken, however slow 
     close("cy")
     _ = connect("cy", "login cy {password}")
     expect send("cy", "words elvish") == "WORD In elvish, limimo means gold.\nOK\n"
+  })
+}
+
+test "a remark goes to those who were listening at a door as it was spoken, however slow the disk is" {
+  with_temple_shut(() => {
+    _ = send("ann", "speak elvish")
+    listen("bo", "temple")
+    begin_slow_remark()
+    _ = send("bo", "go lane")
+    listen("cy", "temple")
+    finish_slow_remark()
+
+    expect receive("bo") == "HEAR Ann says in elvish, from temple: ciamomawen\n"
+    expect send("cy", "sounds elvish") == "OK\n"
   })
 }
 

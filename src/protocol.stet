@@ -49,6 +49,7 @@ pub type Command =
   | go(room: Text)
   | open(room: Text)
   | close(room: Text)
+  | listen(room: Text)
   | speak(tongue: Text)
   | words(tongue: Text, after: Text)
   | sounds(tongue: Text, after: Text)
@@ -60,6 +61,7 @@ pub const help = """
   HELP look: see the room, its exits and who is here
   HELP go ROOM: walk to a room next to this one
   HELP open ROOM, close ROOM: open or close the door to that room
+  HELP listen ROOM: listen at the closed door to that room, until you leave or it opens
   HELP whisper TEXT, say TEXT, shout TEXT: be heard, and maybe overheard
   HELP speak TONGUE: use that tongue from now on
   HELP say ~SOUND: in an invented tongue, repeat a sound that you've heard
@@ -81,6 +83,7 @@ pub fn parse_command(line: [u8]) -> Command? {
     "go" => :go(only_word(rest))
     "open" => :open(only_word(rest))
     "close" => :close(only_word(rest))
+    "listen" => :listen(only_word(rest))
     "speak" => :speak(only_word(rest))
     "words" => {
       (tongue, after) = first_word(rest)

@@ -10,7 +10,12 @@ import ./world { Exit, RoomIndex, World }
 
 pub shared port Live = SharedState<Stage>
 
-data Player { session: Session, room: RoomIndex, tongue: Text = tongues.common }
+data Player {
+  session: Session,
+  room: RoomIndex,
+  tongue: Text = tongues.common,
+  listening_at: Exit? = none,  // a closed door of their room
+}
 
 pub type Stage {
   world: Frozen<World>,
@@ -139,21 +144,44 @@ pub fn Stage.go(edit self, edit tx: Tx, name: Name, destination: Str) {
   @players.remove(name)
   @announce(edit tx, player.room, "{name} leaves for {destination}.")
   @announce(edit tx, exit.to, "{name} arrives from {@world.rooms[player.room].id}.")
-  @players.put(name, Player { ..player, room: exit.to })
+  @players.put(name, Player { ..player, room: exit.to, listening_at: none })
 }
 
 pub fn Stage.move_door(edit self, edit tx: Tx, name: Name, destination: Str, is_closing: Bool) {
   room = @players.at(name).room
-  exit = @world.find_exit(room, destination) else fail Refusal.no_exit
-  if @world.passages[exit.passage].door is none { fail Refusal.no_door }
+  exit = @door_to(room, destination)
   if @is_closed[exit.passage] == is_closing {
     fail if is_closing { Refusal.door_closed } else { Refusal.door_open }
+  }
+
+  // Nobody listens at an open door, so this only stops anyone when it's opening.
+  for listener in @players.keys_where((_, player) => player.listening_at?.passage == exit.passage) {
+    @players.at_to_edit(listener).listening_at = none
   }
 
   @is_closed.edit_value(is_closed => { is_closed[exit.passage] = is_closing })
   verb = if is_closing { "closes" } else { "opens" }
   @announce(edit tx, room, "{name} {verb} the door to {destination}.")
   @announce(edit tx, exit.to, "The door to {@world.rooms[room].id} {verb}.")
+}
+
+pub fn Stage.listen(edit self, edit tx: Tx, name: Name, destination: Str) {
+  room = @players.at(name).room
+  exit = @door_to(room, destination)
+  if not @is_closed[exit.passage] { fail Refusal.door_open }
+
+  @players.at_to_edit(name).listening_at = exit
+  for other in @names_in(room) {
+    if other != name {
+      @tell(edit tx, other, "EVENT {name} listens at the door to {destination}.\n")
+    }
+  }
+}
+
+fn Stage.door_to(self, room: RoomIndex, destination: Str) -> Exit {
+  exit = @world.find_exit(room, destination) else fail Refusal.no_exit
+  if @world.passages[exit.passage].door is none { fail Refusal.no_door }
+  exit
 }
 
 // ## Speaking
@@ -224,13 +252,18 @@ fn Stage.listeners(self, speaker: Name, arrivals: [Arrival?]) -> Map<Name, Liste
   var audience = Map<Name, Listener>()
   @players.each((name, player) => {
     if name != speaker
-        and arrivals[player.room] is some(arrival)
+        and player.arrival(@world, arrivals) is some(arrival)
         and @outboxes.takes_more(player.session) {
       audience[name] = listener_of(arrival, @world)
     }
   })
 
   audience
+}
+
+fn Player.arrival(self, map: World, arrivals: [Arrival?]) -> Arrival? {
+  door = @listening_at else return arrivals[@room]
+  sound.overhear(map, arrivals, @room, door)
 }
 
 fn listener_of(arrival: Arrival, map: World) -> Listener {
