@@ -1623,6 +1623,8 @@ type Step =
   | echo(Person, Voice, Language)  // the sounds that they've heard, and that of gold
   | walk(Person, List<Place>)
   | use_door(Person)
+  | put_ear_to_door(Person)
+  | take_over(Person)
   | return_later(Person)
   | lose_power
 
@@ -1631,6 +1633,35 @@ type Steps = List<Step> where it.size <= 30
 fn log_in_again(person: Person) {
   close(person.name)
   expect connect(person.name, "login {person.name} {password}").contains("ROOM hall: ")
+}
+
+// Logs in on another connection and then on their own, so that their visit goes on.
+fn take_over(person: Person) {
+  for (first, second) in [(person.name, "phone"), ("phone", person.name)] {
+    expect connect(second, "login {person.name} {password}").contains("OK Welcome")
+    close(first)
+  }
+}
+
+fn check_listening(edit expected: Model, person: Person) {
+  for other in Person.all { _ = receive(other.name) }
+  here = expected.place_of(person)
+  beyond = if here is :hall { "cellar" } else { "hall" }
+  reply = send(person.name, "listen {beyond}")
+  expect reply == match here {
+    :hall | :cellar if expected.is_door_closed => "OK You listen at the door to {beyond}.\n"
+    :hall | :cellar => Refusal.door_open.line()
+    :yard => Refusal.no_door.line()
+    else => Refusal.no_exit.line()
+  }
+
+  is_accepted = reply.starts_with("OK")
+  if is_accepted { expected.at_the_door.add(person) }
+  for other in Person.all {
+    sees = is_accepted and other != person and expected.place_of(other) == here
+    expect receive(other.name)
+      == if sees { "EVENT {person.title} listens at the door to {beyond}.\n" } else { "" }
+  }
 }
 
 fn check_remark(edit expected: Model, said: Utterance) {
@@ -1685,24 +1716,34 @@ fn take_step(edit expected: Model, step: Step) {
     :walk(person, route) => for place in route.first_items(12) {
       can_walk = expected.can_walk(expected.place_of(person), place)
       expect send(person.name, "go {place.name}").ends_with("OK\n") == can_walk
-      if can_walk { expected.places[Int(person)] = place }
+      if can_walk {
+        expected.places[Int(person)] = place
+        expected.at_the_door.swap_remove(person)
+      }
     }
     :use_door(person) => {
       here = expected.place_of(person)
       verb = if expected.is_door_closed { "open" } else { "close" }
       reply = send(person.name, "{verb} {if here is :hall { "cellar" } else { "hall" }}")
       expect reply.ends_with("OK\n") == (here is :hall | :cellar)
-      if here is :hall | :cellar { expected.is_door_closed = not expected.is_door_closed }
+      if here is :hall | :cellar {
+        expected.is_door_closed = not expected.is_door_closed
+        if not expected.is_door_closed { expected.at_the_door = Set() }
+      }
     }
+    :put_ear_to_door(person) => check_listening(edit expected, person)
+    :take_over(person) => take_over(person)
     :return_later(person) => {
       log_in_again(person)
       expected.places[Int(person)] = :hall
+      expected.at_the_door.swap_remove(person)
     }
     :lose_power => {
       power_loss()
       start([])
       for person in Person.all { log_in_again(person) }
       (expected.places, expected.is_door_closed) = (Model.new().places, true)
+      expected.at_the_door = Set()
     }
   }
 }

@@ -57,6 +57,7 @@ pub fn Utterance.typed(self) -> Text {
 pub type Model {
   pub places: List<Place> = List.filled(Person.all.size, Place.hall),  // for each Person
   pub is_door_closed: Bool = true,
+  pub at_the_door: Set<Person> = Set(),  // those who are listening at it
   hearings: Map<(Person, Language, Term), Int> = Map(),
 }
 
@@ -98,7 +99,8 @@ fn Model.best_route(self, visited: [Place], strength: Int, goal: Place) -> (Int,
 
 fn Model.arrival(self, said: Utterance, listener: Person) -> (Int, Place?) {
   if listener == said.speaker { return (0, none) }
-  @best_route([@place_of(said.speaker)], said.voice.strength, @place_of(listener))
+  as_heard = Model { ..self, is_door_closed: @is_door_closed and not @at_the_door.has(listener) }
+  as_heard.best_route([@place_of(said.speaker)], said.voice.strength, @place_of(listener))
 }
 
 pub fn Model.strength_for(self, said: Utterance, listener: Person) -> Int {
