@@ -1,6 +1,7 @@
 #!/usr/bin/env python3
 """Runs the built server at its largest sizes: a full house of players in one room of a large map,
-the longest remark, and everyone making one at once. Then kills it, to see that learning was saved."""
+the longest remark, everyone making one at once, and everyone listening at one door. Then kills it,
+to see that learning was saved."""
 import asyncio
 import itertools
 import string
@@ -38,6 +39,23 @@ async def fill_the_house(names, words):
     await timed("everyone shouting at once", shouts)
     for heard in await asyncio.gather(*(player.take_heard() for player in players)):
         assert len(heard) == len(set(heard)) == PLAYERS - 1
+
+    await crowd_the_door(elf, names[0], listeners, remark)
+
+
+async def crowd_the_door(elf, name, listeners, remark):
+    """Unless one listens at this door, speech gets through it faintly, and a whisper not at all."""
+    for line in ["go 0-1", "close 0-0"]:
+        await elf.command(line)
+
+    ears = asyncio.gather(*(listener.command("listen 0-1") for listener in listeners))
+    await timed("everyone listening at once", ears)
+    await timed("a remark through the door", elf.command(f"say {remark}"))
+    await timed("opening the door", elf.command("open 0-0"))
+    for line in ["close 0-0", "whisper gold"]:
+        await elf.command(line)
+    for heard in await asyncio.gather(*(listener.take_heard() for listener in listeners)):
+        assert heard == [f"HEAR {name} says in elvish, from 0-1: {remark}"]
 
 
 async def speak_after_restart(name, words):
