@@ -2,6 +2,7 @@
 
 ## Open questions about the spec
 - **May `ERR too_long` give away how long an unlearned word is?** Here it does, since the ticket counts the bytes of the words that sounds stand for. A player who pads a remark with long sounds can find the exact length of a word that they've heard but not learned. They're shown none of its letters, so rule 11 is taken to allow it.
+- **Does rule 13 have to hold when the server's memory is all but full?** Here a player at a door costs the same memory as any other hearer. So they can be the one too many, for whom a remark's lessons give way to a `WARN`, or a remark with long sounds gets `ERR try_later`.
 
 ## Rules that must always hold
 1. I hear each remark once, and as well as the least muffled route allows. A door that I'm listening at counts as open for me.

@@ -1,6 +1,6 @@
 // How sound travels through the rooms.
 import graph
-import ./world { Exit, Passage, RoomIndex, World }
+import ./world { is_exit_of, Exit, Passage, RoomIndex, World }
 
 // At this strength or more, every word is heard. Below it, each word has that many chances in 100.
 pub const clear_strength = 100
@@ -89,6 +89,13 @@ pub fn spread(
 // Returns how a sound reaches someone in `room` who is listening at the door of that exit. No best
 // route leaves a room and comes back, so the door can only help as the last step of one.
 pub fn overhear(world: World, arrivals: [Arrival?], room: RoomIndex, door: Exit) -> Arrival? {
+  // It's said to come from beyond the door just when listening has made it stronger.
+  claim result == arrivals[room]
+    or (result is some(heard)
+      and heard.from == door.to
+      and heard.strength > strength_in(arrivals, room))
+  claim (result?.strength else 0) == strength_at_door(arrivals, world.passages, room, door)
+
   beyond = arrivals[door.to] else return arrivals[room]
   strength = beyond.strength - world.passages[door.passage].loss
   if strength <= (arrivals[room]?.strength else 0) { return arrivals[room] }
@@ -125,6 +132,11 @@ spec fn other_end(passage: Passage, room: Int) -> Int {
 
 pub spec fn strength_in(arrivals: [Arrival?], room: Int) -> Int {
   if 0 <= room < arrivals.size and arrivals[room] is some(arrival) { arrival.strength } else { 0 }
+}
+
+spec fn strength_at_door(arrivals: [Arrival?], passages: [Passage], room: Int, door: Exit) -> Int {
+  loss = passages.get(door.passage)?.loss else 0
+  max(strength_in(arrivals, room), strength_in(arrivals, door.to) - loss)
 }
 
 spec fn drop_across(arrivals: [Arrival?], passage: Passage) -> Int {
@@ -182,5 +194,101 @@ proof fn no_route_is_better(
 
   if not route.is_empty() {
     no_route_is_better(arrivals, passages, is_closed, source, route[..route.size - 1])
+  }
+}
+
+// One who listens at a door hears every sound just as well as if that door alone had been opened.
+pub proof fn listening_is_as_if_open(
+  world: World,
+  is_closed: [Bool],
+  opened: [Bool],
+  source: RoomIndex,
+  strength: Strength,
+  room: RoomIndex,
+  door: Exit,
+) {
+  require is_closed.size == world.passages.size, source < world.rooms.size
+  require is_exit_of(world.passages, room, door), opens_just(is_closed, opened, door.passage)
+
+  claim if spread(world, is_closed, source, strength) returns shut
+      and spread(world, opened, source, strength) returns open {
+    (overhear(world, shut, room, door)?.strength else 0) == strength_in(open, room)
+  }
+
+  if spread(world, is_closed, source, strength) returns shut
+      and spread(world, opened, source, strength) returns open {
+    passages = world.passages
+    prove is_traced(shut, passages, is_closed, source)
+    prove is_traced(open, passages, opened, source)
+    opening_muffles_nothing(shut, open, passages, is_closed, opened, source, door, room)
+    opening_muffles_nothing(shut, open, passages, is_closed, opened, source, door, door.to)
+    opening_beats_no_listener(shut, open, passages, is_closed, opened, source, room, door, room)
+    prove strength_at_door(shut, passages, room, door) == strength_in(open, room)
+  }
+}
+
+spec fn opens_just(is_closed: [Bool], opened: [Bool], passage: Int) -> Bool {
+  opened.size == is_closed.size
+    and every i in 0..opened.size { opened[i] == (is_closed[i] and i != passage) }
+}
+
+// Whether the sound in each room but the source has come from the room that it's said to.
+spec fn is_traced(
+  arrivals: [Arrival?],
+  passages: [Passage],
+  is_closed: [Bool],
+  source: Int,
+) -> Bool {
+  every room, found in arrivals {
+    if found is some(arrival) and room != source {
+      arrival.from is some(from) and is_last_step(arrivals, passages, is_closed, from, room)
+    }
+  }
+}
+
+proof fn opening_muffles_nothing(
+  shut: [Arrival?],
+  open: [Arrival?],
+  passages: [Passage],
+  is_closed: [Bool],
+  opened: [Bool],
+  source: Int,
+  door: Exit,
+  at: Int,
+) {
+  require opens_just(is_closed, opened, door.passage)
+  require strength_in(shut, source) == strength_in(open, source)
+  require is_traced(shut, passages, is_closed, source), has_no_shortcut(open, passages, opened)
+  decreases 1_000 - strength_in(shut, at)
+
+  claim strength_in(shut, at) <= strength_in(open, at)
+
+  if at != source and 0 <= at < shut.size and shut[at]?.from is some(from) {
+    opening_muffles_nothing(shut, open, passages, is_closed, opened, source, door, from)
+  }
+}
+
+// Wherever opening the door makes a sound stronger, it has passed one who is listening there.
+proof fn opening_beats_no_listener(
+  shut: [Arrival?],
+  open: [Arrival?],
+  passages: [Passage],
+  is_closed: [Bool],
+  opened: [Bool],
+  source: Int,
+  room: Int,
+  door: Exit,
+  at: Int,
+) {
+  require is_exit_of(passages, room, door), opens_just(is_closed, opened, door.passage)
+  require strength_in(shut, source) == strength_in(open, source)
+  require is_traced(open, passages, opened, source), has_no_shortcut(shut, passages, is_closed)
+  decreases 1_000 - strength_in(open, at)
+
+  claim strength_in(open, at)
+    <= max(strength_in(shut, at), strength_at_door(shut, passages, room, door))
+
+  if at != source and 0 <= at < open.size and open[at]?.from is some(from) {
+    opening_beats_no_listener(shut, open, passages, is_closed, opened, source, room, door, from)
   }
 }

@@ -119,6 +119,11 @@ fn compose(speaker: Name, volume: Volume, text: Str) -> Remark {
     }
   }
 
+  // A remark that's refused for its words uses none of the pace for them.
+  claim before pace.allow_foreign_words(_, count) {
+    any wording.put_into_words returned spoken { count == spoken.size }
+  }
+
   var rng = random.new(Random.below(1 << 62))
   typed = words.split(text, edit rng)
   if typed.is_empty() { fail Refusal.no_words }

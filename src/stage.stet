@@ -6,7 +6,7 @@ import ./outboxes { Outboxes, Session }
 import ./refusal { Refusal }
 import ./sound { Arrival, Strength, Volume }
 import ./tongues { Tongue }
-import ./world { Exit, RoomIndex, World }
+import ./world { is_exit_of, Exit, PassageIndex, RoomIndex, World }
 
 pub shared port Live = SharedState<Stage>
 
@@ -41,6 +41,19 @@ pub type Stage {
     if @players.get(name) is some(player) { @world.has_tongue(player.tongue) }
   }
 
+  // A player is only ever listening at a closed door of the room that they're in, and nothing but
+  // `listen` starts them. So they've stayed in that room, and the door has stayed closed.
+  claim every name: Name {
+    if @players.get(name) is some(player) and player.listening_at is some(door) {
+      is_exit_of(@world.passages, player.room, door) and @is_closed.get(door.passage) == true
+    }
+  }
+  claim every method except [listen] {
+    every name: Name {
+      if door_of(@players, name) is some(door) { door_of(old @players, name) == door }
+    }
+  }
+
 fn Stage.visit_tables(edit self, edit visitor: Visitor) {
   @players.visit(edit visitor)
   @outboxes.visit_tables(edit visitor)
@@ -69,6 +82,9 @@ pub fn has_room_to_send(bytes: Int) -> Bool {
 
 // A second login takes over from the first, whose connection may have died without a word.
 pub fn Stage.enter(edit self, edit tx: Tx, name: Name) -> Session {
+  // A second login goes on listening at a door, and a new visit begins at none.
+  claim every anyone: Name { door_of(@players, anyone) == door_of(old @players, anyone) }
+
   @logins += 1
   session = Session(@logins)
   @outboxes.open(session)
@@ -111,6 +127,8 @@ pub fn Stage.tell(edit self, edit tx: Tx, name: Name, text: Str) {
 }
 
 fn Stage.names_in(self, room: RoomIndex) -> List<Name> {
+  claim every name in result { @players.get(name)?.room == room }
+
   @players.keys_where((_, player) => player.room == room)
 }
 
@@ -136,6 +154,12 @@ fn Stage.door_note(self, exit: Exit) -> Str {
 }
 
 pub fn Stage.go(edit self, edit tx: Tx, name: Name, destination: Str) {
+  // Only the one who leaves stops listening.
+  claim every anyone: Name {
+    door_of(@players, anyone)
+      == if succeeds and anyone == name { none } else { door_of(old @players, anyone) }
+  }
+
   player = copy @players.at(name)
   exit = @world.find_exit(player.room, destination) else fail Refusal.no_exit
   if @is_closed[exit.passage] { fail Refusal.door_closed }
@@ -148,17 +172,20 @@ pub fn Stage.go(edit self, edit tx: Tx, name: Name, destination: Str) {
 }
 
 pub fn Stage.move_door(edit self, edit tx: Tx, name: Name, destination: Str, is_closing: Bool) {
+  // Nobody stops listening at a door that's still closed.
+  claim every anyone: Name {
+    if door_of(old @players, anyone) is some(door) and @is_closed.get(door.passage) == true {
+      door_of(@players, anyone) == door
+    }
+  }
+
   room = @players.at(name).room
   exit = @door_to(room, destination)
   if @is_closed[exit.passage] == is_closing {
     fail if is_closing { Refusal.door_closed } else { Refusal.door_open }
   }
 
-  // Nobody listens at an open door, so this only stops anyone when it's opening.
-  for listener in @players.keys_where((_, player) => player.listening_at?.passage == exit.passage) {
-    @players.at_to_edit(listener).listening_at = none
-  }
-
+  if not is_closing { @stop_listening_at(exit.passage) }
   @is_closed.edit_value(is_closed => { is_closed[exit.passage] = is_closing })
   verb = if is_closing { "closes" } else { "opens" }
   @announce(edit tx, room, "{name} {verb} the door to {destination}.")
@@ -166,6 +193,27 @@ pub fn Stage.move_door(edit self, edit tx: Tx, name: Name, destination: Str, is_
 }
 
 pub fn Stage.listen(edit self, edit tx: Tx, name: Name, destination: Str) {
+  // The player is now listening at the door that they named. Nothing else changes, for them or for
+  // anyone, but what's waiting to be sent.
+  claim if succeeds {
+    door_of(@players, name) is some(door)
+      and @world.rooms[door.to].id == destination
+      and @players.get(name) == Player { ..(old @players).at(name), listening_at: door }
+  }
+
+  claim every other: Name {
+    other == name or @players.get(other) == (old @players).get(other)
+  }
+
+  claim identical(self, Stage { ..old self, players: @players, outboxes: @outboxes })
+  claim if fails { identical(self, old self) }
+
+  // Only the others in that room are told.
+  claim never uses Outboxes.send except [Stage.tell]
+  claim before Stage.tell(_, _, told, _) {
+    told != name and (old @players).get(told)?.room == (old @players).at(name).room
+  }
+
   room = @players.at(name).room
   exit = @door_to(room, destination)
   if not @is_closed[exit.passage] { fail Refusal.door_open }
@@ -175,6 +223,32 @@ pub fn Stage.listen(edit self, edit tx: Tx, name: Name, destination: Str) {
     if other != name {
       @tell(edit tx, other, "EVENT {name} listens at the door to {destination}.\n")
     }
+  }
+}
+
+// Stops those on both sides of the door.
+fn Stage.stop_listening_at(edit self, passage: PassageIndex) {
+  claim identical(self, Stage { ..old self, players: @players })
+  claim every name: Name {
+    @players.get(name) == after_opening((old @players).get(name), passage)
+  }
+
+  names = @players.keys_where((_, player) => player.listening_at?.passage == passage)
+  prove every name: Name {
+    if door_of(@players, name)?.passage == passage { names.has(name) }
+  }
+
+  prove every name in names { door_of(@players, name)?.passage == passage }
+  for at, name in names {
+    invariant identical(self, Stage { ..old self, players: @players })
+    invariant every other: Name {
+      before = (old @players).get(other)
+      now = @players.get(other)
+      now == after_opening(before, passage) or (now == before and names[at..].has(other))
+    }
+
+    @players.at_to_edit(name).listening_at = none
+    prove @players.get(name) == after_opening((old @players).get(name), passage)
   }
 }
 
@@ -208,7 +282,8 @@ pub fn Stage.audience(self, speaker: Name, volume: Volume) -> Map<Name, Listener
   spec source = @players.at(speaker).room
   spec arrivals = sound.spread(@world, @is_closed, source, volume.strength)
 
-  // It has just the other players whose rooms the sound reaches, each as it arrives in their own.
+  // It has just the other players whose rooms the sound reaches, each as it arrives in their own,
+  // or at the door that they're listening at.
   claim every name: Name {
     if name != speaker and @arrival_for(name, arrivals) is some(arrival) {
       result.get(name) is some(listener) and listener.matches(arrival, @world)
@@ -272,13 +347,52 @@ fn listener_of(arrival: Arrival, map: World) -> Listener {
   Listener { strength: arrival.strength, from: arrival.from.map(room => map.rooms[room].id) }
 }
 
+// ## Proofs
+
+// Whether a remark reaches a player, how strongly and from where, doesn't depend on where anyone
+// else is listening, even its speaker.
+pub proof fn listening_helps_nobody_else(
+  one: Stage,
+  other: Stage,
+  speaker: Name,
+  volume: Volume,
+  name: Name,
+) {
+  require identical(one.world, other.world), one.is_closed == other.is_closed
+  require one.players.get(speaker)?.room == other.players.get(speaker)?.room
+  require one.players.get(name) is some(player)
+    and other.players.get(name) == player
+    and one.outboxes.takes_more(player.session) == other.outboxes.takes_more(player.session)
+
+  claim if one.audience(speaker, volume) returns first
+      and other.audience(speaker, volume) returns second {
+    first.get(name) == second.get(name)
+  }
+}
+
 // ## Terms for claims
+
+spec fn after_opening(found: Player?, passage: Int) -> Player? {
+  player = try found
+  if player.listening_at?.passage == passage {
+    Player { ..player, listening_at: none }
+  } else {
+    player
+  }
+}
+
+spec fn door_of(players: Table<Name, Player>, name: Name) -> Exit? {
+  (try players.get(name)).listening_at
+}
 
 // Nothing reaches a player who is being disconnected.
 spec fn Stage.arrival_for(self, name: Name, arrivals: [Arrival?]) -> Arrival? {
   player = try @players.get(name)
   if not @outboxes.takes_more(player.session) { return none }
-  try arrivals.get(player.room)
+  in_room = try arrivals.get(player.room)
+  door = player.listening_at else return in_room
+  if door.to >= arrivals.size or door.passage >= @world.passages.size { return none }
+  sound.overhear(@world, arrivals, player.room, door)
 }
 
 spec fn Listener.matches(self, arrival: Arrival, map: World) -> Bool {

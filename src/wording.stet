@@ -26,6 +26,9 @@ pub fn put_into_words(state: State, speaker: Name, tongue: Tongue, marked: [Word
     }
   }
 
+  // However short the line, its sounds never stand for more than 2,048 bytes.
+  claim if succeeds { bytes_repeated(result) <= 2_048 }
+
   // A refusal names only what the speaker typed, so it can't tell them what a sound means.
   claim if fails RefusedWords(refused) {
     every key in refused.keys {
@@ -57,9 +60,17 @@ pub fn put_into_words(state: State, speaker: Name, tongue: Tongue, marked: [Word
 
 // Returns the bytes in the words that a remark's sounds stand for, counting every repeat.
 pub fn repeated_size(spoken: [Word]) -> Int {
+  claim result == bytes_repeated(spoken)
+
   spoken.sum(word => if word.role is :repeated { word.key.size } else { 0 })
 }
 
 fn refuse(reason: Refusal, tongue: Tongue, at_fault: [Word]) -> RefusedWords {
   RefusedWords { reason, tongue: tongue.name, keys: Set.of(at_fault.map(word => word.key)).keys() }
+}
+
+// ## Terms for claims
+
+spec fn bytes_repeated(spoken: [Word]) -> Int {
+  spoken.sum(word => if word.role is :repeated { word.key.size } else { 0 })
 }

@@ -112,6 +112,8 @@ fn index_of(indexes: Map<Id, RoomIndex>, id: Id) -> RoomIndex {
 pub data Exit { to: RoomIndex, passage: PassageIndex }
 
 pub fn World.exits(self, room: RoomIndex) -> List<Exit> {
+  claim every exit in result { is_exit_of(@passages, room, exit) }
+
   var exits = List<Exit>()
   for index, passage in @passages {
     if passage.a == room { exits.push(Exit { to: passage.b, passage: index }) }
@@ -122,6 +124,10 @@ pub fn World.exits(self, room: RoomIndex) -> List<Exit> {
 }
 
 pub fn World.find_exit(self, room: RoomIndex, destination: Str) -> Exit? {
+  claim if result is some(exit) {
+    is_exit_of(@passages, room, exit) and @rooms[exit.to].id == destination
+  }
+
   @exits(room).first_where(exit => @rooms[exit.to].id == destination)
 }
 
@@ -133,3 +139,12 @@ pub fn World.tongues_line(self) -> Text {
 }
 
 pub fn Room.line(self) -> Text { "ROOM {@id}: {@name}. {@description}\n" }
+
+// ## Terms for claims
+
+// Whether the exit's passage joins that room to the one that the exit leads to.
+pub spec fn is_exit_of(passages: [Passage], room: Int, exit: Exit) -> Bool {
+  passages.get(exit.passage) is some(passage)
+    and ((passage.a == room and passage.b == exit.to)
+      or (passage.b == room and passage.a == exit.to))
+}
