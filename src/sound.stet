@@ -218,8 +218,6 @@ pub proof fn listening_is_as_if_open(
   if spread(world, is_closed, source, strength) returns shut
       and spread(world, opened, source, strength) returns open {
     passages = world.passages
-    prove is_traced(shut, passages, is_closed, source)
-    prove is_traced(open, passages, opened, source)
     opening_muffles_nothing(shut, open, passages, is_closed, opened, source, door, room)
     opening_muffles_nothing(shut, open, passages, is_closed, opened, source, door, door.to)
     opening_beats_no_listener(shut, open, passages, is_closed, opened, source, room, door, room)

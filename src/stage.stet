@@ -240,7 +240,6 @@ fn Stage.stop_listening_at(edit self, passage: PassageIndex) {
 
   prove every name in names { door_of(@players, name)?.passage == passage }
   for at, name in names {
-    invariant identical(self, Stage { ..old self, players: @players })
     invariant every other: Name {
       before = (old @players).get(other)
       now = @players.get(other)
