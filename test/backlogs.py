@@ -3,24 +3,16 @@
 does it all again once learning has filled that memory. A player who keeps reading must never be
 cut off or miss a remark, and one who leaves must not stay behind in the room."""
 import asyncio
-import contextlib
 import hashlib
-import signal
 import socket
 
-from client import PASSWORD, PORT, create_players, make_names, sign_in, start_server, write_map
+from client import (
+    PASSWORD, PORT, all_at_once, create_players, make_names, sign_in, start_server, write_map,
+)
 
 REMARK = "a" * 500
 NAMES = make_names(600)
 REGULARS, VISITORS = NAMES[:80], NAMES[80:]
-
-
-@contextlib.contextmanager
-def all_at_once(server):
-    """Has all that's sent in the block arrive before the server reads any of it."""
-    server.send_signal(signal.SIGSTOP)
-    yield
-    server.send_signal(signal.SIGCONT)
 
 
 def log_in_and_sleep(name):

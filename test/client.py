@@ -5,6 +5,7 @@ import itertools
 import json
 import os
 import resource
+import signal
 import ssl
 import string
 import subprocess
@@ -124,3 +125,11 @@ async def create_players(names, native):
         lines = [f"create {name} {native} {PASSWORD}" for name in names[at : at + 8]]
         players += await asyncio.gather(*map(sign_in, lines))
     return players
+
+
+@contextlib.contextmanager
+def all_at_once(server):
+    """Has all that's sent in the block arrive before the server reads any of it."""
+    server.send_signal(signal.SIGSTOP)
+    yield
+    server.send_signal(signal.SIGCONT)
