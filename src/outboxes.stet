@@ -55,6 +55,11 @@ pub fn Outboxes.remove(edit self, session: Session) { @rows.remove(session) }
 
 pub fn Outboxes.is_closed(self, session: Session) -> Bool { @rows.at(session).is_closed }
 
+// Whether the session's player is staying connected.
+pub fn Outboxes.is_open(self, session: Session) -> Bool {
+  @rows.get(session) is some(outbox) and not outbox.is_closed
+}
+
 // Whether the next text that the session is sent would be queued.
 pub fn Outboxes.takes_more(self, session: Session) -> Bool {
   @rows.get(session) is some(outbox) and not outbox.is_closed and outbox.size <= max_backlog
@@ -70,8 +75,8 @@ pub fn Outboxes.send(edit self, edit tx: Tx, session: Session, text: Str) {
     other == session or identical(@rows.get(other), (old @rows).get(other))
   }
 
-  // The text is queued, once, unless the client is too far behind.
-  claim if (old @rows).at(session).size <= max_backlog {
+  // However far behind a player is, the text is queued, once, if they were staying connected.
+  claim if (old self).is_open(session) {
     Outboxes.push.calls.size == 1 and Outboxes.push(session: session, text: text) called
   }
 

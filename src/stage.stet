@@ -293,7 +293,7 @@ pub fn Stage.audience(self, speaker: Name, volume: Volume) -> Map<Name, Listener
 
   // The audience learns from the remark, so it has nobody who can no longer be sent it.
   claim every name, _ in result {
-    @players.get(name) is some(player) and @outboxes.takes_more(player.session)
+    @players.get(name) is some(player) and @outboxes.is_open(player.session)
   }
 
   // Whatever route leads to another player, they hear at least as well as it allows.
@@ -301,7 +301,7 @@ pub fn Stage.audience(self, speaker: Name, volume: Volume) -> Map<Name, Listener
     every route: List<Int> {
       if name != speaker
           and @players.get(name) is some(player)
-          and @outboxes.takes_more(player.session)
+          and @outboxes.is_open(player.session)
           and sound.follow(@world.passages, @is_closed, source, route) is some((room, loss))
           and room == player.room {
         (result.get(name)?.strength else 0) >= volume.strength - loss
@@ -361,7 +361,7 @@ pub proof fn listening_helps_nobody_else(
   require one.players.get(speaker)?.room == other.players.get(speaker)?.room
   require one.players.get(name) is some(player)
     and other.players.get(name) == player
-    and one.outboxes.takes_more(player.session) == other.outboxes.takes_more(player.session)
+    and one.outboxes.is_open(player.session) == other.outboxes.is_open(player.session)
 
   claim if one.audience(speaker, volume) returns first
       and other.audience(speaker, volume) returns second {
@@ -384,10 +384,10 @@ spec fn door_of(players: Table<Name, Player>, name: Name) -> Exit? {
   (try players.get(name)).listening_at
 }
 
-// Nothing reaches a player who is being disconnected.
+// Nothing reaches a player whose connection is ending with a farewell.
 spec fn Stage.arrival_for(self, name: Name, arrivals: [Arrival?]) -> Arrival? {
   player = try @players.get(name)
-  if not @outboxes.takes_more(player.session) { return none }
+  if not @outboxes.is_open(player.session) { return none }
   in_room = try arrivals.get(player.room)
   door = player.listening_at else return in_room
   if door.to >= arrivals.size or door.passage >= @world.passages.size { return none }
