@@ -23,16 +23,22 @@ const output_added = tasks.Notify.new()
 // A session is one connection's time in the world.
 pub type Session = distinct Int
 
-// Once it `is_closed`, an outbox takes nothing more, and its connection ends when it's been sent.
-// `sending_since` is set while its task waits for the client to read what was last taken.
+// Once it has a `farewell`, an outbox takes nothing more. That's sent last, and ends the
+// connection. `sending_since` is set while its task waits for the client to read what was last
+// taken.
 type Outbox {
   texts: Queue<Text> = Queue(),
   size: Int = 0,
-  is_closed: Bool = false,
+  farewell: Text? = none,
   sending_since: MonotonicTime? = none,
 }
 
 fn Outbox.memory(self) -> Int { @size + @texts.size() * memory_per_text }
+
+fn Outbox.push(edit self, text: Str) {
+  @texts.push_back(text)
+  @size += text.size
+}
 
 fn Outbox.is_stalled(self, now: MonotonicTime) -> Bool {
   @sending_since is some(since) and now - since >= stalled_after
@@ -53,20 +59,13 @@ pub fn Outboxes.open(edit self, session: Session) { @rows.put(session, Outbox {}
 
 pub fn Outboxes.remove(edit self, session: Session) { @rows.remove(session) }
 
-pub fn Outboxes.is_closed(self, session: Session) -> Bool { @rows.at(session).is_closed }
-
 // Whether the session's player is staying connected.
 pub fn Outboxes.is_open(self, session: Session) -> Bool {
-  @rows.get(session) is some(outbox) and not outbox.is_closed
-}
-
-// Whether the next text that the session is sent would be queued.
-pub fn Outboxes.takes_more(self, session: Session) -> Bool {
-  @rows.get(session) is some(outbox) and not outbox.is_closed and outbox.size <= max_backlog
+  @rows.get(session) is some(outbox) and outbox.farewell is none
 }
 
 pub fn Outboxes.has_output(self, session: Session) -> Bool {
-  not @rows.at(session).texts.is_empty()
+  not @rows.at(session).texts.is_empty() or not @is_open(session)
 }
 
 pub fn Outboxes.send(edit self, edit tx: Tx, session: Session, text: Str) {
@@ -77,32 +76,30 @@ pub fn Outboxes.send(edit self, edit tx: Tx, session: Session, text: Str) {
 
   // However far behind a player is, the text is queued, once, if they were staying connected.
   claim if (old self).is_open(session) {
-    Outboxes.push.calls.size == 1 and Outboxes.push(session: session, text: text) called
+    Outbox.push.calls.size == 1
+      and Outbox.push(text: text) called
+      and @rows.at(session).size == (old @rows).at(session).size + text.size
   }
 
-  // An outbox that says it takes more really does, and any other is on its way to closing.
-  claim (old self).takes_more(session) or @is_closed(session)
-  claim if (old self).takes_more(session) {
-    @rows.at(session).size == (old @rows).at(session).size + text.size and not @is_closed(session)
+  // They're then disconnected just if that puts them more than 1 MB behind, and are told why.
+  claim if (old self).is_open(session) {
+    outbox = @rows.at(session)
+    if outbox.size > 1 << 20 { outbox.farewell == fell_behind } else { outbox.farewell is none }
   }
 
-  if @rows.at(session).size > max_backlog {
-    @close(edit tx, session, fell_behind)
-  } else {
-    @push(edit tx, session, text)
-  }
+  // Nothing comes after a gap.
+  claim (old self).is_open(session) or identical(self, old self)
+
+  if not @is_open(session) { return }
+  edit outbox = @rows.at_to_edit(session)
+  outbox.push(text)
+  if outbox.size > max_backlog { outbox.farewell = fell_behind }
+  tx.wake_all(signal(session))
 }
 
 pub fn Outboxes.close(edit self, edit tx: Tx, session: Session, farewell: Str) {
-  @push(edit tx, session, farewell)
-  @rows.at_to_edit(session).is_closed = true
-}
-
-fn Outboxes.push(edit self, edit tx: Tx, session: Session, text: Str) {
-  if @is_closed(session) { return }
-  edit outbox = @rows.at_to_edit(session)
-  outbox.texts.push_back(text)
-  outbox.size += text.size
+  if not @is_open(session) { return }
+  @rows.at_to_edit(session).farewell = farewell
   tx.wake_all(signal(session))
 }
 
@@ -112,9 +109,10 @@ pub fn Outboxes.take_output(edit self, session: Session) -> Output {
   edit outbox = @rows.at_to_edit(session)
   var text = ""
   while outbox.texts.pop_front() is some(next) { text.add(next) }
+  if outbox.farewell is some(farewell) { text.add(farewell) }
   outbox.size = 0
   if not text.is_empty() { outbox.sending_since = Clock.monotonic() }
-  Output { text, is_last: outbox.is_closed }
+  Output { text, is_last: outbox.farewell is not none }
 }
 
 pub fn Outboxes.mark_sent(edit self, session: Session) {
@@ -165,17 +163,20 @@ test "to make room, only clients that aren't reading are dropped, and no more th
 
   // At first, any of them might be about to read.
   expect not outboxes.make_room(edit tx)
-  expect [far, near, reader].all(session => outboxes.takes_more(session))
+  expect [far, near, reader].all(session => outboxes.is_open(session))
 
   _ = tasks.sleep(2s)
   outboxes.mark_sent(reader)
   expect outboxes.make_room(edit tx)
   expect outboxes.take_output(far) == Output { text: fell_behind, is_last: true }
-  expect outboxes.takes_more(near)
+  expect outboxes.is_open(near)
 
-  outboxes.send(edit tx, reader, "a".repeat(600_000))
+  newcomer = Session(4)
+  outboxes.open(newcomer)
+  outboxes.send(edit tx, newcomer, "a".repeat(600_000))
   expect not outboxes.make_room(edit tx)
-  expect outboxes.is_closed(near)
-  expect outboxes.take_output(reader) == Output { text: "a".repeat(1_100_000), is_last: false }
+  expect not outboxes.is_open(near)
+  expect outboxes.take_output(reader) == Output { text: "a".repeat(500_000), is_last: false }
+  expect outboxes.is_open(newcomer)
   expect outboxes.make_room(edit tx)
 }

@@ -327,7 +327,7 @@ fn Stage.listeners(self, speaker: Name, arrivals: [Arrival?]) -> Map<Name, Liste
   @players.each((name, player) => {
     if name != speaker
         and player.arrival(@world, arrivals) is some(arrival)
-        and @outboxes.takes_more(player.session) {
+        and @outboxes.is_open(player.session) {
       audience[name] = listener_of(arrival, @world)
     }
   })

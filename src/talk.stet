@@ -94,7 +94,7 @@ fn next_line(
   if line is not none and replace(edit is_too_long, false) { fail Refusal.too_long }
 
   // Another login may have taken over the character during that wait.
-  if shared_state.read(Live, stage => stage.outboxes.is_closed(session)) { none } else { line }
+  if shared_state.read(Live, stage => stage.outboxes.is_open(session)) { line } else { none }
 }
 
 pub fn send_goodbye(socket: net.Conn, reason: listener.EndReason, identity: tls.Identity?) {
