@@ -56,6 +56,16 @@ class Reader(asyncio.Protocol):
         lines, self.lines = self.lines, []
         return lines
 
+    async def list_sounds(self):
+        """Returns every elvish sound that the player has heard but not learned."""
+        sounds = []
+        while True:
+            await self.take_lines()
+            await self.command(" ".join(["sounds elvish", *sounds[-1:]]))
+            if not self.lines:
+                return sounds
+            sounds += [line.split()[3] for line in self.lines]
+
 
 class Square:
     def __init__(self, server):
