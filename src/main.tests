@@ -1,5 +1,6 @@
 // These tests run the real main on a simulated network, disk and clock.
 import fake_net
+import runtime
 import tasks
 import server/listener
 import server/scenarios {
@@ -1411,6 +1412,48 @@ test "a connection that has been taken over can do nothing more, even with comma
 
     expect receive("ann") == "BYE You've logged in from somewhere else.\n"
     expect receive("bo") == (if has_quit { "EVENT Ann fades away.\n" } else { "" }) + gold_disguised
+  })
+}
+
+// ## Running out of memory
+
+// While memory has run out, the stage can't grow at all, and a change that tries to panics.
+fn without_memory(scene: fn()) {
+  runtime.simulate_memory_shortage(true)
+  scene()
+  runtime.simulate_memory_shortage(false)
+}
+
+type Speakers = Int where 1 <= it <= 3
+type Seconds = Int where 0 <= it <= 8
+
+test "whenever memory runs out under remarks, each is heard by all, or refused and teaches nobody" (
+  count: Speakers,
+  begins_after: Seconds,
+  lasts: Seconds,
+) {
+  with_server(() => {
+    speakers = [("ann", Term.gold), ("di", Term.hide), ("ed", Term.the)].first_items(count)
+    for (name, _) in speakers { join_as_elf(name) }
+    for name in ["bo", "cy"] { join(name) }
+    set_disk_fault(:slow(3s))
+    for (name, term) in speakers { _ = write_bytes(name, "say {term.name}\n", 200ms) }
+    wait(1s * begins_after)
+    without_memory(() => wait(1s * lasts))
+    finish_slow_remark()
+
+    replies = speakers.map(((name, _)) => receive(name))
+    for listener in ["bo", "cy"] {
+      heard = receive(listener)
+      sounds = send(listener, "sounds elvish")
+      for at, (_, term) in speakers {
+        is_accepted = replies[at].contains("OK You say")
+        expect is_accepted or replies[at].contains(Refusal.try_later.line())
+        expect heard.count(term.elvish) == if is_accepted { 1 } else { 0 }
+        is_warned = heard.contains("{term.elvish}\n{speech.unsaved_warning}")
+        expect sounds.contains(term.elvish) == (is_accepted and not is_warned)
+      }
+    }
   })
 }
 
