@@ -20,6 +20,7 @@
 13. My listening at a door changes nothing of what anyone else hears or learns.
 14. Listening at a door helps me only while I've stayed in that room and the door has stayed closed.
 15. While I stay connected, I never miss a remark that reaches me.
+16. A remark that's refused, or that the server fails to carry out, teaches nobody anything.
 
 ## Other rules
 - A word that gets through is heard clearly, even in a muffled remark. It takes five hearings to learn, unless the map says otherwise, and a remark gives one however often it repeats the word.

@@ -53,7 +53,11 @@ pub fn run(name: Name, session: Session, command: Command) {
     }
     :words(tongue, after) => reply(session, list_words(name, tongue, after))
     :sounds(tongue, after) => reply(session, list_sounds(name, tongue, after))
-    :remark(volume, text) => reply(session, speech.speak(name, volume, text))
+    :remark(volume, text) => {
+      answer = speech.speak(name, volume, text)
+      stage.wait_for_memory(outboxes.memory_for(1, answer.size))
+      reply(session, answer)
+    }
     :help => reply(session, "{protocol.help}{stage.world().tongues_line()}OK\n")
     :quit => shared_state.change(
       Live,

@@ -1,7 +1,11 @@
 // Keeps memory free for talk. The stage can't grow once three quarters of it is in use, and what's
 // learned is never freed, so a lesson reserves its memory before it's saved.
+import runtime
+import serving
 import tasks
 import server/config
+
+const page_size = 4_096
 
 pub shared port Reserved = Ledger { margin, total, add, remove }
 
@@ -47,6 +51,19 @@ fn release(id: Int) {
 pub fn has_room(bytes: Int = 0) -> Bool { fits(Reserved.total() + bytes) }
 
 fn fits(bytes: Int) -> Bool { config.has_memory_for_growth(Reserved.margin() + bytes) }
+
+// Whether a task can make that many bytes and add them to the stage, right now. There's some to
+// spare even when memory is short, and this stops a little before the runtime would.
+pub fn can_spare(bytes: Int) -> Bool {
+  not serving.lasts_past(73, bytes.ceil_div(page_size)) and task_may_hold(bytes, besides: bytes)
+}
+
+// All the memory that's in use counts here, and not only what lasts.
+fn task_may_hold(bytes: Int, besides: Int) -> Bool {
+  limit = runtime.read(:memory_limit) else return true
+  used = runtime.read(:memory) else return true
+  bytes <= serving.may_hold(used + besides, limit)
+}
 
 // Returns none if memory is short. Others usually reserve far more than they use, so if it's only
 // their reservations that are in the way, it waits for them.

@@ -44,6 +44,9 @@ fn Outbox.is_stalled(self, now: MonotonicTime) -> Bool {
   @sending_since is some(since) and now - since >= stalled_after
 }
 
+// Returns the memory that it takes to queue that many texts of that size.
+pub fn memory_for(texts: Int, size: Int) -> Int { texts * (size + memory_per_text) }
+
 pub type Outboxes { rows: Table<Session, Outbox> = Table() }
 
 pub fn Outboxes.new() -> Outboxes { Outboxes {} }

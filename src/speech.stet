@@ -1,9 +1,11 @@
 // Carries a remark from its speaker to everyone in earshot.
 import random
 import shared_state
+import tasks
 import server/saved_state
 import ./hearing
 import ./marks
+import ./memory
 import ./names { Name }
 import ./outboxes { Outboxes }
 import ./pace
@@ -19,6 +21,9 @@ import ./words { Word }
 pub const unsaved_warning: Text =
   "WARN The server can't save, so that may have taught you nothing.\n"
 
+// With the longest names of a speaker, a tongue and a room, and the rest of a line but its words.
+const max_heading_size = 112
+
 // `tongue` is none for the common tongue.
 pub data Remark { speaker: Name, volume: Volume, tongue: Tongue?, words: List<Word> }
 
@@ -31,7 +36,7 @@ pub fn speak(speaker: Name, volume: Volume, text: Str) -> Text {
 
   // The ordinary words of a remark in an invented tongue are taught once, to that audience.
   claim teaching.teach.calls.size <= 1
-  claim before teaching.teach(audience, spoken, tongue, needed) {
+  claim before teaching.teach(audience, spoken, tongue, needed, _) {
     any Stage.audience returned found { identical(found, audience) }
       and any compose returned remark {
         spoken == remark.words.filter(word => word.role is :ordinary) and remark.tongue == tongue
@@ -40,7 +45,7 @@ pub fn speak(speaker: Name, volume: Volume, text: Str) -> Text {
   }
 
   // However a word was marked, nobody comes nearer to learning it unless its speaker knows it.
-  claim before teaching.teach(_, spoken, tongue, _) {
+  claim before teaching.teach(_, spoken, tongue, _, _) {
     any saved_state.Database<State>.state returned state {
       every word in spoken {
         state.was_born_to(speaker, tongue.name)
@@ -49,8 +54,14 @@ pub fn speak(speaker: Name, volume: Volume, text: Str) -> Text {
     }
   }
 
-  // A remark that's accepted is then delivered once, to that audience, with those lessons.
-  claim if succeeds { deliver.calls.size == 1 }
+  // A remark that's refused has taught nobody, and nobody has heard it.
+  claim if fails { not teaching.teach returned _ and deliver never called }
+
+  // It's only delivered again if the last try was stopped before it had changed anything.
+  claim before deliver(_, _, _) { deliver never called or last stage.try_once returned false }
+
+  // A remark that's accepted is then delivered, to that audience, with those lessons.
+  claim if succeeds { deliver returned _ }
   claim never uses Outboxes.send except [deliver]
   claim before deliver(remark, audience, lessons) {
     any compose returned composed { composed == remark }
@@ -70,14 +81,28 @@ pub fn speak(speaker: Name, volume: Volume, text: Str) -> Text {
   repeated_size = wording.repeated_size(remark.words)
   if not stage.has_room_to_send(audience.size * repeated_size) { fail Refusal.try_later }
 
+  for_copies = outboxes.memory_for(audience.size, remark.longest_copy())
+  if not stage.make_room() or not memory.can_spare(for_copies) { fail Refusal.try_later }
+
   lessons = if remark.tongue is some(tongue) {
     ordinary = remark.words.filter(word => word.role is :ordinary)
-    teaching.teach(audience, ordinary, tongue, stage.world().hearings_to_learn)
+    teaching.teach(audience, ordinary, tongue, stage.world().hearings_to_learn, for_copies)
   } else {
     Map<Name, Lesson>()
   }
 
-  deliver(remark, audience, lessons)
+  for_delivery = for_copies + lessons.values().sum(lesson => remark.lesson_lines(lesson).size)
+  stage.wait_for_memory(for_delivery)
+  if lessons.any((_, lesson) => lesson is :learned(_)) {
+    // A remark that has taught can no longer be refused.
+    while not stage.try_once(() => deliver(remark, audience, lessons)) {
+      _ = tasks.sleep(50ms)
+      stage.wait_for_memory(for_delivery)
+    }
+  } else {
+    deliver(remark, audience, lessons)
+  }
+
   "OK You {volume.name}{remark.in_tongue()}: {text}\n"
 }
 
@@ -196,8 +221,19 @@ fn Remark.copy_for(self, state: State, name: Name, listener: Listener) -> Text {
     "HEAR {@heading(listener)}: ".bytes + hearing.transcript(perceived).trim_end() + "\n"
   }
 
+  // The memory that's asked for is enough.
+  tested claim result.size + unsaved_warning.size <= @longest_copy()
+
   percepts = @words.map(word => hearing.perceive(state, name, listener.strength, word, @tongue))
   "HEAR {@heading(listener)}: {hearing.transcribe(percepts)}\n"
+}
+
+// No listener's copy has more bytes than this, with its warning if it has one.
+fn Remark.longest_copy(self) -> Int {
+  max_heading_size + unsaved_warning.size + @words.sum(word => {
+    disguise = if @tongue is some(tongue) { tongue.disguise(word.key) } else { "" }
+    word.before.size + max(max(word.spelling.size, disguise.size) + word.after.size, "... ".size)
+  })
 }
 
 fn Remark.heading(self, listener: Listener) -> Text {

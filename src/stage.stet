@@ -1,5 +1,6 @@
 // Who is in the world now, where they are, and which doors are closed. None of this is saved.
 import shared_state { SharedState, Table, Tx, Visitor }
+import tasks
 import ./memory
 import ./names { Id, Name }
 import ./outboxes { Outboxes, Session }
@@ -76,6 +77,25 @@ pub fn make_room() -> Bool {
 // its way to a socket, so it needs room for several times its size.
 pub fn has_room_to_send(bytes: Int) -> Bool {
   bytes <= outboxes.max_total_when_short or memory.has_room(4 * bytes)
+}
+
+// This is for what can no longer be refused, so it only gives up if the server is shutting down.
+pub fn wait_for_memory(bytes: Int) {
+  while not memory.can_spare(bytes) {
+    _ = make_room()
+    if tasks.sleep(50ms) is not :woke { return }
+  }
+}
+
+// Returns false if `work` was stopped for want of memory before it had changed anything. That can
+// happen however much there was at its start, since passwords are hashed on other cores.
+pub fn try_once(work: concurrent fn()) -> Bool {
+  tasks.isolated(work) catch report {
+    if report.reason is :memory and not report.had_side_effect { return false }
+    panic("it was stopped partway, or by a bug")
+  }
+
+  true
 }
 
 // ## Coming and going

@@ -1,4 +1,5 @@
 // Saves what a remark teaches its audience.
+import tasks
 import server/rules
 import server/saved_state
 import ./hearing
@@ -12,24 +13,25 @@ import ./tongues { Tongue }
 import ./words { Word }
 import ./world { Hearings }
 
-// Generous estimates of the bytes that it takes to save one listener's hearing of one word, besides
-// the word itself, and to queue one listener's copy of a remark.
+// A generous estimate of the bytes that it takes to save one listener's hearing of one word,
+// besides the word itself.
 const memory_per_hearing = 500
-const memory_per_copy = 1_000
 
 // What a remark did for a listener who didn't know all of the words that reached them.
 pub type Lesson = learned(keys: List<Text>) | unsaved
 
 // If the lessons can't be saved, the remark is still heard, so that a full disk doesn't end every
-// conversation.
+// conversation. `for_copies` is the memory that it will take to deliver the remark.
 pub fn teach(
   audience: Map<Name, Listener>,
   spoken: [Word],
   tongue: Tongue,
   needed: Hearings,
+  for_copies: Int,
 ) -> Map<Name, Lesson> {
   // It's this remark that's taught, in one change, to the learners in this audience.
-  claim saved_state.Database.change.calls.size <= 1
+  claim save_apart.calls.size <= 1
+  claim never uses saved_state.Database.change except [save_apart]
   claim never uses State.count_hearing except [give_lessons]
   claim before learners_among(state, among, heard, in_tongue) {
     identical(among, audience)
@@ -44,6 +46,9 @@ pub fn teach(
       and hearings == needed
       and any learners_among returned found { identical(found, learners) }
   }
+
+  // If the remark is refused here, nothing has been saved.
+  claim if fails { save_apart never called }
 
   // Every learner gets a lesson or a warning, and nobody else does.
   claim if succeeds {
@@ -60,7 +65,7 @@ pub fn teach(
 
   // Nobody is warned instead unless memory is short or the save failed.
   claim if succeeds and any _, lesson in result { lesson is :unsaved } {
-    memory.reserve returned none or saved_state.Database.change failed _
+    memory.reserve returned none or save_apart failed _
   }
 
   learners = learners_among(database.state(), audience, spoken, tongue)
@@ -68,21 +73,59 @@ pub fn teach(
 
   // Learning stops before memory is so short that the stage couldn't deliver a remark.
   per_learner = spoken.sum(word => memory_per_hearing + 3 * word.key.size)
-  _reservation = memory.reserve(
-    learners.size * per_learner + audience.size * memory_per_copy
-  ) else {
-    if not stage.make_room() { fail Refusal.try_later }  // Others may have spoken during the wait.
+  _reservation = memory.reserve(learners.size * per_learner + 2 * for_copies) else {
+    // Others may have spoken during the wait.
+    if not stage.make_room() or not memory.can_spare(for_copies) { fail Refusal.try_later }
     return warnings_for(learners)
   }
+
+  save_apart(learners, spoken, tongue, needed) catch e {
+    Log.line("can't save what listeners learned: {e}")
+    warnings_for(learners)
+  }
+}
+
+// The save is isolated, so that the remark is still heard if it's stopped partway.
+fn save_apart(
+  learners: Map<Name, Strength>,
+  spoken: [Word],
+  tongue: Tongue,
+  needed: Hearings,
+) -> Map<Name, Lesson> {
+  claim save_lessons.calls.size <= 1
+  claim if succeeds {
+    saved_state.Database.change returned _
+      and any give_lessons returned given { identical(given, result) }
+  }
+
+  claim if succeeds {
+    every name: Name { result.has(name) == learners.has(name) }
+  }
+
+  claim if succeeds {
+    every _, lesson in result { lesson is :learned(_) }
+  }
+
+  claim if fails {
+    saved_state.Database.change failed _ or fails tasks.StopReport(_)
+  }
+
+  tasks.isolated(() => save_lessons(learners, spoken, tongue, needed))
+}
+
+fn save_lessons(
+  learners: Map<Name, Strength>,
+  spoken: [Word],
+  tongue: Tongue,
+  needed: Hearings,
+) -> Map<Name, Lesson> {
+  claim saved_state.Database.change.calls.size <= 1
 
   database.change(rules.no_caller(), (state, _) => {
     claim give_lessons.calls.size == 1  // A change may be run again, but only one run is kept.
 
     give_lessons(edit state, learners, spoken, tongue, needed)
-  }) catch e {
-    Log.line("can't save what listeners learned: {e}")
-    warnings_for(learners)
-  }
+  })
 }
 
 // Returns the strength at which each learner hears the remark.
