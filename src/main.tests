@@ -1457,6 +1457,53 @@ test "whenever memory runs out under remarks, each is heard by all, or refused a
   })
 }
 
+table Deed  | line: Str {
+  looking   | "look"
+  walking   | "go yard"
+  opening   | "open cellar"
+  listening | "listen cellar"
+  switching | "speak common"
+  listing   | "words goblin"
+  recalling | "sounds goblin"
+  teaching  | "say gold"
+  asking    | "help"
+}
+
+test "without memory, every command is refused and does nothing, and nobody is cut off" (
+  deeds: [Deed; 3],
+) {
+  with_server(() => {
+    join("bo")
+    elves = ["ann", "cy", "di"]
+    for name in elves { join_as_elf(name) }
+    discard_lines()
+
+    without_memory(() => {
+      replies = tasks.map_index(3, i => send(elves[i], "{deeds[i].line}\ndance"))
+      expect replies.all(reply => reply == Refusal.try_later.line() + Refusal.unknown.line())
+      expect receive("newcomer") == "BYE The server is full.\n"
+      expect send("di", "quit") == "BYE Farewell.\n"
+    })
+
+    expect send("bo", "sounds elvish") == "OK\n"
+    expect send("bo", "look").ends_with("(door closed)\nEXIT yard: The Yard\nHERE Ann, Cy\nOK\n")
+    expect hear_gold() == gold_disguised
+  })
+}
+
+test "without memory, a client that's already in the lobby is answered" {
+  with_server(() => {
+    join("ann")
+    _ = receive("late")
+    (line, reply) = each(
+      ("login ann {password}", Refusal.try_later),
+      ("create bo common {password}", Refusal.full),
+    )
+    without_memory(() => { expect send("late", line) == reply.line() })
+    expect send("late", line).contains("OK Welcome")
+  })
+}
+
 // ## Pace
 
 test "a flood of commands is refused, and nobody else is slowed or flooded" {
