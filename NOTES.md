@@ -21,6 +21,7 @@
 14. Listening at a door helps me only while I've stayed in that room and the door has stayed closed.
 15. While I stay connected, I never miss a remark that reaches me.
 16. A remark that's refused, or that the server fails to carry out, teaches nobody anything.
+17. If I keep reading, a shortage of memory never disconnects me.
 
 ## Other rules
 - A word that gets through is heard clearly, even in a muffled remark. It takes five hearings to learn, unless the map says otherwise, and a remark gives one however often it repeats the word.
@@ -38,6 +39,7 @@
 - Names and commands are read in any case, as is what `words` or `sounds` goes on from. A blank line is ignored.
 - A line that's too long is refused when its end arrives, and the player goes on hearing meanwhile.
 - A `create` that's refused for its name, tongue or password doesn't count toward an address's limit.
+- A newcomer who is turned away for want of memory just after their `create` keeps the character, and can log in later.
 - A `login` that's waiting for its password to be checked counts as being carried out. That wait is 30 seconds at most.
 - When a client's five minutes end, commands that it has sent but that haven't begun are dropped. If it's too far behind to take its last lines, it's closed without them.
 - Players begin each visit in the map's `start` room, and doors go back to how the map has them when the server restarts.

@@ -29,7 +29,7 @@ pub fn run(name: Name, session: Session, command: Command) {
 
   if command is not :quit {
     pace.allow_command(name)
-    if not stage.make_room() { fail Refusal.try_later }
+    if not stage.has_room_for(stage.memory_for_event()) { fail Refusal.try_later }
   }
 
   match command {
@@ -51,8 +51,8 @@ pub fn run(name: Name, session: Session, command: Command) {
       shared_state.change(Live, (stage, _) => stage.set_tongue(name, tongue))
       reply(session, "OK You're speaking {tongue}.\n")
     }
-    :words(tongue, after) => reply(session, list_words(name, tongue, after))
-    :sounds(tongue, after) => reply(session, list_sounds(name, tongue, after))
+    :words(tongue, after) => reply_if_room(session, list_words(name, tongue, after))
+    :sounds(tongue, after) => reply_if_room(session, list_sounds(name, tongue, after))
     :remark(volume, text) => {
       answer = speech.speak(name, volume, text)
       stage.wait_for_memory(outboxes.memory_for(1, answer.size))
@@ -66,7 +66,18 @@ pub fn run(name: Name, session: Session, command: Command) {
   }
 }
 
-pub fn reply(session: Session, text: Str) {
+// This needs no memory, so it can always be done.
+pub fn refuse(session: Session, line: Str) {
+  shared_state.change(Live, (stage, _) => stage.outboxes.refuse(session, line))
+}
+
+// A list may be long, and others may have taken the memory while it was looked up.
+fn reply_if_room(session: Session, text: Str) {
+  if not stage.has_room_for(outboxes.memory_for(1, text.size)) { fail Refusal.try_later }
+  reply(session, text)
+}
+
+fn reply(session: Session, text: Str) {
   shared_state.change(Live, (stage, tx) => stage.outboxes.send(edit tx, session, text))
 }
 

@@ -2,12 +2,12 @@
 import error
 import net
 import server/account
-import server/config
 import server/credentials
 import server/listener
 import server/rules
 import server/saved_state
 import ./deadline { Deadline }
+import ./memory
 import ./names { Name }
 import ./pace
 import ./protocol
@@ -46,7 +46,7 @@ pub fn sign_in(edit connection: listener.Connection, deadline: Deadline) -> Name
         :login(name, password) => {
           check_password(connection, name, password)
           pace.allow_login(name)
-          if not stage.make_room() { fail Refusal.try_later }
+          if not stage.has_room_for(stage.memory_for_event()) { fail Refusal.try_later }
           return name
         }
         :help =>
@@ -71,7 +71,7 @@ fn create(name: Name, native: Str, password: Str, peer: net.PeerKey?) {
   }
 
   if not stage.world().has_tongue(native) { fail Refusal.no_tongue }
-  if not config.has_memory_for_growth() { fail Refusal.full }
+  if not memory.has_room_for_character(stage.count_sessions()) { fail Refusal.full }
 
   // A newcomer's mistakes are found before their address is charged for a character.
   if database.state().characters.has(name) { fail Refusal.name_taken }

@@ -52,6 +52,15 @@ pub fn has_room(bytes: Int = 0) -> Bool { fits(Reserved.total() + bytes) }
 
 fn fits(bytes: Int) -> Bool { config.has_memory_for_growth(Reserved.margin() + bytes) }
 
+// A connection holds memory for as long as it lasts, so newcomers leave enough of it for talk.
+pub fn has_room_for_newcomer() -> Bool { not serving.lasts_past(68, 0) }
+
+// A character is never freed, so characters stop well before they'd keep every newcomer out. That
+// goes by what would be left if the players went, each of whom holds at least two pages.
+pub fn has_room_for_character(players: Int) -> Bool {
+  config.has_memory_for_growth() and not serving.lasts_past(65, -2 * players)
+}
+
 // Whether a task can make that many bytes and add them to the stage, right now. There's some to
 // spare even when memory is short, and this stops a little before the runtime would.
 pub fn can_spare(bytes: Int) -> Bool {

@@ -23,12 +23,14 @@ const output_added = tasks.Notify.new()
 // A session is one connection's time in the world.
 pub type Session = distinct Int
 
+// A `refusal` follows the texts. It has a field of its own, since a queue can't always grow.
+//
 // Once it has a `farewell`, an outbox takes nothing more. That's sent last, and ends the
-// connection. `sending_since` is set while its task waits for the client to read what was last
-// taken.
+// connection. `sending_since` is set while its task waits for the client to read what it took.
 type Outbox {
   texts: Queue<Text> = Queue(),
   size: Int = 0,
+  refusal: Text = "",
   farewell: Text? = none,
   sending_since: MonotonicTime? = none,
 }
@@ -57,6 +59,8 @@ pub fn Outboxes.visit_tables(edit self, edit visitor: Visitor) {
 
 // This is woken whenever the session has more to send.
 pub fn signal(session: Session) -> tasks.Notify { output_added.derive(Int(session)) }
+
+pub fn Outboxes.size(self) -> Int { @rows.size() }
 
 pub fn Outboxes.open(edit self, session: Session) { @rows.put(session, Outbox {}) }
 
@@ -100,6 +104,11 @@ pub fn Outboxes.send(edit self, edit tx: Tx, session: Session, text: Str) {
   tx.wake_all(signal(session))
 }
 
+// Only the session's own task calls this, and it takes its output next.
+pub fn Outboxes.refuse(edit self, session: Session, line: Str) {
+  if @is_open(session) { @rows.at_to_edit(session).refusal = line }
+}
+
 pub fn Outboxes.close(edit self, edit tx: Tx, session: Session, farewell: Str) {
   if not @is_open(session) { return }
   @rows.at_to_edit(session).farewell = farewell
@@ -112,6 +121,7 @@ pub fn Outboxes.take_output(edit self, session: Session) -> Output {
   edit outbox = @rows.at_to_edit(session)
   var text = ""
   while outbox.texts.pop_front() is some(next) { text.add(next) }
+  text.add(replace(edit outbox.refusal, ""))
   if outbox.farewell is some(farewell) { text.add(farewell) }
   outbox.size = 0
   if not text.is_empty() { outbox.sending_since = Clock.monotonic() }

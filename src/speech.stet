@@ -5,7 +5,6 @@ import tasks
 import server/saved_state
 import ./hearing
 import ./marks
-import ./memory
 import ./names { Name }
 import ./outboxes { Outboxes }
 import ./pace
@@ -82,7 +81,7 @@ pub fn speak(speaker: Name, volume: Volume, text: Str) -> Text {
   if not stage.has_room_to_send(audience.size * repeated_size) { fail Refusal.try_later }
 
   for_copies = outboxes.memory_for(audience.size, remark.longest_copy())
-  if not stage.make_room() or not memory.can_spare(for_copies) { fail Refusal.try_later }
+  if not stage.has_room_for(for_copies) { fail Refusal.try_later }
 
   lessons = if remark.tongue is some(tongue) {
     ordinary = remark.words.filter(word => word.role is :ordinary)

@@ -9,6 +9,8 @@ import ./sound { Arrival, Strength, Volume }
 import ./tongues { Tongue }
 import ./world { is_exit_of, Exit, PassageIndex, RoomIndex, World }
 
+const max_event_size = 100
+
 pub shared port Live = SharedState<Stage>
 
 data Player {
@@ -67,9 +69,16 @@ pub fn new(take map: World) -> SharedState<Stage> {
 
 pub fn world() -> Frozen<World> { shared_state.read(Live, stage => stage.world) }
 
-// Returns whether there's the memory to send players more. Ask first, since a change that adds to
-// the stage panics when there isn't.
-pub fn make_room() -> Bool {
+// Returns whether there's the memory to add that many bytes to the outboxes. Ask first, with no
+// wait in between, since a change that adds to the stage panics when there isn't.
+pub fn has_room_for(bytes: Int) -> Bool { make_room() and memory.can_spare(bytes) }
+
+// Returns the memory that it takes to tell every player of an event.
+pub fn memory_for_event() -> Int { outboxes.memory_for(count_sessions(), max_event_size) }
+
+pub fn count_sessions() -> Int { shared_state.read(Live, stage => stage.outboxes.size()) }
+
+fn make_room() -> Bool {
   memory.has_room() or shared_state.change(Live, (stage, tx) => stage.outboxes.make_room(edit tx))
 }
 

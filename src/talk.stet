@@ -7,6 +7,7 @@ import ./commands
 import ./deadline { Deadline, time_to_log_in }
 import ./encryption
 import ./lobby
+import ./memory
 import ./names { Name }
 import ./outboxes { Session }
 import ./protocol
@@ -24,7 +25,7 @@ pub const options: listener.Options = listener.Options {
 unique type Seat { name: Name, session: Session } cleanup leave(name, session)
 
 fn leave(name: Name, session: Session) {
-  has_room = stage.make_room()
+  has_room = stage.has_room_for(stage.memory_for_event())
   shared_state.change(
     Live,
     (stage, tx) => stage.leave(edit tx, name, session, is_announced: has_room),
@@ -40,10 +41,12 @@ pub fn handle_connection(edit connection: listener.Connection, identity: tls.Ide
   claim before listener.Connection.send(_, _) { identity is none or encryption.secure returned _ }
   claim before lobby.sign_in(_, _) { identity is none or encryption.secure returned _ }
 
+  if not memory.has_room_for_newcomer() { fail listener.EndReason.full }
   deadline = Deadline.start()
   if identity is some(own) { encryption.secure(edit connection, own, deadline) }
   name =
     lobby.sign_in(edit connection, deadline) else return deadline.close_in_time(edit connection)
+  if not memory.can_spare(stage.memory_for_event()) { fail listener.EndReason.full }
   session = shared_state.change(Live, (stage, tx) => stage.enter(edit tx, name))
   seat = Seat { name, session }
   connection.idle_timeout = forever  // A player may only listen. TCP keepalive drops a dead one.
@@ -59,8 +62,8 @@ pub fn handle_connection(edit connection: listener.Connection, identity: tls.Ide
       if protocol.parse_command(line) is some(command) { commands.run(seat.name, session, command) }
     } catch e {
       match e {
-        Refusal(refusal) => commands.reply(session, refusal.line())
-        RefusedWords(refusal) => commands.reply(session, refusal.line())
+        Refusal(refusal) => commands.refuse(session, refusal.line())
+        RefusedWords(refusal) => commands.refuse(session, refusal.line())
         listener.EndReason(reason) => fail reason
       }
     }

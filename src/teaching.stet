@@ -75,7 +75,7 @@ pub fn teach(
   per_learner = spoken.sum(word => memory_per_hearing + 3 * word.key.size)
   _reservation = memory.reserve(learners.size * per_learner + 2 * for_copies) else {
     // Others may have spoken during the wait.
-    if not stage.make_room() or not memory.can_spare(for_copies) { fail Refusal.try_later }
+    if not stage.has_room_for(for_copies) { fail Refusal.try_later }
     return warnings_for(learners)
   }
 
