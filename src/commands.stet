@@ -1,5 +1,8 @@
 // Carries out a player's commands. Each is answered by one last line, which begins OK, ERR or BYE.
+import semaphore
 import shared_state
+import tasks
+import ./memory
 import ./names { Name }
 import ./outboxes { Session }
 import ./pace
@@ -27,11 +30,28 @@ pub fn run(name: Name, session: Session, command: Command) {
   claim before State.learned_words(_, learner, _, _, _) { learner == name }
   claim before recall.unlearned_sounds(_, learner, _, _, _) { learner == name }
 
-  if command is not :quit {
-    pace.allow_command(name)
+  if command is :quit { return carry_out(name, session, command) }
+  pace.allow_command(name)
+  in_turn(name, command, () => stage.apart(() => {
+    // Another login may have taken over the character during a wait.
+    if not shared_state.read(Live, stage => stage.outboxes.is_open(session)) { return }
     if not stage.has_room_for(stage.memory_for_event()) { fail Refusal.try_later }
+    carry_out(name, session, command)
+  }))
+}
+
+// Only a search or a lesson may wait, so other commands never have to wait for those.
+fn in_turn<E>(name: Name, command: Command, work: fn() fails E | Refusal | tasks.CancelReason) {
+  may_wait = match command {
+    :sounds(_, _) => true
+    :remark(_, _) => shared_state.read(Live, stage => stage.is_speaking_invented(name))
+    else => false
   }
 
+  if may_wait { semaphore.with_permit(memory.Turns, work) } else { work() }
+}
+
+fn carry_out(name: Name, session: Session, command: Command) {
   match command {
     :look => reply(session, look(name))
     :go(room) => {

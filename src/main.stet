@@ -83,6 +83,7 @@ fn main() {
   account.reserve_hash_memory()
   data: Path = options.data?.path() else "data"
   with memory.Reserved = memory.Ledger.new(),
+      memory.Turns = memory.new_turns(),
       saved_state.Store = database.open_in(data, saved_state.Options {}),
       account.LoginCache = account.MemoryLoginCache.new(),
       stage.Live = stage.new(old_world) {

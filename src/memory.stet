@@ -1,11 +1,15 @@
 // Keeps memory free for talk. The stage can't grow once three quarters of it is in use, and what's
 // learned is never freed, so a lesson reserves its memory before it's saved.
 import runtime
+import semaphore
 import serving
 import tasks
 import server/config
 
 const page_size = 4_096
+
+// What the longest remark holds, with its words and a full house of listeners.
+const memory_per_turn = 350_000
 
 pub shared port Reserved = Ledger { margin, total, add, remove }
 
@@ -39,6 +43,15 @@ fn Ledger.add(edit self, bytes: Int) -> Reservation {
 fn Ledger.remove(edit self, id: Int) { @amounts.swap_remove(id) }
 
 pub unique type Reservation { id: Int } cleanup release(id)
+
+// A command that waits, for the disk or for a search, holds its memory meanwhile. It takes one of
+// these turns, so that a crowd of them waits in line with nothing but what they typed.
+pub shared port Turns = semaphore.Semaphore
+
+// The turns share a third of the margin.
+pub fn new_turns() -> semaphore.Semaphore {
+  semaphore.Semaphore.new(max(Reserved.margin() / 3 / memory_per_turn, 1))
+}
 
 const released = tasks.Notify.new()
 

@@ -96,6 +96,15 @@ pub fn wait_for_memory(bytes: Int) {
   }
 }
 
+// Runs `work` with a heap of its own. A task keeps what it has freed for some seconds, which is too
+// much if it's a connection's task, and there are a thousand of those.
+pub fn apart<R: Copy + Owned, E: Copy>(work: concurrent fn() -> R fails E | Refusal) -> R {
+  tasks.isolated(work) catch tasks.StopReport(report) {
+    if report.had_side_effect { panic("it was stopped partway") }
+    fail Refusal.try_later
+  }
+}
+
 // Returns false if `work` was stopped for want of memory before it had changed anything. That can
 // happen however much there was at its start, since passwords are hashed on other cores.
 pub fn try_once(work: concurrent fn()) -> Bool {
@@ -295,6 +304,10 @@ pub fn Stage.tongue_of(self, name: Name) -> Tongue? {
   claim if result is some(tongue) { tongue.name == @players.at(name).tongue }
 
   @world.tongues.get(@players.at(name).tongue)
+}
+
+pub fn Stage.is_speaking_invented(self, name: Name) -> Bool {
+  @players.get(name) is some(player) and player.tongue != tongues.common
 }
 
 pub fn Stage.set_tongue(edit self, name: Name, tongue: Str) {

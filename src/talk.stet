@@ -1,6 +1,7 @@
 // Handles one connection.
 import net
 import shared_state
+import tasks
 import tls
 import server/listener
 import ./commands
@@ -46,8 +47,13 @@ pub fn handle_connection(edit connection: listener.Connection, identity: tls.Ide
   if identity is some(own) { encryption.secure(edit connection, own, deadline) }
   name =
     lobby.sign_in(edit connection, deadline) else return deadline.close_in_time(edit connection)
-  if not memory.can_spare(stage.memory_for_event()) { fail listener.EndReason.full }
-  session = shared_state.change(Live, (stage, tx) => stage.enter(edit tx, name))
+  session = stage.apart(() => {
+    if not memory.can_spare(stage.memory_for_event()) { fail Refusal.try_later }
+    shared_state.change(Live, (stage, tx) => stage.enter(edit tx, name))
+  }) catch Refusal(_) {
+    fail listener.EndReason.full
+  }
+
   seat = Seat { name, session }
   connection.idle_timeout = forever  // A player may only listen. TCP keepalive drops a dead one.
   var is_too_long = false
@@ -64,6 +70,7 @@ pub fn handle_connection(edit connection: listener.Connection, identity: tls.Ide
       match e {
         Refusal(refusal) => commands.refuse(session, refusal.line())
         RefusedWords(refusal) => commands.refuse(session, refusal.line())
+        tasks.CancelReason(_) => commands.refuse(session, Refusal.try_later.line())
         listener.EndReason(reason) => fail reason
       }
     }
