@@ -1504,6 +1504,43 @@ test "without memory, a client that's already in the lobby is answered" {
   })
 }
 
+// Creates a character, who reads that many bytes a second, up to the first line that ends so.
+fn read_slowly(name: Str, speed: Size, last_words: Str) -> Text {
+  :ok(socket) = Net.connect("127.0.0.1", 8090) else panic("the server is listening")
+  _ = Net.write(socket, "create {name} common {password}\n")
+  var received = List<u8>()
+  while not received.ends_with("{last_words}\n")
+      and Net.read(socket, edit received, speed / 4) is :ok(_) {
+    wait(250ms)
+  }
+
+  received.utf8_lossy()
+}
+
+test "when memory runs out, those who are far behind but still reading miss nothing" {
+  with_server(() => {
+    speed = each(4_000, 10_000)
+    (heard, _) = tasks.all(
+      () => tasks.map(["ann", "bo", "cy", "di"], name => read_slowly(name, speed, "the end")),
+      () => {
+        wait(1s)
+        for turn in 0..50 {
+          join(crowd_name(turn))
+          _ = send(crowd_name(turn), "say {"a".repeat(500)}\n".repeat(27) + "quit")
+        }
+
+        join("ed")
+        wait(3s)
+        without_memory(() => { expect send("ed", "look") == Refusal.try_later.line() })
+        _ = send("ed", "say the end")
+      },
+    )
+    for sent in heard {
+      expect (sent.count("HEAR "), sent.count("BYE ")) == (50 * 27 + 1, 0)
+    }
+  })
+}
+
 // ## Pace
 
 test "a flood of commands is refused, and nobody else is slowed or flooded" {
