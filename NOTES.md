@@ -1,6 +1,7 @@
 # Notes
 
 ## Open questions about the spec
+- **How slowly may a player read, and still count as reading for rule 17?** The server only sees a connection take more, which TCP does in large steps. Here, one that has taken nothing for two seconds has stopped, and may be dropped if memory is short. Waiting longer would let a player who has stopped hold up the rest, against rule 6.
 - **May `ERR too_long` give away how long an unlearned word is?** Here it does, since the ticket counts the bytes of the words that sounds stand for. A player who pads a remark with long sounds can find the exact length of a word that they've heard but not learned. They're shown none of its letters, so rule 11 is taken to allow it.
 - **Does rule 13 have to hold when the server's memory is all but full?** Here a player at a door costs the same memory as any other hearer. So they can be the one too many, for whom a remark's lessons give way to a `WARN`, or a remark with long sounds gets `ERR try_later`.
 

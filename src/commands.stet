@@ -32,6 +32,7 @@ pub fn run(name: Name, session: Session, command: Command) {
 
   if command is :quit { return carry_out(name, session, command) }
   pace.allow_command(name)
+  stage.make_room()
   in_turn(name, command, () => stage.apart(() => {
     // Another login may have taken over the character during a wait.
     if not shared_state.read(Live, stage => stage.outboxes.is_open(session)) { return }

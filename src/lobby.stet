@@ -46,6 +46,7 @@ pub fn sign_in(edit connection: listener.Connection, deadline: Deadline) -> Name
         :login(name, password) => {
           check_password(connection, name, password)
           pace.allow_login(name)
+          stage.make_room()
           if not stage.has_room_for(stage.memory_for_event()) { fail Refusal.try_later }
           return name
         }

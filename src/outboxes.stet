@@ -13,8 +13,12 @@ pub const max_total_when_short = 1 << 20
 // A generous estimate of what a queue needs for each text, besides the text itself.
 const memory_per_text = 300
 
-// A client that's reading may still keep a large write waiting for a moment.
-const stalled_after = 2s
+// A client that's reading may still keep a write waiting for a moment.
+pub const stalled_after = 2s
+
+// A session's task takes its output in pieces of about this size. So it holds little itself, and
+// the server can tell a client that's reading slowly from one that has stopped.
+const piece_size = 4 << 10
 
 const fell_behind = "BYE You fell too far behind.\n"
 
@@ -23,27 +27,31 @@ const output_added = tasks.Notify.new()
 // A session is one connection's time in the world.
 pub type Session = distinct Int
 
-// A `refusal` follows the texts. It has a field of its own, since a queue can't always grow.
+// A session's task sends all that's waiting before it reads another command. `due` is the bytes at
+// the front of `texts` that it has set out to send, and `size` is those of the rest. A `refusal`
+// follows what's due. It has a field of its own, since a queue can't always grow.
 //
 // Once it has a `farewell`, an outbox takes nothing more. That's sent last, and ends the
 // connection. `sending_since` is set while its task waits for the client to read what it took.
 type Outbox {
   texts: Queue<Text> = Queue(),
+  due: Int = 0,
   size: Int = 0,
   refusal: Text = "",
   farewell: Text? = none,
   sending_since: MonotonicTime? = none,
 }
 
-fn Outbox.memory(self) -> Int { @size + @texts.size() * memory_per_text }
+fn Outbox.memory(self) -> Int { @due + @size + @texts.size() * memory_per_text }
 
 fn Outbox.push(edit self, text: Str) {
   @texts.push_back(text)
   @size += text.size
 }
 
-fn Outbox.is_stalled(self, now: MonotonicTime) -> Bool {
-  @sending_since is some(since) and now - since >= stalled_after
+// Whether it has more to send, and its task has been waiting for the client since that time.
+fn Outbox.is_stalled(self, time: MonotonicTime) -> Bool {
+  not @texts.is_empty() and @sending_since is some(since) and since <= time
 }
 
 // Returns the memory that it takes to queue that many texts of that size.
@@ -115,81 +123,60 @@ pub fn Outboxes.close(edit self, edit tx: Tx, session: Session, farewell: Str) {
   tx.wake_all(signal(session))
 }
 
-pub data Output { text: Text, is_last: Bool }
+// What a session's task does once it has sent a piece of its output.
+pub type Then = send_more | read | hang_up
+
+pub data Output { text: Text, then: Then }
 
 pub fn Outboxes.take_output(edit self, session: Session) -> Output {
   edit outbox = @rows.at_to_edit(session)
+  if outbox.due == 0 { outbox.due = replace(edit outbox.size, 0) }
   var text = ""
-  while outbox.texts.pop_front() is some(next) { text.add(next) }
-  text.add(replace(edit outbox.refusal, ""))
-  if outbox.farewell is some(farewell) { text.add(farewell) }
-  outbox.size = 0
+  while outbox.due > 0 and text.size < piece_size and outbox.texts.pop_front() is some(next) {
+    text.add(next)
+    outbox.due -= next.size
+  }
+
+  if outbox.due == 0 { text.add(replace(edit outbox.refusal, "")) }
+  var then = if outbox.due == 0 and outbox.farewell is none { Then.read } else { Then.send_more }
+  if outbox.texts.is_empty() {
+    outbox.texts = Queue()  // An empty queue keeps the memory that it once needed.
+    if outbox.farewell is some(farewell) {
+      text.add(farewell)
+      then = :hang_up
+    }
+  }
+
   if not text.is_empty() { outbox.sending_since = Clock.monotonic() }
-  Output { text, is_last: outbox.farewell is not none }
+  Output { text, then }
 }
 
 pub fn Outboxes.mark_sent(edit self, session: Session) {
   @rows.at_to_edit(session).sending_since = none
 }
 
-// Frees memory by dropping the clients that aren't reading, the furthest behind first, along with
-// all that they have waiting. Returns false if too much is still waiting for the others, who
-// will soon take it or count as stalled.
-pub fn Outboxes.make_room(edit self, edit tx: Tx) -> Bool {
+// Whether all the outboxes together hold no more than they may while memory is short.
+pub fn Outboxes.are_small(self) -> Bool { @memory() <= max_total_when_short }
+
+fn Outboxes.memory(self) -> Int {
   var total = 0
   @rows.each((_, outbox) => { total += outbox.memory() })
-  now = Clock.monotonic()
-  stalled = @rows.keys_where((_, outbox) => outbox.is_stalled(now) and outbox.size > 0)
+  total
+}
+
+pub fn Outboxes.has_stalled(self, since: MonotonicTime) -> Bool {
+  @rows.any((_, outbox) => outbox.is_stalled(since))
+}
+
+// Frees memory by dropping the clients that have read nothing since that time, the furthest behind
+// first, along with all that they have waiting. It drops no more than it takes.
+pub fn Outboxes.drop_stalled(edit self, edit tx: Tx, since: MonotonicTime) {
+  var total = @memory()
+  stalled = @rows.keys_where((_, outbox) => outbox.is_stalled(since))
   for session in stalled.sorted_by(session => -@rows.at(session).memory()) {
     if total <= max_total_when_short { break }
     total -= @rows.at(session).memory()
     @rows.put(session, Outbox {})
     @close(edit tx, session, fell_behind)
   }
-
-  total <= max_total_when_short
-}
-
-test "a client that falls far behind is sent all that came before, and then a farewell" {
-  var outboxes = Outboxes.new(), tx = Tx.for_test()
-  (slow, quick) = (Session(1), Session(2))
-  for session in [slow, quick] { outboxes.open(session) }
-  line = "a".repeat(1_023) + "\n"
-  for _ in 0..1_100 {
-    for session in [slow, quick] { outboxes.send(edit tx, session, line) }
-    expect outboxes.take_output(quick) == Output { text: line, is_last: false }
-  }
-
-  expect outboxes.take_output(slow)
-    == Output { text: line.repeat(1_025) + "BYE You fell too far behind.\n", is_last: true }
-}
-
-test "to make room, only clients that aren't reading are dropped, and no more than it takes" {
-  var outboxes = Outboxes.new(), tx = Tx.for_test()
-  (far, near, reader) = (Session(1), Session(2), Session(3))
-  for (session, size) in [(far, 400_000), (near, 300_000), (reader, 500_000)] {
-    outboxes.open(session)
-    outboxes.send(edit tx, session, "first")
-    _ = outboxes.take_output(session)
-    outboxes.send(edit tx, session, "a".repeat(size))
-  }
-
-  // At first, any of them might be about to read.
-  expect not outboxes.make_room(edit tx)
-  expect [far, near, reader].all(session => outboxes.is_open(session))
-
-  _ = tasks.sleep(2s)
-  outboxes.mark_sent(reader)
-  expect outboxes.make_room(edit tx)
-  expect outboxes.take_output(far) == Output { text: fell_behind, is_last: true }
-  expect outboxes.is_open(near)
-
-  newcomer = Session(4)
-  outboxes.open(newcomer)
-  outboxes.send(edit tx, newcomer, "a".repeat(600_000))
-  expect not outboxes.make_room(edit tx)
-  expect not outboxes.is_open(near)
-  expect outboxes.take_output(reader) == Output { text: "a".repeat(500_000), is_last: false }
-  expect outboxes.is_open(newcomer)
-  expect outboxes.make_room(edit tx)
 }

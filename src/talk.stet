@@ -60,7 +60,11 @@ pub fn handle_connection(edit connection: listener.Connection, identity: tls.Ide
   loop {
     output = shared_state.change(Live, (stage, _) => stage.outboxes.take_output(session))
     if not output.text.is_empty() { send_output(edit connection, session, output.text) }
-    if output.is_last { return }
+    match output.then {
+      :send_more => continue
+      :hang_up => return
+      :read => {}
+    }
 
     connection.mark_idle()
     {
