@@ -61,9 +61,9 @@ fn release(id: Int) {
 }
 
 // Whether there's memory for that many more bytes, besides those that are reserved.
-pub fn has_room(bytes: Int = 0) -> Bool { fits(Reserved.total() + bytes) }
-
-fn fits(bytes: Int) -> Bool { config.has_memory_for_growth(Reserved.margin() + bytes) }
+pub fn has_room(bytes: Int = 0) -> Bool {
+  config.has_memory_for_growth(Reserved.margin() + Reserved.total() + bytes)
+}
 
 // A connection holds memory for as long as it lasts, so newcomers leave enough of it for talk.
 pub fn has_room_for_newcomer() -> Bool { not serving.lasts_past(68, 0) }
@@ -87,14 +87,18 @@ fn task_may_hold(bytes: Int, besides: Int) -> Bool {
   bytes <= serving.may_hold(used + besides, limit)
 }
 
-// Returns none if memory is short. Others usually reserve far more than they use, so if it's only
-// their reservations that are in the way, it waits for them.
-pub fn reserve(bytes: Int) -> Reservation? {
-  claim if result is none { last config.has_memory_for_growth returned false }
+// Reserves the `peak` bytes that a save uses while it's under way, of which `kept` stay in use.
+// Returns none if memory is short, or would be with those. Other saves soon give back most of
+// theirs, so it waits for them first.
+pub fn reserve(peak: Int, kept: Int) -> Reservation? {
+  claim if result is none {
+    last config.has_memory_for_growth returned false or last task_may_hold returned false
+  }
 
-  _ = released.wait_until(
-    forever,
-    () => Reserved.total() == 0 or has_room(bytes) or not fits(bytes),
-  )
-  if has_room(bytes) { Reserved.add(bytes) } else { none }
+  _ = released.wait_until(forever, () => Reserved.total() == 0 or can_save(peak, kept))
+  if can_save(peak, kept) { Reserved.add(peak) } else { none }
+}
+
+fn can_save(peak: Int, kept: Int) -> Bool {
+  has_room(kept) and task_may_hold(peak, besides: Reserved.total())
 }

@@ -13,9 +13,10 @@ import ./tongues { Tongue }
 import ./words { Word }
 import ./world { Hearings }
 
-// A generous estimate of the bytes that it takes to save one listener's hearing of one word,
-// besides the word itself.
-const memory_per_hearing = 500
+// While a hearing is being saved, it takes this many bytes, and this many copies of its text. These
+// were measured, and leave little over, since a lesson gives way if there isn't that much.
+const memory_per_hearing = 170
+const copies_per_hearing = 3
 
 // What a remark did for a listener who didn't know all of the words that reached them.
 pub type Lesson = learned(keys: List<Text>) | unsaved
@@ -72,8 +73,9 @@ pub fn teach(
   if learners.is_empty() { return Map() }
 
   // Learning stops before memory is so short that the stage couldn't deliver a remark.
-  per_learner = spoken.sum(word => memory_per_hearing + 3 * word.key.size)
-  _reservation = memory.reserve(learners.size * per_learner + 2 * for_copies) else {
+  load = load_of(database.state(), learners, spoken, tongue)
+  peak = load.hearings * memory_per_hearing + load.bytes * copies_per_hearing + 2 * for_copies
+  _reservation = memory.reserve(peak, kept: load.bytes) else {
     // Others may have spoken during the wait.
     if not stage.has_room_for(for_copies) { fail Refusal.try_later }
     return warnings_for(learners)
@@ -154,6 +156,25 @@ fn learners_among(
   }
 
   learners
+}
+
+// How many hearings a remark gives, and their bytes. Each counts as its learner's name and its
+// word's gloss, which is a little more than its row in the store.
+data Load { hearings: Int = 0, bytes: Int = 0 }
+
+fn load_of(state: State, learners: Map<Name, Strength>, spoken: [Word], tongue: Tongue) -> Load {
+  var load = Load {}
+  for key, repeats in spoken.group_by(word => word.key) {
+    gloss_size = tongue.gloss(key).size
+    for name, strength in learners {
+      if not repeats.any(word => word.is_heard_at(strength)) { continue }
+      if state.vocabulary.get((name, tongue.name, key)) is some(:learned) { continue }
+      load.hearings += 1
+      load.bytes += name.size + gloss_size
+    }
+  }
+
+  load
 }
 
 fn give_lessons(
