@@ -1154,6 +1154,22 @@ test "help shows how to join the conversation" {
   })
 }
 
+test "İ is the capital of i, and I isn't the capital of ı" {
+  with_map(harrowgate, () => {
+    meet_elf()
+    heading = "HEAR Ann says in elvish:"
+    expect overheard("bo", "ann", "İyi") == "{heading} rothuir\n"
+    for _ in 0..3 {
+      expect overheard("bo", "ann", "iyi") == "{heading} rothuir\n"
+    }
+
+    expect overheard("bo", "ann", "iyi") == "{heading} iyi\nLEARN In elvish, rothuir means iyi.\n"
+    expect overheard("bo", "ann", "İyi IŞIK") == "{heading} İyi gloyimae\n"
+    expect overheard("bo", "ann", "ışık") == "{heading} naesaeyias\n"
+    expect send("bo", "speak elvish\nsay İyi").ends_with("OK You say in elvish: İyi\n")
+  })
+}
+
 // ## Listening at a door
 
 // Runs a scene on the supplied map, in which Ann, an elf, has shut herself in the temple. Bo and Cy
