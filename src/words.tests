@@ -62,3 +62,37 @@ test "letters of every script, digits and pictures have meaning" {
     }
   }
 }
+
+test "every capital has the key of its small letter, however it's encoded" {
+  for code in 0..0x2_0000 {
+    char = Char.of(u32(code)) else continue
+    small = unicode.lower_char(char)
+    if small == char { continue }
+    expect key_of("{char}") == key_of("{small}")
+    expect key_of(unicode.nfd("{char}")) == key_of("{small}")
+    expect key_of(unicode.lower("{char}")) == key_of("{small}")
+  }
+}
+
+// Letters and accents that may stand beside an i. The last two go below it and above it.
+const neighbors = ["i", "ı", "z", "ż", "ş", "\u{200d}", "\u{323}", "\u{301}"]
+
+type Neighbor = Int where 0 <= it < 8
+
+fn spell(picks: [Neighbor]) -> Text { picks.map(pick => neighbors[pick]).join("") }
+
+test "wherever İ is in a word, and however it's encoded, it's an i" (
+  before: [Neighbor],
+  after: [Neighbor],
+) {
+  word =
+    spell(before) + each("İ", "I\u{307}", "i\u{307}", "I\u{200b}\u{307}", "İ\u{307}") + spell(after)
+  expect key_of(each(word, unicode.nfd(word), unicode.nfc(word)))
+    == key_of("{spell(before)}i{spell(after)}")
+}
+
+// A word's disguise goes by its key, and must never change.
+test "a word with no İ has the key that Unicode's default rules give it" (picks: [Neighbor]) {
+  word = spell(picks) + each("", "I", "ı\u{307}", "í\u{307}", "j\u{307}")
+  expect key_of(word) == unicode.name_key(word.replace("\u{200d}", ""))
+}
