@@ -45,6 +45,7 @@
 - When a client's five minutes end, commands that it has sent but that haven't begun are dropped. If it's too far behind to take its last lines, it's closed without them.
 - Players begin each visit in the map's `start` room, and doors go back to how the map has them when the server restarts.
 - A word is a run of letters, digits or pictures, which may have apostrophes inside it. A hyphen separates two words. Case and invisible characters don't make a different word, and invisible characters alone aren't one.
+- An `İ` with other accents is an `i` with those accents.
 - Which words are lost is drawn afresh for each remark, and is shared by its listeners: a nearer one hears all that a farther one does.
 - A player who is listening at a door still hears all else. A remark is said to come through that door only if no other way is as good.
 - A remark's listeners are those in earshot as it's spoken. If the disk is slow, or its sounds take a moment to recall, one who has walked off or stopped listening at a door still gets it, and one who has logged out learns from it unseen.

@@ -24,6 +24,7 @@ import ./world { World }
 // No other path teaches a word, hands out a remark or plays a character, so the claims on these
 // functions cover the whole server.
 claim never uses state.State.count_hearing except [teaching.teach]
+claim never uses state.State.respell except [respell_old_words]
 claim never uses teaching.teach except [speech.speak]
 claim never uses speech.speak except [commands.run]
 claim never uses commands.run except [talk.handle_connection]
@@ -52,6 +53,19 @@ fn pin_tongues(old_world: World) {
       "--map",
       "players already know {changed.name}, so its sounds can't change",
     )
+  }
+}
+
+// Each batch is saved whole, so after a crash this carries on where it was.
+fn respell_old_words() {
+  var after: state.WordOf? = none
+  loop {
+    batch = database.state().old_spellings(after, 1_000)
+    after = batch.last() else return
+    database.change(rules.no_caller(), (saved, tx) => {
+      tx.allow_when_full()
+      saved.respell(batch)
+    })
   }
 }
 
@@ -88,6 +102,7 @@ fn main() {
       account.LoginCache = account.MemoryLoginCache.new(),
       stage.Live = stage.new(old_world) {
     pin_tongues(stage.world())
+    respell_old_words()
     database.upkeep().run(() => serve(options.listen, identity))
   }
 }

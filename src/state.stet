@@ -4,6 +4,7 @@ import server/store
 import ./names { Name }
 import ./refusal { Refusal }
 import ./tongues { Tongue }
+import ./words
 import ./world { Hearings }
 
 const max_characters = 100_000
@@ -37,8 +38,12 @@ pub State is saved_state.Stored {
     tongues_are_fixed = after.first_tongues.all_old_rows(before.first_tongues, _ => false)
     tx.guard_rule("a tongue's sounds never change", tongues_are_fixed)
 
-    nothing_is_forgotten =
-      after.vocabulary.all_old_rows(before.vocabulary, was => was is not :learned)
+    // A learned word's row only ever goes when the word is respelled.
+    nothing_is_forgotten = after.vocabulary.all_changes(before.vocabulary, (word, was, _) => {
+      was is not some(:learned)
+        or (respelled(word) is some(new_word) and after.vocabulary.get(new_word) is some(:learned))
+    })
+
     kept_nothing_is_forgotten = tx.keeps_rule("a learned word is never lost", nothing_is_forgotten)
     proved require kept_nothing_is_forgotten
   }
@@ -107,6 +112,50 @@ pub fn State.learned_words(self, name: Name, tongue: Str, after: Str, limit: Siz
   keys
 }
 
+// ## Words that an older server saved
+
+// Returns the word with today's key, if its own dates from when İ wasn't the same letter as i.
+fn respelled(word: WordOf) -> WordOf? {
+  if not word.2.contains(words.dot_above) { return none }
+  key = words.key_of(word.2)
+  if key == word.2 { none } else { (word.0, word.1, key) }
+}
+
+// Returns the first words after `after` that need respelling.
+pub fn State.old_spellings(self, after: WordOf?, limit: Size) -> List<WordOf> {
+  var found = List<WordOf>()
+  for row in @vocabulary.all().after(after) {
+    if found.size == limit { break }
+    if respelled(row.key()) is not none { found.push(row.key()) }
+  }
+
+  found
+}
+
+// Moves each of these words to today's key.
+pub fn State.respell(edit self, old_words: [WordOf]) {
+  // A word that was learned in either spelling stays learned.
+  claim @remembers_as_respelled(old self)
+
+  for word in old_words {
+    invariant @remembers_as_respelled(old self)
+
+    new_word = respelled(word) else continue
+    if respelled(new_word) is not none { panic("a key is its own key") }
+    familiarity = @vocabulary.get(word) else continue
+    merged = better_of(familiarity, @vocabulary.get(new_word) else familiarity)
+    @vocabulary.remove(word)
+    @vocabulary.put(new_word, merged)
+  }
+}
+
+fn better_of(one: Familiarity, other: Familiarity) -> Familiarity {
+  match (one, other) {
+    (:heard(times), :heard(other_times)) => :heard(max(times, other_times))
+    else => :learned
+  }
+}
+
 // ## Terms for claims
 
 pub spec fn State.was_born_to(self, name: Name, tongue: Str) -> Bool {
@@ -124,6 +173,14 @@ pub spec fn State.has_just_learned(self, before: State, word: WordOf) -> Bool {
 pub spec fn State.remembers(self, before: State) -> Bool {
   every word: WordOf {
     if before.has_learned(word) { @has_learned(word) }
+  }
+}
+
+spec fn State.remembers_as_respelled(self, before: State) -> Bool {
+  every word: WordOf {
+    if before.has_learned(word) and not @has_learned(word) {
+      respelled(word) is some(new_word) and @has_learned(new_word) and respelled(new_word) is none
+    }
   }
 }
 

@@ -115,7 +115,27 @@ pub fn key_of(spelling: Str) -> Text {
     if not unicode.is_default_ignorable(char) { visible.push_char(char) }
   }
 
-  unicode.name_key(visible).replace("’", "'")
+  key = unicode.name_key(visible).replace("’", "'")
+  if key.contains(dot_above) { without_dots_on_i(key) } else { key }
+}
+
+// In lower case, İ is an i and then this.
+pub const dot_above = "\u{307}"
+
+fn without_dots_on_i(key: Str) -> Text {
+  var plain = "", is_on_i = false
+  for char in unicode.nfd(key).chars {
+    if is_on_i and "{char}" == dot_above { continue }
+    plain.push_char(char)
+    is_on_i = char == 'i' or (is_on_i and sorts_before_dot(char))
+  }
+
+  unicode.nfc(plain)
+}
+
+// A normal form puts some accents, such as those below a letter, between the letter and its dot.
+fn sorts_before_dot(char: Char) -> Bool {
+  not unicode.nfd("{dot_above}{char}").starts_with(dot_above)
 }
 
 // ## Terms for claims
