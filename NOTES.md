@@ -2,8 +2,6 @@
 
 ## Open questions about the spec
 - **How slowly may a player read, and still count as reading for rule 17?** The server only sees a connection take more, which TCP does in large steps. Here, one that has taken nothing for two seconds has stopped, and may be dropped if memory is short. Waiting longer would let a player who has stopped hold up the rest, against rule 6.
-- **May `ERR too_long` give away how long an unlearned word is?** Here it does, since the ticket counts the bytes of the words that sounds stand for. A player who pads a remark with long sounds can find the exact length of a word that they've heard but not learned. They're shown none of its letters, so rule 11 is taken to allow it.
-- **Does rule 13 have to hold when the server's memory is all but full?** Here a player at a door costs the same memory as any other hearer. So they can be the one too many, for whom a remark's lessons give way to a `WARN`, or a remark with long sounds gets `ERR try_later`.
 
 ## Rules that must always hold
 1. I hear each remark once, and as well as the least muffled route allows. A door that I'm listening at counts as open for me.
@@ -18,7 +16,7 @@
 10. I come nearer to learning a word only by hearing it, in its own tongue, from someone who knows it. Repeating sounds never teaches anyone.
 11. Listing sounds, repeating them and being refused never show me the meaning of a word that I don't know, or anything of one that was too faint for me.
 12. I can repeat only a sound that my character has heard.
-13. My listening at a door changes nothing of what anyone else hears or learns.
+13. My listening at a door changes nothing of what anyone else hears or learns, unless memory really is short.
 14. Listening at a door helps me only while I've stayed in that room and the door has stayed closed.
 15. While I stay connected, I never miss a remark that reaches me.
 16. A remark that's refused, or that the server fails to carry out, teaches nobody anything.

@@ -1,5 +1,7 @@
 # Reviews
 
+Bugs 1 to 5 below have been fixed, and the owner has kept everything under "For the owner to decide" as it was built.
+
 ## 2027-01-07, at c1b9585
 
 I ran the built server, and tried:
