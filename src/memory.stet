@@ -7,6 +7,8 @@ import tasks
 import server/config
 
 const page_size = 4_096
+const min_piece_size = 4 << 10
+const max_piece_size = 32 << 10
 
 // What the longest remark holds, with its words and a full house of listeners.
 const memory_per_turn = 350_000
@@ -51,6 +53,13 @@ pub shared port Turns = semaphore.Semaphore
 // The turns share a third of the margin.
 pub fn new_turns() -> semaphore.Semaphore {
   semaphore.Semaphore.new(max(Reserved.margin() / 3 / memory_per_turn, 1))
+}
+
+// How much of its output a connection takes at once. Large pieces are quicker to send, but those of
+// a full house have to fit in a thirty-second of the memory.
+pub fn piece_size() -> Int {
+  limit = runtime.read(:memory_limit) else return min_piece_size
+  (limit / 32 / 1_000).clamp(min_piece_size, max_piece_size)
 }
 
 const released = tasks.Notify.new()

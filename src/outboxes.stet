@@ -16,10 +16,6 @@ const memory_per_text = 300
 // A client that's reading may still keep a write waiting for a moment.
 pub const stalled_after = 2s
 
-// A session's task takes its output in pieces of about this size. So it holds little itself, and
-// the server can tell a client that's reading slowly from one that has stopped.
-const piece_size = 4 << 10
-
 const fell_behind = "BYE You fell too far behind.\n"
 
 const output_added = tasks.Notify.new()
@@ -128,7 +124,9 @@ pub type Then = send_more | read | hang_up
 
 pub data Output { text: Text, then: Then }
 
-pub fn Outboxes.take_output(edit self, session: Session) -> Output {
+// Output is taken in pieces of about that size. So a session's task holds little itself, and the
+// server can tell a client that's reading slowly from one that has stopped.
+pub fn Outboxes.take_output(edit self, session: Session, piece_size: Int) -> Output {
   edit outbox = @rows.at_to_edit(session)
   if outbox.due == 0 { outbox.due = replace(edit outbox.size, 0) }
   var text = ""

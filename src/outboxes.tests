@@ -2,7 +2,7 @@
 fn Outboxes.take_all(edit self, session: Session) -> Output {
   var text = ""
   loop {
-    piece = @take_output(session)
+    piece = @take_output(session, 4_096)
     text.add(piece.text)
     if piece.then is not :send_more { return Output { text, then: piece.then } }
   }
@@ -52,7 +52,7 @@ test "however its pieces are taken, an outbox sends all that it took, in order" 
       :refuse | :take_piece => {}
     }
 
-    piece = outboxes.take_output(session)
+    piece = outboxes.take_output(session, 4_096)
     sent.add(piece.text)
     then = piece.then
     if then is :hang_up { break }
@@ -79,7 +79,7 @@ test "to make room, only clients that aren't reading are dropped, and no more th
   for (session, size) in [(far, 400_000), (near, 300_000), (reader, 500_000)] {
     outboxes.open(session)
     outboxes.send(edit tx, session, "first")
-    _ = outboxes.take_output(session)
+    _ = outboxes.take_output(session, 4_096)
     outboxes.send(edit tx, session, "a".repeat(size))
   }
 

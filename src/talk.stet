@@ -56,9 +56,11 @@ pub fn handle_connection(edit connection: listener.Connection, identity: tls.Ide
 
   seat = Seat { name, session }
   connection.idle_timeout = forever  // A player may only listen. TCP keepalive drops a dead one.
+  piece_size = memory.piece_size()
   var is_too_long = false
   loop {
-    output = shared_state.change(Live, (stage, _) => stage.outboxes.take_output(session))
+    output =
+      shared_state.change(Live, (stage, _) => stage.outboxes.take_output(session, piece_size))
     if not output.text.is_empty() { send_output(edit connection, session, output.text) }
     match output.then {
       :send_more => continue

@@ -1,5 +1,5 @@
 #!/usr/bin/env python3
-"""Starts the built server on data that commit 801b3bd saved, when İ wasn't the same letter as i. In
+"""Starts the built server on data that commit 801b3bd saved, when İ and i were two letters. In
 it, on the supplied map, Bo has learned İyi, and Cy has heard İyi three times and iyi once."""
 import asyncio
 import pathlib
