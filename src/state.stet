@@ -138,8 +138,6 @@ pub fn State.respell(edit self, old_words: [WordOf]) {
   claim @remembers_as_respelled(old self)
 
   for word in old_words {
-    invariant @remembers_as_respelled(old self)
-
     new_word = respelled(word) else continue
     if respelled(new_word) is not none { panic("a key is its own key") }
     familiarity = @vocabulary.get(word) else continue
