@@ -1,26 +1,20 @@
 # Notes
 
-## Open questions about the spec
-- **How slowly may a player read, and still count as reading for rule 17?** The server only sees a connection take more, which TCP does in large steps. Here, one that has taken nothing for two seconds has stopped, and may be dropped if memory is short. Waiting longer would let a player who has stopped hold up the rest, against rule 6.
-
 ## Rules that must always hold
-1. I hear each remark once, and as well as the least muffled route allows. A door that I'm listening at counts as open for me.
-2. I'm never shown a word that was too faint for me, or the meaning of a word that I don't know.
+1. While I stay connected, I hear every remark that reaches me, once, and as well as the least muffled route allows. A door that I'm listening at counts as open for me.
+2. I'm never shown anything of a word that was too faint for me, or the meaning of a word that I don't know, whether I'm hearing a remark, listing sounds, repeating them or being refused.
 3. A word that I don't know always wears the same disguise, whoever says it and whenever.
-4. I learn a word by hearing it often enough, and words that were too faint teach me nothing.
+4. I learn a word by hearing it often enough, in its own tongue, from someone who knows it, and nothing else brings me nearer. So words that were too faint and sounds that are repeated teach nobody, and nor does a remark that's refused, or that the server fails to carry out.
 5. Once I've learned a word, I never lose it, even if the server crashes.
-6. Nobody else can play my character, and a player who stops reading can't hold up the rest of us.
-7. Nothing that a client does, short of logging in, buys it more time.
-8. A server that's given a certificate never sends a client a line, or carries out a command, unencrypted.
-9. A stranger at one other address who guesses at my password doesn't keep me from logging in.
-10. I come nearer to learning a word only by hearing it, in its own tongue, from someone who knows it. Repeating sounds never teaches anyone.
-11. Listing sounds, repeating them and being refused never show me the meaning of a word that I don't know, or anything of one that was too faint for me.
-12. I can repeat only a sound that my character has heard.
-13. My listening at a door changes nothing of what anyone else hears or learns, unless memory really is short.
-14. Listening at a door helps me only while I've stayed in that room and the door has stayed closed.
-15. While I stay connected, I never miss a remark that reaches me.
-16. A remark that's refused, or that the server fails to carry out, teaches nobody anything.
-17. If I keep reading, a shortage of memory never disconnects me.
+6. I can repeat only a sound that my character has heard.
+7. Listening at a door helps me only while I've stayed in that room and the door has stayed closed.
+8. My listening at a door changes nothing of what anyone else hears or learns, unless memory really is short.
+9. Nobody else can play my character.
+10. A stranger at one other address who guesses at my password doesn't keep me from logging in.
+11. Nothing that a client does, short of logging in, buys it more time.
+12. A server that's given a certificate never sends a client a line, or carries out a command, unencrypted.
+13. A player who stops reading can't hold up the rest of us.
+14. If I keep reading, a shortage of memory never disconnects me. When memory is short, a connection that's far behind and has taken nothing for two seconds has stopped reading.
 
 ## Other rules
 - A word that gets through is heard clearly, even in a muffled remark. It takes five hearings to learn, unless the map says otherwise, and a remark gives one however often it repeats the word.
