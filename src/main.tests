@@ -5,7 +5,7 @@ import tasks
 import server/listener
 import server/scenarios {
   checkpoint, close, count_writes_containing, power_loss, send_sigterm, set_disk_fault, start,
-  start_command, wait, write_bytes,
+  start_command, wait, write_bytes, write_file, connect_to,
 }
 
 import ./model { Language, Model, Person, Place, Term, Utterance, Voice }
@@ -282,6 +282,19 @@ test "a bad map stops the server, which says what's wrong" {
   })
 }
 
+test "a second server can't use the same data folder, but can use another" {
+  with_ann_and_bo(() => {
+    options = "--listen 127.0.0.1:4000 --map map.json"
+    expect start_command(options).wait_for_exit(1m) == 3
+    expect send("bo", "look").ends_with("HERE Ann\nOK\n")
+
+    other = start_command("{options} --data other")
+    expect other.wait_for_exit(5s) is none
+    connect_to("other bo", 4000)
+    expect connect("other bo", "create bo dwarvish {password}").ends_with("OK Welcome, Bo.\n")
+  })
+}
+
 // ## Walking about
 
 // Creates a character on the connection of the same name, and walks it through these rooms.
@@ -326,6 +339,17 @@ test "a player's mistake is refused, and the connection stays open" {
     expect send("ann", "a".repeat(100_000)) == Refusal.too_long.line()
     wait(24h)
     expect send("ann", "\nhelp").starts_with("HELP look")
+  })
+}
+
+test "a line may end with CR LF, and the CR is no part of a remark or a password" {
+  with_map(harrowgate, () => {
+    join("bo", native: "dwarvish")
+    expect connect("ann", "create ann elvish {password}\r").ends_with("OK Welcome, Ann.\n")
+    _ = receive("bo")
+    expect send("ann", "say hello\r") == "OK You say: hello\n"
+    expect receive("bo") == "HEAR Ann says: hello\n"
+    expect connect("phone", "login ann {password}").ends_with("OK Welcome, Ann.\n")
   })
 }
 
@@ -617,6 +641,43 @@ test "nobody can say words that they don't know, and they're told which those ar
   })
 }
 
+test "a second login keeps a player's tongue, and a new visit begins in common" {
+  with_ann_and_bo(() => {
+    _ = send("ann", "speak elvish")
+    _ = connect("phone", "login ann {password}")
+    expect overheard("bo", "phone", "gold") == "HEAR Ann says in elvish: ciamomawen\n"
+
+    _ = send("phone", "quit")
+    _ = connect("laptop", "login ann {password}")
+    expect overheard("bo", "laptop", "gold") == "HEAR Ann says: gold\n"
+  })
+}
+
+test "a map can lose a tongue, and its words are still known when it comes back" {
+  with_ann_and_bo(() => {
+    _ = send("ann", "speak elvish\n" + "say gold\n".repeat(5))
+    restart_on(harrowgate.replace("elvish", "orcish"))
+    expect send("ann", "speak elvish") == Refusal.no_tongue.line()
+    expect send("bo", "words elvish") == Refusal.no_tongue.line()
+
+    restart_on(harrowgate)
+    expect send("bo", "words elvish") == "WORD In elvish, ciamomawen means gold.\nOK\n"
+    expect send("ann", "words elvish") == "OK You know every word of elvish.\n"
+  })
+}
+
+// Restarts the server on that map, and logs Ann and Bo in again.
+fn restart_on(map: [u8]) {
+  write_file("map.json", map)
+  start([])
+  for name in ["ann", "bo"] {
+    close(name)
+    expect connect(name, "login {name} {password}").contains("OK Welcome")
+  }
+
+  _ = receive("ann")
+}
+
 test "a map can gain a tongue, but can't change the sounds of one that players know" {
   files = [
     ("map.json", samples.inn_json.bytes),
@@ -662,6 +723,32 @@ fn meet_again() {
   }
 
   _ = send("ann", "speak elvish")
+}
+
+// Runs a scene on the supplied map, in which Ann is an elf and Bo is a dwarf. Both are in the
+// square, and are speaking common.
+fn with_ann_and_bo(scene: fn()) {
+  with_map(harrowgate, () => {
+    join("ann", native: "elvish")
+    join("bo", native: "dwarvish")
+    _ = receive("ann")
+    scene()
+  })
+}
+
+// README.md shows this.
+test "on the supplied map, a word that's overheard from the next room takes five hearings" {
+  with_ann_and_bo(() => {
+    _ = send("ann", "go tavern\nspeak elvish")
+    heading = "HEAR Ann says in elvish, from tavern:"
+    expect overheard("bo", "ann", "Hide the gold!") == "{heading} romivan thafas ciamomawen!\n"
+    for _ in 0..3 {
+      expect overheard("bo", "ann", "Gold!") == "{heading} ciamomawen!\n"
+    }
+
+    expect overheard("bo", "ann", "Gold!")
+      == "{heading} Gold!\nLEARN In elvish, ciamomawen means gold.\n"
+  })
 }
 
 test "the third hearing teaches a word for good, and then it can be spoken" {
@@ -1170,6 +1257,15 @@ test "İ is the capital of i, and I isn't the capital of ı" {
   })
 }
 
+test "İ is an i in a sound that's repeated, and in the word that it stands for" {
+  with_ann_and_bo(() => {
+    _ = send("ann", "speak elvish\nsay İyi")
+    _ = send("bo", "speak elvish")
+    expect send("bo", "say ~ROTHUİR") == "OK You say in elvish: ~ROTHUİR\n"
+    expect receive("ann") == "HEAR Bo says in elvish: ~iyi\n"
+  })
+}
+
 // ## Listening at a door
 
 // Runs a scene on the supplied map, in which Ann, an elf, has shut herself in the temple. Bo and Cy
@@ -1567,6 +1663,13 @@ test "a flood of commands is refused, and nobody else is slowed or flooded" {
     expect send("bo", "say hush") == "HEAR Ann says: hi\n".repeat(30) + "OK You say: hush\n"
     wait(1s)
     expect send("ann", "say sorry").ends_with("OK You say: sorry\n")
+  })
+}
+
+test "a player who is going too fast can still quit" {
+  with_ann_and_bo(() => {
+    expect send("bo", "look\n".repeat(40) + "quit")
+      .ends_with("\nERR too_fast You're going too fast. Wait a while.\nBYE Farewell.\n")
   })
 }
 
