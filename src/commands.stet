@@ -13,6 +13,8 @@ import ./speech
 import ./stage { Live }
 import ./state { database, State }
 import ./tongues { Tongue }
+import ./isolation
+import ./backpressure
 
 const lines_per_page = 100
 
@@ -32,11 +34,11 @@ pub fn run(name: Name, session: Session, command: Command) {
 
   if command is :quit { return carry_out(name, session, command) }
   pace.allow_command(name)
-  stage.make_room()
-  in_turn(name, command, () => stage.apart(() => {
+  backpressure.make_room()
+  in_turn(name, command, () => isolation.apart(() => {
     // Another login may have taken over the character during a wait.
     if not shared_state.read(Live, stage => stage.outboxes.is_open(session)) { return }
-    if not stage.has_room_for(stage.memory_for_event()) { fail Refusal.try_later }
+    if not backpressure.has_room_for(backpressure.memory_for_event()) { fail Refusal.try_later }
     carry_out(name, session, command)
   }))
 }
@@ -76,7 +78,7 @@ fn carry_out(name: Name, session: Session, command: Command) {
     :sounds(tongue, after) => reply_if_room(session, list_sounds(name, tongue, after))
     :remark(volume, text) => {
       answer = speech.speak(name, volume, text)
-      stage.wait_for_memory(outboxes.memory_for(1, answer.size))
+      backpressure.wait_for_memory(outboxes.memory_for(1, answer.size))
       reply(session, answer)
     }
     :help => reply(session, "{protocol.help}{stage.world().tongues_line()}OK\n")
@@ -94,7 +96,7 @@ pub fn refuse(session: Session, line: Str) {
 
 // A list may be long, and others may have taken the memory while it was looked up.
 fn reply_if_room(session: Session, text: Str) {
-  if not stage.has_room_for(outboxes.memory_for(1, text.size)) { fail Refusal.try_later }
+  if not backpressure.has_room_for(outboxes.memory_for(1, text.size)) { fail Refusal.try_later }
   reply(session, text)
 }
 

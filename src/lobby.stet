@@ -14,6 +14,7 @@ import ./protocol
 import ./refusal { Refusal }
 import ./stage
 import ./state { database, Character, State }
+import ./backpressure
 
 pub const took_too_long = "BYE You took too long to log in.\n"
 
@@ -46,8 +47,11 @@ pub fn sign_in(edit connection: listener.Connection, deadline: Deadline) -> Name
         :login(name, password) => {
           check_password(connection, name, password)
           pace.allow_login(name)
-          stage.make_room()
-          if not stage.has_room_for(stage.memory_for_event()) { fail Refusal.try_later }
+          backpressure.make_room()
+          if not backpressure.has_room_for(backpressure.memory_for_event()) {
+            fail Refusal.try_later
+          }
+
           return name
         }
         :help =>

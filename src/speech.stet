@@ -16,6 +16,8 @@ import ./teaching { Lesson }
 import ./tongues { Tongue }
 import ./wording
 import ./words { Word }
+import ./isolation
+import ./backpressure
 
 pub const unsaved_warning: Text =
   "WARN The server can't save, so that may have taught you nothing.\n"
@@ -57,7 +59,9 @@ pub fn speak(speaker: Name, volume: Volume, text: Str) -> Text {
   claim if fails { not teaching.teach returned _ and deliver never called }
 
   // It's only delivered again if the last try was stopped before it had changed anything.
-  claim before deliver(_, _, _) { deliver never called or last stage.try_once returned false }
+  claim before deliver(_, _, _) {
+    deliver never called or last isolation.try_once returned false
+  }
 
   // A remark that's accepted is then delivered, to that audience, with those lessons.
   claim if succeeds { deliver returned _ }
@@ -78,10 +82,10 @@ pub fn speak(speaker: Name, volume: Volume, text: Str) -> Text {
 
   // A short sound may stand for a long word, so a copy can be far larger than what was typed.
   repeated_size = wording.repeated_size(remark.words)
-  if not stage.has_room_to_send(audience.size * repeated_size) { fail Refusal.try_later }
+  if not backpressure.has_room_to_send(audience.size * repeated_size) { fail Refusal.try_later }
 
   for_copies = outboxes.memory_for(audience.size, remark.longest_copy())
-  if not stage.has_room_for(for_copies) { fail Refusal.try_later }
+  if not backpressure.has_room_for(for_copies) { fail Refusal.try_later }
 
   lessons = if remark.tongue is some(tongue) {
     ordinary = remark.words.filter(word => word.role is :ordinary)
@@ -91,12 +95,12 @@ pub fn speak(speaker: Name, volume: Volume, text: Str) -> Text {
   }
 
   for_delivery = for_copies + lessons.values().sum(lesson => remark.lesson_lines(lesson).size)
-  stage.wait_for_memory(for_delivery)
+  backpressure.wait_for_memory(for_delivery)
   if lessons.any((_, lesson) => lesson is :learned(_)) {
     // A remark that has taught can no longer be refused.
-    while not stage.try_once(() => deliver(remark, audience, lessons)) {
+    while not isolation.try_once(() => deliver(remark, audience, lessons)) {
       _ = tasks.sleep(50ms)
-      stage.wait_for_memory(for_delivery)
+      backpressure.wait_for_memory(for_delivery)
     }
   } else {
     deliver(remark, audience, lessons)

@@ -1,15 +1,12 @@
 // Who is in the world now, where they are, and which doors are closed. None of this is saved.
 import shared_state { SharedState, Table, Tx, Visitor }
 import tasks
-import ./memory
 import ./names { Id, Name }
 import ./outboxes { Outboxes, Session }
 import ./refusal { Refusal }
 import ./sound { Arrival, Strength, Volume }
 import ./tongues { Tongue }
 import ./world { is_exit_of, Exit, PassageIndex, RoomIndex, World }
-
-const max_event_size = 100
 
 pub shared port Live = SharedState<Stage>
 
@@ -69,64 +66,7 @@ pub fn new(take map: World) -> SharedState<Stage> {
 
 pub fn world() -> Frozen<World> { shared_state.read(Live, stage => stage.world) }
 
-// Returns whether there's the memory to add that many bytes to the outboxes. Ask first, with no
-// wait in between, since a change that adds to the stage panics when there isn't.
-pub fn has_room_for(bytes: Int) -> Bool { not is_backed_up() and memory.can_spare(bytes) }
-
-// Returns the memory that it takes to tell every player of an event.
-pub fn memory_for_event() -> Int { outboxes.memory_for(count_sessions(), max_event_size) }
-
 pub fn count_sessions() -> Int { shared_state.read(Live, stage => stage.outboxes.size()) }
-
-fn is_backed_up() -> Bool {
-  not memory.has_room() and not shared_state.read(Live, stage => stage.outboxes.are_small())
-}
-
-// If memory is short and too much is waiting to be sent, drops those who have stopped reading.
-pub fn make_room() {
-  since = Clock.monotonic() - outboxes.stalled_after
-  if not is_backed_up() { return }
-  if not shared_state.read(Live, stage => stage.outboxes.has_stalled(since)) { return }
-
-  // It may be the server that's behind. In the first pause it looks at its sockets, and by the end
-  // of the second, the tasks of all the clients that have read something have had a turn.
-  for _ in 0..2 { _ = tasks.sleep(10ms) }
-  shared_state.change(Live, (stage, tx) => stage.outboxes.drop_stalled(edit tx, since))
-}
-
-// Returns whether there's the memory to send players that many bytes at once. A text is copied on
-// its way to a socket, so it needs room for several times its size.
-pub fn has_room_to_send(bytes: Int) -> Bool {
-  bytes <= outboxes.max_total_when_short or memory.has_room(4 * bytes)
-}
-
-// This is for what can no longer be refused, so it only gives up if the server is shutting down.
-pub fn wait_for_memory(bytes: Int) {
-  while not memory.can_spare(bytes) {
-    make_room()
-    if tasks.sleep(50ms) is not :woke { return }
-  }
-}
-
-// Runs `work` with a heap of its own. A task keeps what it has freed for some seconds, which is too
-// much if it's a connection's task, and there are a thousand of those.
-pub fn apart<R: Copy + Owned, E: Copy>(work: concurrent fn() -> R fails E | Refusal) -> R {
-  tasks.isolated(work) catch tasks.StopReport(report) {
-    if report.had_side_effect { panic("it was stopped partway") }
-    fail Refusal.try_later
-  }
-}
-
-// Returns false if `work` was stopped for want of memory before it had changed anything. That can
-// happen however much there was at its start, since passwords are hashed on other cores.
-pub fn try_once(work: concurrent fn()) -> Bool {
-  tasks.isolated(work) catch report {
-    if report.reason is :memory and not report.had_side_effect { return false }
-    panic("it was stopped partway, or by a bug")
-  }
-
-  true
-}
 
 // ## Coming and going
 

@@ -14,6 +14,8 @@ import ./outboxes { Session }
 import ./protocol
 import ./refusal { Refusal, RefusedWords }
 import ./stage { Live, Stage }
+import ./isolation
+import ./backpressure
 
 pub const options: listener.Options = listener.Options {
   max_connections: 1_000,
@@ -26,7 +28,7 @@ pub const options: listener.Options = listener.Options {
 unique type Seat { name: Name, session: Session } cleanup leave(name, session)
 
 fn leave(name: Name, session: Session) {
-  has_room = stage.has_room_for(stage.memory_for_event())
+  has_room = backpressure.has_room_for(backpressure.memory_for_event())
   shared_state.change(
     Live,
     (stage, tx) => stage.leave(edit tx, name, session, is_announced: has_room),
@@ -47,8 +49,8 @@ pub fn handle_connection(edit connection: listener.Connection, identity: tls.Ide
   if identity is some(own) { encryption.secure(edit connection, own, deadline) }
   name =
     lobby.sign_in(edit connection, deadline) else return deadline.close_in_time(edit connection)
-  session = stage.apart(() => {
-    if not memory.can_spare(stage.memory_for_event()) { fail Refusal.try_later }
+  session = isolation.apart(() => {
+    if not memory.can_spare(backpressure.memory_for_event()) { fail Refusal.try_later }
     shared_state.change(Live, (stage, tx) => stage.enter(edit tx, name))
   }) catch Refusal(_) {
     fail listener.EndReason.full

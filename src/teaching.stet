@@ -12,6 +12,7 @@ import ./state { database, State, WordOf }
 import ./tongues { Tongue }
 import ./words { Word }
 import ./world { Hearings }
+import ./backpressure
 
 // While a hearing is being saved, it takes this many bytes, and this many copies of its text. These
 // were measured, and leave little over, since a lesson gives way if there isn't that much.
@@ -77,7 +78,7 @@ pub fn teach(
   peak = load.hearings * memory_per_hearing + load.bytes * copies_per_hearing + 2 * for_copies
   _reservation = memory.reserve(peak, kept: load.bytes) else {
     // Others may have spoken during the wait.
-    if not stage.has_room_for(for_copies) { fail Refusal.try_later }
+    if not backpressure.has_room_for(for_copies) { fail Refusal.try_later }
     return warnings_for(learners)
   }
 
