@@ -34,11 +34,11 @@ pub fn run(name: Name, session: Session, command: Command) {
 
   if command is :quit { return carry_out(name, session, command) }
   pace.allow_command(name)
-  backpressure.make_room()
-  in_turn(name, command, () => isolation.apart(() => {
+  backpressure.drop_stalled_if_backed_up()
+  in_turn(name, command, () => isolation.run_or_refuse(() => {
     // Another login may have taken over the character during a wait.
     if not shared_state.read(Live, stage => stage.outboxes.is_open(session)) { return }
-    if not backpressure.has_room_for(backpressure.memory_for_event()) { fail Refusal.try_later }
+    if not backpressure.can_queue_event() { fail Refusal.try_later }
     carry_out(name, session, command)
   }))
 }
@@ -74,11 +74,11 @@ fn carry_out(name: Name, session: Session, command: Command) {
       shared_state.change(Live, (stage, _) => stage.set_tongue(name, tongue))
       reply(session, "OK You're speaking {tongue}.\n")
     }
-    :words(tongue, after) => reply_if_room(session, list_words(name, tongue, after))
-    :sounds(tongue, after) => reply_if_room(session, list_sounds(name, tongue, after))
+    :words(tongue, after) => reply_if_it_fits(session, list_words(name, tongue, after))
+    :sounds(tongue, after) => reply_if_it_fits(session, list_sounds(name, tongue, after))
     :remark(volume, text) => {
       answer = speech.speak(name, volume, text)
-      backpressure.wait_for_memory(outboxes.memory_for(1, answer.size))
+      backpressure.wait_to_queue(outboxes.memory_for(1, answer.size))
       reply(session, answer)
     }
     :help => reply(session, "{protocol.help}{stage.world().tongues_line()}OK\n")
@@ -95,8 +95,8 @@ pub fn refuse(session: Session, line: Str) {
 }
 
 // A list may be long, and others may have taken the memory while it was looked up.
-fn reply_if_room(session: Session, text: Str) {
-  if not backpressure.has_room_for(outboxes.memory_for(1, text.size)) { fail Refusal.try_later }
+fn reply_if_it_fits(session: Session, text: Str) {
+  if not backpressure.can_queue(outboxes.memory_for(1, text.size)) { fail Refusal.try_later }
   reply(session, text)
 }
 

@@ -4,7 +4,7 @@ import ./refusal { Refusal }
 
 // Runs `work` with a heap of its own. A task keeps what it has freed for some seconds, which is too
 // much if it's a connection's task, and there are a thousand of those.
-pub fn apart<R: Copy + Owned, E: Copy>(work: concurrent fn() -> R fails E | Refusal) -> R {
+pub fn run_or_refuse<R: Copy + Owned, E: Copy>(work: concurrent fn() -> R fails E | Refusal) -> R {
   tasks.isolated(work) catch tasks.StopReport(report) {
     if report.had_side_effect { panic("it was stopped partway") }
     fail Refusal.try_later

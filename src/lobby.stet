@@ -47,10 +47,8 @@ pub fn sign_in(edit connection: listener.Connection, deadline: Deadline) -> Name
         :login(name, password) => {
           check_password(connection, name, password)
           pace.allow_login(name)
-          backpressure.make_room()
-          if not backpressure.has_room_for(backpressure.memory_for_event()) {
-            fail Refusal.try_later
-          }
+          backpressure.drop_stalled_if_backed_up()
+          if not backpressure.can_queue_event() { fail Refusal.try_later }
 
           return name
         }
@@ -76,7 +74,7 @@ fn create(name: Name, native: Str, password: Str, peer: net.PeerKey?) {
   }
 
   if not stage.world().has_tongue(native) { fail Refusal.no_tongue }
-  if not memory.has_room_for_character(stage.count_sessions()) { fail Refusal.full }
+  if not memory.is_under_character_threshold(stage.count_sessions()) { fail Refusal.full }
 
   // A newcomer's mistakes are found before their address is charged for a character.
   if database.state().characters.has(name) { fail Refusal.name_taken }

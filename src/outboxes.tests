@@ -67,13 +67,13 @@ test "however its pieces are taken, an outbox sends all that it took, in order" 
   expect sent == expected + farewell and (then is :hang_up) == (farewell == "BYE")
 }
 
-// Returns whether the outboxes are small enough afterward.
-fn Outboxes.make_room(edit self, edit tx: Tx) -> Bool {
+// Drops those who have stopped reading, and returns whether the outboxes are small afterward.
+fn Outboxes.shrinks_enough(edit self, edit tx: Tx) -> Bool {
   @drop_stalled(edit tx, Clock.monotonic() - stalled_after)
   @are_small()
 }
 
-test "to make room, only clients that aren't reading are dropped, and no more than it takes" {
+test "to free memory, only clients that aren't reading are dropped, and no more than it takes" {
   var outboxes = Outboxes.new(), tx = Tx.for_test()
   (far, near, reader) = (Session(1), Session(2), Session(3))
   for (session, size) in [(far, 400_000), (near, 300_000), (reader, 500_000)] {
@@ -84,21 +84,21 @@ test "to make room, only clients that aren't reading are dropped, and no more th
   }
 
   // At first, any of them might be about to read.
-  expect not outboxes.make_room(edit tx)
+  expect not outboxes.shrinks_enough(edit tx)
   expect [far, near, reader].all(session => outboxes.is_open(session))
 
   _ = tasks.sleep(2s)
   outboxes.mark_sent(reader)
-  expect outboxes.make_room(edit tx)
+  expect outboxes.shrinks_enough(edit tx)
   expect outboxes.take_all(far) == Output { text: fell_behind, then: :hang_up }
   expect outboxes.is_open(near)
 
   newcomer = Session(4)
   outboxes.open(newcomer)
   outboxes.send(edit tx, newcomer, "a".repeat(600_000))
-  expect not outboxes.make_room(edit tx)
+  expect not outboxes.shrinks_enough(edit tx)
   expect not outboxes.is_open(near)
   expect outboxes.take_all(reader) == Output { text: "a".repeat(500_000), then: :read }
   expect outboxes.is_open(newcomer)
-  expect outboxes.make_room(edit tx)
+  expect outboxes.shrinks_enough(edit tx)
 }

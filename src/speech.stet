@@ -82,10 +82,10 @@ pub fn speak(speaker: Name, volume: Volume, text: Str) -> Text {
 
   // A short sound may stand for a long word, so a copy can be far larger than what was typed.
   repeated_size = wording.repeated_size(remark.words)
-  if not backpressure.has_room_to_send(audience.size * repeated_size) { fail Refusal.try_later }
+  if backpressure.would_make_memory_short(audience.size * repeated_size) { fail Refusal.try_later }
 
   for_copies = outboxes.memory_for(audience.size, remark.longest_copy())
-  if not backpressure.has_room_for(for_copies) { fail Refusal.try_later }
+  if not backpressure.can_queue(for_copies) { fail Refusal.try_later }
 
   lessons = if remark.tongue is some(tongue) {
     ordinary = remark.words.filter(word => word.role is :ordinary)
@@ -95,12 +95,12 @@ pub fn speak(speaker: Name, volume: Volume, text: Str) -> Text {
   }
 
   for_delivery = for_copies + lessons.values().sum(lesson => remark.lesson_lines(lesson).size)
-  backpressure.wait_for_memory(for_delivery)
+  backpressure.wait_to_queue(for_delivery)
   if lessons.any((_, lesson) => lesson is :learned(_)) {
     // A remark that has taught can no longer be refused.
     while not isolation.try_once(() => deliver(remark, audience, lessons)) {
       _ = tasks.sleep(50ms)
-      backpressure.wait_for_memory(for_delivery)
+      backpressure.wait_to_queue(for_delivery)
     }
   } else {
     deliver(remark, audience, lessons)

@@ -28,10 +28,10 @@ pub const options: listener.Options = listener.Options {
 unique type Seat { name: Name, session: Session } cleanup leave(name, session)
 
 fn leave(name: Name, session: Session) {
-  has_room = backpressure.has_room_for(backpressure.memory_for_event())
+  can_announce = backpressure.can_queue_event()
   shared_state.change(
     Live,
-    (stage, tx) => stage.leave(edit tx, name, session, is_announced: has_room),
+    (stage, tx) => stage.leave(edit tx, name, session, is_announced: can_announce),
   )
 }
 
@@ -44,13 +44,16 @@ pub fn handle_connection(edit connection: listener.Connection, identity: tls.Ide
   claim before listener.Connection.send(_, _) { identity is none or encryption.secure returned _ }
   claim before lobby.sign_in(_, _) { identity is none or encryption.secure returned _ }
 
-  if not memory.has_room_for_newcomer() { fail listener.EndReason.full }
+  if not memory.is_under_connection_threshold() { fail listener.EndReason.full }
   deadline = Deadline.start()
   if identity is some(own) { encryption.secure(edit connection, own, deadline) }
   name =
     lobby.sign_in(edit connection, deadline) else return deadline.close_in_time(edit connection)
-  session = isolation.apart(() => {
-    if not memory.can_spare(backpressure.memory_for_event()) { fail Refusal.try_later }
+  session = isolation.run_or_refuse(() => {
+    // A refusal here ends the connection. So unlike `can_queue_event`, this lets the player in
+    // while the outboxes are backed up, which only lasts a moment.
+    for_event = backpressure.memory_for_event()
+    if not memory.is_under_output_threshold(adding: for_event) { fail Refusal.try_later }
     shared_state.change(Live, (stage, tx) => stage.enter(edit tx, name))
   }) catch Refusal(_) {
     fail listener.EndReason.full

@@ -78,7 +78,7 @@ pub fn teach(
   peak = load.hearings * memory_per_hearing + load.bytes * copies_per_hearing + 2 * for_copies
   _reservation = memory.reserve(peak, kept: load.bytes) else {
     // Others may have spoken during the wait.
-    if not backpressure.has_room_for(for_copies) { fail Refusal.try_later }
+    if not backpressure.can_queue(for_copies) { fail Refusal.try_later }
     return warnings_for(learners)
   }
 
