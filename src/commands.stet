@@ -2,6 +2,8 @@
 import semaphore
 import shared_state
 import tasks
+import ./backpressure
+import ./isolation
 import ./memory
 import ./names { Name }
 import ./outboxes { Session }
@@ -13,8 +15,6 @@ import ./speech
 import ./stage { Live }
 import ./state { database, State }
 import ./tongues { Tongue }
-import ./isolation
-import ./backpressure
 
 const lines_per_page = 100
 

@@ -6,6 +6,7 @@ import server/credentials
 import server/listener
 import server/rules
 import server/saved_state
+import ./backpressure
 import ./deadline { Deadline }
 import ./memory
 import ./names { Name }
@@ -14,7 +15,6 @@ import ./protocol
 import ./refusal { Refusal }
 import ./stage
 import ./state { database, Character, State }
-import ./backpressure
 
 pub const took_too_long = "BYE You took too long to log in.\n"
 

@@ -11,7 +11,7 @@ import server/scenarios {
 import ./model { Language, Model, Person, Place, Term, Utterance, Voice }
 import ./refusal { Refusal }
 import ./samples
-import ./speech
+import ./remarks
 
 with scenarios
 
@@ -815,7 +815,7 @@ test "with a full disk, talk goes on, and those who would have learned are warne
     _ = receive("elf")
     set_disk_fault(:full)
     for _ in 0..3 {
-      expect hear_gold() == gold_disguised + speech.unsaved_warning
+      expect hear_gold() == gold_disguised + remarks.unsaved_warning
     }
 
     expect receive("elf") == gold_plain.repeat(3)
@@ -1562,7 +1562,7 @@ test "whenever memory runs out under remarks, each is heard by all, or refused a
         is_accepted = replies[at].contains("OK You say")
         expect is_accepted or replies[at].contains(Refusal.try_later.line())
         expect heard.count(term.elvish) == if is_accepted { 1 } else { 0 }
-        is_warned = heard.contains("{term.elvish}\n{speech.unsaved_warning}")
+        is_warned = heard.contains("{term.elvish}\n{remarks.unsaved_warning}")
         expect sounds.contains(term.elvish) == (is_accepted and not is_warned)
       }
     }

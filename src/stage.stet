@@ -1,6 +1,5 @@
 // Who is in the world now, where they are, and which doors are closed. None of this is saved.
 import shared_state { SharedState, Table, Tx, Visitor }
-import tasks
 import ./names { Id, Name }
 import ./outboxes { Outboxes, Session }
 import ./refusal { Refusal }

@@ -4,9 +4,11 @@ import shared_state
 import tasks
 import tls
 import server/listener
+import ./backpressure
 import ./commands
 import ./deadline { Deadline, time_to_log_in }
 import ./encryption
+import ./isolation
 import ./lobby
 import ./memory
 import ./names { Name }
@@ -14,8 +16,6 @@ import ./outboxes { Session }
 import ./protocol
 import ./refusal { Refusal, RefusedWords }
 import ./stage { Live, Stage }
-import ./isolation
-import ./backpressure
 
 pub const options: listener.Options = listener.Options {
   max_connections: 1_000,

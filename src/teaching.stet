@@ -2,6 +2,7 @@
 import tasks
 import server/rules
 import server/saved_state
+import ./backpressure
 import ./hearing
 import ./memory
 import ./names { Name }
@@ -12,7 +13,6 @@ import ./state { database, State, WordOf }
 import ./tongues { Tongue }
 import ./words { Word }
 import ./world { Hearings }
-import ./backpressure
 
 // While a hearing is being saved, it takes this many bytes, and this many copies of its text. These
 // were measured, and leave little over, since a lesson gives way if there isn't that much.
