@@ -14,11 +14,6 @@ import ./tongues { Tongue }
 import ./words { Word }
 import ./world { Hearings }
 
-// While a hearing is being saved, it takes this many bytes, and this many copies of its text. These
-// were measured, and leave little over, since a lesson gives way if there isn't that much.
-const memory_per_hearing = 170
-const copies_per_hearing = 3
-
 // What a remark did for a listener who didn't know all of the words that reached them.
 pub type Lesson = learned(keys: List<Text>) | unsaved
 
@@ -75,8 +70,7 @@ pub fn teach(
 
   // Learning stops before memory is so short that the stage couldn't deliver a remark.
   load = load_of(database.state(), learners, spoken, tongue)
-  peak = load.hearings * memory_per_hearing + load.bytes * copies_per_hearing + 2 * for_copies
-  _reservation = memory.reserve(peak, kept: load.bytes) else {
+  _reservation = memory.reserve(peak_memory(load, for_copies), kept: load.bytes) else {
     // Others may have spoken during the wait.
     if not backpressure.can_queue(for_copies) { fail Refusal.try_later }
     return warnings_for(learners)
@@ -88,7 +82,9 @@ pub fn teach(
   }
 }
 
-// The save is isolated, so that the remark is still heard if it's stopped partway.
+// The save is isolated, so that the remark is still heard if it's stopped partway. The prover can't
+// count calls of `database.change` through `tasks.isolated`. So that there's only one save is
+// proved in two parts: this calls `save_lessons` once, and that makes one change.
 fn save_apart(
   learners: Map<Name, Strength>,
   spoken: [Word],
@@ -129,53 +125,6 @@ fn save_lessons(
 
     give_lessons(edit state, learners, spoken, tongue, needed)
   })
-}
-
-// Returns the strength at which each learner hears the remark.
-fn learners_among(
-  state: State,
-  audience: Map<Name, Listener>,
-  spoken: [Word],
-  tongue: Tongue,
-) -> Map<Name, Strength> {
-  // The learners are just the listeners who hear a word that they don't know.
-  claim every name: Name {
-    if audience.get(name) is some(listener)
-        and hears_new_word(state, name, listener.strength, spoken, tongue) {
-      result.get(name) == listener.strength
-    } else {
-      not result.has(name)
-    }
-  }
-
-  var learners = Map<Name, Strength>()
-  for name, listener in audience {
-    has_new_word = spoken.any(
-      word => word.is_heard_at(listener.strength) and not state.knows(name, tongue.name, word.key)
-    )
-    if has_new_word { learners[name] = listener.strength }
-  }
-
-  learners
-}
-
-// How many hearings a remark gives, and their bytes. Each counts as its learner's name and its
-// word's gloss, which is a little more than its row in the store.
-data Load { hearings: Int = 0, bytes: Int = 0 }
-
-fn load_of(state: State, learners: Map<Name, Strength>, spoken: [Word], tongue: Tongue) -> Load {
-  var load = Load {}
-  for key, repeats in spoken.group_by(word => word.key) {
-    gloss_size = tongue.gloss(key).size
-    for name, strength in learners {
-      if not repeats.any(word => word.is_heard_at(strength)) { continue }
-      if state.vocabulary.get((name, tongue.name, key)) is some(:learned) { continue }
-      load.hearings += 1
-      load.bytes += name.size + gloss_size
-    }
-  }
-
-  load
 }
 
 fn give_lessons(
@@ -231,6 +180,77 @@ fn warnings_for(learners: Map<Name, Strength>) -> Map<Name, Lesson> {
   claim every _, lesson in result { lesson is :unsaved }
 
   Map.of(learners.keys(), name => (name, Lesson.unsaved))
+}
+
+// ## Who learns
+
+// Whether a listener who isn't fluent in the tongue gets a hearing of this word.
+fn gets_hearing(state: State, name: Name, strength: Strength, word: Word, tongue: Tongue) -> Bool {
+  word.is_heard_at(strength)
+    and state.vocabulary.get((name, tongue.name, word.key)) is not some(:learned)
+}
+
+// Returns the strength at which each learner hears the remark.
+fn learners_among(
+  state: State,
+  audience: Map<Name, Listener>,
+  spoken: [Word],
+  tongue: Tongue,
+) -> Map<Name, Strength> {
+  // The learners are just the listeners who hear a word that they don't know.
+  claim every name: Name {
+    if audience.get(name) is some(listener)
+        and hears_new_word(state, name, listener.strength, spoken, tongue) {
+      result.get(name) == listener.strength
+    } else {
+      not result.has(name)
+    }
+  }
+
+  var learners = Map<Name, Strength>()
+  for name, listener in audience {
+    if state.is_fluent(name, tongue.name) { continue }
+    if spoken.any(word => gets_hearing(state, name, listener.strength, word, tongue)) {
+      learners[name] = listener.strength
+    }
+  }
+
+  learners
+}
+
+// ## The memory that it takes
+
+// While a hearing is being saved, it takes this many bytes, and this many copies of its text. These
+// were measured, and leave little over, since a lesson gives way if there isn't that much.
+const memory_per_hearing = 170
+const copies_per_hearing = 3
+
+// How many hearings a remark gives, and their bytes. Each counts as its learner's name and its
+// word's gloss, which is a little more than its row in the store.
+data Load { hearings: Int = 0, bytes: Int = 0 }
+
+fn load_of(state: State, learners: Map<Name, Strength>, spoken: [Word], tongue: Tongue) -> Load {
+  var load = Load {}
+  for key, repeats in spoken.group_by(word => word.key) {
+    gloss_size = tongue.gloss(key).size
+    clearest = repeats.min_by(word => word.threshold) else panic("a group is never empty")
+    for name, strength in learners {
+      if not gets_hearing(state, name, strength, clearest, tongue) { continue }
+      load.hearings += 1
+      load.bytes += name.size + gloss_size
+    }
+  }
+
+  load
+}
+
+// Returns the most memory that a remark needs at once, from its save until it has been delivered.
+fn peak_memory(load: Load, for_copies: Int) -> Int {
+  for_save = load.hearings * memory_per_hearing + load.bytes * copies_per_hearing
+
+  // `memory.is_under_output_threshold` will count the listeners' copies twice: as they're made, and
+  // in the stage.
+  for_save + 2 * for_copies
 }
 
 // ## Terms for claims
