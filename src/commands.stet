@@ -89,11 +89,6 @@ fn carry_out(name: Name, session: Session, command: Command) {
   }
 }
 
-// This needs no memory, so it can always be done.
-pub fn refuse(session: Session, line: Str) {
-  shared_state.change(Live, (stage, _) => stage.outboxes.refuse(session, line))
-}
-
 // A list may be long, and others may have taken the memory while it was looked up.
 fn reply_if_it_fits(session: Session, text: Str) {
   if not backpressure.can_queue(outboxes.memory_for(1, text.size)) { fail Refusal.try_later }
