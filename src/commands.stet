@@ -4,6 +4,7 @@ import shared_state
 import tasks
 import ./backpressure
 import ./isolation
+import ./lists
 import ./memory
 import ./names { Name }
 import ./outboxes { Session }
@@ -13,11 +14,9 @@ import ./recall
 import ./refusal { Refusal }
 import ./speech
 import ./stage { Live }
-import ./state { database, State }
-import ./tongues { Tongue }
+import ./state { State }
 
-const lines_per_page = 100
-
+// Queues the answer, or fails with the refusal.
 pub fn run(name: Name, session: Session, command: Command) {
   // A remark is made once, by this player, and as they typed it.
   claim speech.speak.calls.size <= 1
@@ -32,14 +31,22 @@ pub fn run(name: Name, session: Session, command: Command) {
   claim before State.learned_words(_, learner, _, _, _) { learner == name }
   claim before recall.unlearned_sounds(_, learner, _, _, _) { learner == name }
 
-  if command is :quit { return carry_out(name, session, command) }
+  // A player can always quit, however fast they're going and however short memory is.
+  if command is :quit {
+    farewell = carry_out(name, command)
+    return shared_state.change(
+      Live,
+      (stage, tx) => stage.outboxes.close(edit tx, session, farewell),
+    )
+  }
+
   pace.allow_command(name)
   backpressure.drop_stalled_if_backed_up()
   in_turn(name, command, () => isolation.run_or_refuse(() => {
     // Another login may have taken over the character during a wait.
     if not shared_state.read(Live, stage => stage.outboxes.is_open(session)) { return }
     if not backpressure.can_queue_event() { fail Refusal.try_later }
-    carry_out(name, session, command)
+    reply(session, command, carry_out(name, command))
   }))
 }
 
@@ -54,81 +61,49 @@ fn in_turn<E>(name: Name, command: Command, work: fn() fails E | Refusal | tasks
   if may_wait { semaphore.with_permit(memory.Turns, work) } else { work() }
 }
 
-fn carry_out(name: Name, session: Session, command: Command) {
+// Returns the command's answer.
+fn carry_out(name: Name, command: Command) -> Text {
   match command {
-    :look => reply(session, look(name))
+    :look => look(name)
     :go(room) => {
       shared_state.change(Live, (stage, tx) => stage.go(edit tx, name, room))
-      reply(session, look(name))
+      look(name)
     }
     :open(room) | :close(room) => {
       is_closing = command is :close(_)
       shared_state.change(Live, (stage, tx) => stage.move_door(edit tx, name, room, is_closing))
-      reply(session, "OK\n")
+      "OK\n"
     }
     :listen(room) => {
       shared_state.change(Live, (stage, tx) => stage.listen(edit tx, name, room))
-      reply(session, "OK You listen at the door to {room}.\n")
+      "OK You listen at the door to {room}.\n"
     }
     :speak(tongue) => {
       shared_state.change(Live, (stage, _) => stage.set_tongue(name, tongue))
-      reply(session, "OK You're speaking {tongue}.\n")
+      "OK You're speaking {tongue}.\n"
     }
-    :words(tongue, after) => reply_if_it_fits(session, list_words(name, tongue, after))
-    :sounds(tongue, after) => reply_if_it_fits(session, list_sounds(name, tongue, after))
-    :remark(volume, text) => {
-      answer = speech.speak(name, volume, text)
-      backpressure.wait_to_queue(outboxes.memory_for(1, answer.size))
-      reply(session, answer)
-    }
-    :help => reply(session, "{protocol.help}{stage.world().tongues_line()}OK\n")
-    :quit => shared_state.change(
-      Live,
-      (stage, tx) => stage.outboxes.close(edit tx, session, "BYE Farewell.\n"),
-    )
+    :words(tongue, after) => lists.words_page(name, tongue, after)
+    :sounds(tongue, after) => lists.sounds_page(name, tongue, after)
+    :remark(volume, text) => speech.speak(name, volume, text)
+    :help => "{protocol.help}{stage.world().tongues_line()}OK\n"
+    :quit => "BYE Farewell.\n"
   }
-}
-
-// A list may be long, and others may have taken the memory while it was looked up.
-fn reply_if_it_fits(session: Session, text: Str) {
-  if not backpressure.can_queue(outboxes.memory_for(1, text.size)) { fail Refusal.try_later }
-  reply(session, text)
-}
-
-fn reply(session: Session, text: Str) {
-  shared_state.change(Live, (stage, tx) => stage.outboxes.send(edit tx, session, text))
 }
 
 fn look(name: Name) -> Text { shared_state.read(Live, stage => "{stage.look(name)}OK\n") }
 
-fn list_words(name: Name, tongue_name: Str, after: Str) -> Text {
-  state = database.state()
-  tongue = tongue_to_learn(state, name, tongue_name) else return nothing_to_learn(tongue_name)
-  keys = state.learned_words(name, tongue_name, after, lines_per_page + 1)
-  page = keys.first_items(lines_per_page)
-  lines = page.map(key => "WORD {tongue.gloss(key)}\n").join("")
-  if keys.size == page.size { return "{lines}OK\n" }
-  "{lines}OK For more, try: words {tongue_name} {page[page.size - 1]}\n"
-}
+fn reply(session: Session, command: Command, answer: Str) {
+  bytes = outboxes.memory_for(1, answer.size)
+  match command {
+    // A list may be long, and others may have taken the memory while it was looked up.
+    :words(_, _) | :sounds(_, _) => if not backpressure.can_queue(bytes) { fail Refusal.try_later }
 
-fn list_sounds(name: Name, tongue_name: Str, after: Str) -> Text {
-  state = database.state()
-  tongue = tongue_to_learn(state, name, tongue_name) else return nothing_to_learn(tongue_name)
-  sounds =
-    recall.in_turns(() => recall.unlearned_sounds(state, name, tongue, after, lines_per_page + 1))
-  page = sounds.first_items(lines_per_page)
-  needed = stage.world().hearings_to_learn
-  lines = page.map(sound => sound.line(tongue, needed)).join("")
-  if sounds.size == page.size { return "{lines}OK\n" }
-  "{lines}OK For more, try: sounds {tongue_name} {page[page.size - 1].disguise}\n"
-}
+    // A remark's copies may have taken it, but one that has been heard can't be refused.
+    :remark(_, _) => backpressure.wait_to_queue(bytes)
 
-// Returns none if the character knows every word of it.
-fn tongue_to_learn(state: State, name: Name, tongue_name: Str) -> Tongue? {
-  world = stage.world()
-  if not world.has_tongue(tongue_name) { fail Refusal.no_tongue }
-  if state.is_fluent(name, tongue_name) { return none }
-  world.tongues.get(tongue_name) else panic("everyone is fluent in the common tongue")
-}
+    // Nothing has waited since `run` asked for memory.
+    else => {}
+  }
 
-fn nothing_to_learn(tongue_name: Str) -> Text { "OK You know every word of {tongue_name}.\n" }
+  shared_state.change(Live, (stage, tx) => stage.outboxes.send(edit tx, session, answer))
+}
