@@ -42,7 +42,7 @@ pub fn run(name: Name, session: Session, command: Command) {
 
   pace.allow_command(name)
   backpressure.drop_stalled_if_backed_up()
-  in_turn(name, command, () => isolation.run_or_refuse(() => {
+  take_turn_if_slow(name, command, () => isolation.run_or_refuse(() => {
     // Another login may have taken over the character during a wait.
     if not shared_state.read(Live, stage => stage.outboxes.is_open(session)) { return }
     if not backpressure.can_queue_event() { fail Refusal.try_later }
@@ -50,8 +50,13 @@ pub fn run(name: Name, session: Session, command: Command) {
   }))
 }
 
-// Only a search or a lesson may wait, so other commands never have to wait for those.
-fn in_turn<E>(name: Name, command: Command, work: fn() fails E | Refusal | tasks.CancelReason) {
+// Only a command that may wait for a search or a save takes one of `memory.Turns`, so the others
+// never stand in line behind those.
+fn take_turn_if_slow<E>(
+  name: Name,
+  command: Command,
+  work: fn() fails E | Refusal | tasks.CancelReason,
+) {
   may_wait = match command {
     :sounds(_, _) => true
     :remark(_, _) => shared_state.read(Live, stage => stage.is_speaking_invented(name))

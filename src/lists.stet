@@ -21,7 +21,8 @@ pub fn words_page(name: Name, tongue_name: Str, after: Str) -> Text {
 pub fn sounds_page(name: Name, tongue_name: Str, after: Str) -> Text {
   state = database.state()
   tongue = tongue_to_learn(state, name, tongue_name) else return nothing_to_learn(tongue_name)
-  sounds = recall.in_turns(() => recall.unlearned_sounds(state, name, tongue, after, lookup_limit))
+  sounds =
+    recall.run_search(() => recall.unlearned_sounds(state, name, tongue, after, lookup_limit))
   needed = stage.world().hearings_to_learn
   page_of(
     sounds,

@@ -3,8 +3,8 @@
 import shared_state { Queue, Table, Tx, Visitor }
 import tasks
 
-// A client that falls further behind than this is disconnected. Every other player may make a
-// remark before its task gets a turn, so this has to hold that many.
+// A client that falls further behind than this is disconnected. That can happen even to one that's
+// reading, if a crowd repeats long sounds before its task gets a turn.
 const max_backlog = 1 << 20
 
 // The most memory that all the outboxes together may use while it's short.
@@ -23,26 +23,28 @@ const output_added = tasks.Notify.new()
 // A session is one connection's time in the world.
 pub type Session = distinct Int
 
-// A session's task sends all that's waiting before it reads another command. `due` is the bytes at
-// the front of `texts` that it has set out to send, and `size` is those of the rest. A `refusal`
+// A session's task sends all that's waiting before it reads another command. `due_bytes` is how
+// much at the front of `texts` it has set out to send, and `backlog_bytes` is the rest. A `refusal`
 // follows what's due. It has a field of its own, since a queue can't always grow.
 //
 // Once it has a `farewell`, an outbox takes nothing more. That's sent last, and ends the
 // connection. `sending_since` is set while its task waits for the client to read what it took.
 type Outbox {
   texts: Queue<Text> = Queue(),
-  due: Int = 0,
-  size: Int = 0,
+  due_bytes: Int = 0,
+  backlog_bytes: Int = 0,
   refusal: Text = "",
   farewell: Text? = none,
   sending_since: MonotonicTime? = none,
 }
 
-fn Outbox.memory(self) -> Int { @due + @size + @texts.size() * memory_per_text }
+fn Outbox.memory(self) -> Int {
+  @due_bytes + @backlog_bytes + @texts.size() * memory_per_text
+}
 
 fn Outbox.push(edit self, text: Str) {
   @texts.push_back(text)
-  @size += text.size
+  @backlog_bytes += text.size
 }
 
 // Whether it has more to send, and its task has been waiting for the client since that time.
@@ -64,7 +66,7 @@ pub fn Outboxes.visit_tables(edit self, edit visitor: Visitor) {
 // This is woken whenever the session has more to send.
 pub fn signal(session: Session) -> tasks.Notify { output_added.derive(Int(session)) }
 
-pub fn Outboxes.size(self) -> Int { @rows.size() }
+pub fn Outboxes.count_sessions(self) -> Int { @rows.size() }
 
 pub fn Outboxes.open(edit self, session: Session) { @rows.put(session, Outbox {}) }
 
@@ -89,13 +91,17 @@ pub fn Outboxes.send(edit self, edit tx: Tx, session: Session, text: Str) {
   claim if (old self).is_open(session) {
     Outbox.push.calls.size == 1
       and Outbox.push(text: text) called
-      and @rows.at(session).size == (old @rows).at(session).size + text.size
+      and @rows.at(session).backlog_bytes == (old @rows).at(session).backlog_bytes + text.size
   }
 
   // They're then disconnected just if that puts them more than 1 MB behind, and are told why.
   claim if (old self).is_open(session) {
     outbox = @rows.at(session)
-    if outbox.size > 1 << 20 { outbox.farewell == fell_behind } else { outbox.farewell is none }
+    if outbox.backlog_bytes > 1 << 20 {
+      outbox.farewell == fell_behind
+    } else {
+      outbox.farewell is none
+    }
   }
 
   // Nothing comes after a gap.
@@ -104,7 +110,7 @@ pub fn Outboxes.send(edit self, edit tx: Tx, session: Session, text: Str) {
   if not @is_open(session) { return }
   edit outbox = @rows.at_to_edit(session)
   outbox.push(text)
-  if outbox.size > max_backlog { outbox.farewell = fell_behind }
+  if outbox.backlog_bytes > max_backlog { outbox.farewell = fell_behind }
   tx.wake_all(signal(session))
 }
 
@@ -128,15 +134,20 @@ pub data Output { text: Text, then: Then }
 // server can tell a client that's reading slowly from one that has stopped.
 pub fn Outboxes.take_output(edit self, session: Session, piece_size: Int) -> Output {
   edit outbox = @rows.at_to_edit(session)
-  if outbox.due == 0 { outbox.due = replace(edit outbox.size, 0) }
+  if outbox.due_bytes == 0 { outbox.due_bytes = replace(edit outbox.backlog_bytes, 0) }
   var text = ""
-  while outbox.due > 0 and text.size < piece_size and outbox.texts.pop_front() is some(next) {
+  while outbox.due_bytes > 0 and text.size < piece_size and outbox.texts.pop_front() is some(next) {
     text.add(next)
-    outbox.due -= next.size
+    outbox.due_bytes -= next.size
   }
 
-  if outbox.due == 0 { text.add(replace(edit outbox.refusal, "")) }
-  var then = if outbox.due == 0 and outbox.farewell is none { Then.read } else { Then.send_more }
+  if outbox.due_bytes == 0 { text.add(replace(edit outbox.refusal, "")) }
+  var then = if outbox.due_bytes == 0 and outbox.farewell is none {
+    Then.read
+  } else {
+    Then.send_more
+  }
+
   if outbox.texts.is_empty() {
     outbox.texts = Queue()  // An empty queue keeps the memory that it once needed.
     if outbox.farewell is some(farewell) {

@@ -6,9 +6,9 @@ import ./words
 
 pub const max_line_size = 512
 
-// A `words` line may name any word by its key, which can have three times the bytes of a remark. A
-// `sounds` line has the same limit.
-pub const max_words_line_size = 4 * max_line_size
+// The limit for `words` and `sounds`. They may name any word by its key, which can have three times
+// the bytes of a remark.
+pub const max_list_line_size = 4 * max_line_size
 
 // What a client may send before it has a character.
 pub type LobbyCommand =

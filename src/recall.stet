@@ -19,8 +19,8 @@ pub fn Progress.line(self, tongue: Tongue, needed: Hearings) -> Text {
   "SOUND In {tongue.name}, {@disguise} needs {max(needed - @hearings, 1)} more.\n"
 }
 
-// Runs a search, and lets other players take their turns meanwhile.
-pub fn in_turns<R: Copy + Owned>(search: pure fn() -> R) -> R {
+// Runs a search, pausing it now and then so that other players can carry on.
+pub fn run_search<R: Copy + Owned>(search: pure fn() -> R) -> R {
   cores.compute(search) else fail Refusal.try_later
 }
 

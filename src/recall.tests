@@ -18,7 +18,8 @@ fn after_hearing(numbers: [Number]) -> State {
   state
 }
 
-// The ticket's rule, written plainly. Returns the word and the times that it was heard.
+// A sound stands for its unlearned word with most hearings, or else for a learned one, and a tie
+// goes to the first in order. Returns the word and the times that it was heard.
 fn plain_choice(numbers: [Number], sound: Str) -> (Text, Int)? {
   counts = numbers.map(number => (word(number), numbers.count(other => other == number)))
   alike = counts.filter(((key, _)) => mumble.disguise(key).lower_ascii() == sound).sorted()

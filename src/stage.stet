@@ -65,7 +65,9 @@ pub fn new(take map: World) -> SharedState<Stage> {
 
 pub fn world() -> Frozen<World> { shared_state.read(Live, stage => stage.world) }
 
-pub fn count_sessions() -> Int { shared_state.read(Live, stage => stage.outboxes.size()) }
+pub fn count_sessions() -> Int {
+  shared_state.read(Live, stage => stage.outboxes.count_sessions())
+}
 
 // ## Coming and going
 

@@ -92,12 +92,12 @@ fn next_line(
   edit is_too_long: Bool,
 ) -> List<u8>? {
   line = connection.read_line_or(
-    protocol.max_words_line_size,
+    protocol.max_list_line_size,
     outboxes.signal(session),
     () => shared_state.read(Live, stage => stage.outboxes.has_output(session)),
   ) catch :too_long {
     // `skip_line` would wait for the line's end, and the player would be sent nothing till then.
-    connection.skip(protocol.max_words_line_size)
+    connection.skip(protocol.max_list_line_size)
     is_too_long = true
     return none
   }

@@ -44,7 +44,7 @@ pub fn put_into_words(state: State, speaker: Name, tongue: Tongue, marked: [Word
   repeated = marked.filter(word => word.role is :repeated)
   if repeated.is_empty() { return marked }
   sounds = Set.of(repeated.map(word => word.key))
-  recalled = recall.in_turns(() => recall.words_for(state, speaker, tongue, sounds))
+  recalled = recall.run_search(() => recall.words_for(state, speaker, tongue, sounds))
   unheard = repeated.filter(word => not recalled.has(word.key))
   if not unheard.is_empty() { fail refuse(:unheard, tongue, unheard) }
 
