@@ -4,7 +4,8 @@ shape of a remark, nobody may get a WARN while it can be saved without making me
 import itertools
 import random
 
-from square import play, take_lines
+from harness import PATIENT, play
+from player import take_heard
 
 rng = random.Random(1)
 new_words = (f"x{number:x}" for number in itertools.count())
@@ -20,18 +21,18 @@ def draw_remark(most_new):
     return " ".join(words)[:509].rpartition(" ")[0]
 
 
-async def teach_through_the_door(square):
-    ann, *elves = await square.join(31, "elvish", speaking="elvish")
-    bo, *crowd = await square.join(901, "common")
+async def teach_through_the_door(server):
+    ann, *elves = await server.join(31, "elvish", speaking="elvish")
+    bo, *crowd = await server.join(901, "common")
     for player in [ann, bo, *elves]:
         await player.command("go temple")
     await ann.command("close square")
     for player in crowd:
         await player.command("listen temple")
-    await take_lines([bo, *crowd])
+    await take_heard([bo, *crowd])
 
     await ann.command("say " + " ".join(NUMBERS))
-    for player, lines in zip([bo, *crowd], await take_lines([bo, *crowd])):
+    for player, lines in zip([bo, *crowd], await take_heard([bo, *crowd])):
         assert [line.split()[0] for line in lines] == ["HEAR"], lines[-1]
         assert await player.list_sounds() == sorted(set(lines[0].partition(": ")[2].split()))
 
@@ -41,7 +42,7 @@ async def teach_through_the_door(square):
     remarks += [draw_remark(most_new=5) for _ in range(12)]
     for elf, remark in zip(itertools.cycle(elves), remarks):
         await elf.command(f"say {remark}")
-        assert not (await bo.take_lines())[-1].startswith("WARN"), remark
+        assert not (await bo.take_heard())[-1].startswith("WARN"), remark
 
 
-play(teach_through_the_door, megabytes=128)
+play(teach_through_the_door, megabytes=128, tries=PATIENT)
