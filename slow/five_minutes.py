@@ -9,7 +9,9 @@ import time
 from concurrent.futures import ThreadPoolExecutor
 
 sys.path.append(str(pathlib.Path(__file__).parent.parent / "test"))
-from client import PASSWORD, PORT, client_hello, make_certificate, start_server, write_map
+from certificates import ENCRYPTED, client_hello, make_certificate
+from harness import PORT, grid_map, running
+from player import PASSWORD
 
 TLS = make_certificate("own") if sys.argv[1] == "encrypted" else None
 TOO_LONG = b"BYE You took too long to log in.\n"
@@ -92,8 +94,6 @@ def logs_in_late():
 
 
 def main():
-    write_map(side=2)
-    server = start_server(*(["--cert", "own.crt", "--key", "own.key"] if TLS else []))
     clients = [
         *[(keeps_sending, data) for data in [b"\n", b"help\n", b"a"]],
         (keeps_sending, b"\n", 200),
@@ -105,12 +105,10 @@ def main():
         (logs_in_late,),
         *([(stalls_in_handshake,)] if TLS else []),
     ]
-    try:
+    with running(grid_map(side=2), ENCRYPTED if TLS else []):
         with ThreadPoolExecutor(len(clients)) as pool:
             for outcome in [pool.submit(*client) for client in clients]:
                 outcome.result()
-    finally:
-        server.kill()
 
 
 main()

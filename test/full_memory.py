@@ -1,46 +1,20 @@
 #!/usr/bin/env python3
 """Babbles at a crowd until the built server has no memory to save what they learn. Talk and logins
 have to go on."""
-import asyncio
-import itertools
-
-from client import PASSWORD, create_players, make_names, sign_in, start_server, write_map
-
-SPEAKERS = 60
-LISTENERS = 200
+from harness import fill_memory, grid_map, play
+from player import command_all
 
 
-async def babble():
-    names = make_names(SPEAKERS + LISTENERS)
-    elves = await create_players(names[:SPEAKERS], "elvish")
-    listeners = await create_players(names[SPEAKERS:], "common")
-    new_words = (f"{number:x}" for number in itertools.count())
-    for elf in elves:
-        await elf.command("speak elvish")
+async def babble(server):
+    elves = await server.join(60, "elvish", speaking="elvish")
+    listeners = await server.join(200, "common")
+    for count in [100, 10]:  # Shorter remarks use up the memory that the longer ones left.
+        await fill_memory(elves, listeners, count, size=0)
+        await command_all(listeners, "words common")
 
-    # Ever shorter remarks use up the room that the longer ones left.
-    speakers = iter(elves)
-    for length in [100, 10]:
-        heard = []
-        while not any(line.startswith("WARN") for line in heard):
-            elf = next(speakers)
-            for _ in range(min(1000 // length, 25)):
-                await elf.command("say " + " ".join(itertools.islice(new_words, length)))
-            await asyncio.sleep(0.35)  # to keep within the listeners' pace
-            heard, *_ = await asyncio.gather(*(each.take_heard() for each in listeners))
-
-    returner = await sign_in(f"login {names[-1]} {PASSWORD}")
+    returner = await server.log_in(listeners[-1].name)
     await returner.command("say still here")
-    assert await listeners[0].take_heard() == [f"HEAR {names[-1]} says: still here"]
+    assert await listeners[0].take_heard() == [f"HEAR {returner.name} says: still here"]
 
 
-def main():
-    write_map(side=2)
-    server = start_server(STET_MEMORY=str(120 << 20))
-    try:
-        asyncio.run(asyncio.wait_for(babble(), 300))
-    finally:
-        server.kill()
-
-
-main()
+play(babble, world=grid_map(side=2), megabytes=120)

@@ -2,6 +2,7 @@
 import asyncio
 import contextlib
 import itertools
+import json
 import os
 import pathlib
 import resource
@@ -9,6 +10,7 @@ import shutil
 import signal
 import string
 import subprocess
+import time
 
 from player import PASSWORD, Player
 
@@ -22,6 +24,21 @@ LONG_SOUNDS = " ".join(["~vuimoniemier"] * 4)  # On the supplied map, each stand
 
 # Enough tries for a player to wait out a crowd that has taken the memory.
 PATIENT = 32
+
+
+def grid_map(side):
+    """Returns a square grid of rooms, in which two hearings teach a word."""
+    cells = list(itertools.product(range(side), repeat=2))
+    rooms = [{"id": f"{x}-{y}", "name": "Cell", "description": "Bare."} for x, y in cells]
+    passages = [
+        {"between": [f"{x}-{y}", f"{x + dx}-{y + dy}"], "door": {}}
+        for x, y in cells
+        for dx, dy in [(1, 0), (0, 1)]
+        if x + dx < side and y + dy < side
+    ]
+    elvish = {"name": "elvish", "onsets": list("lsnm"), "vowels": list("aeio"), "endings": ["n"]}
+    world = {"start": "0-0", "rooms": rooms, "passages": passages, "tongues": [elvish]}
+    return json.dumps({**world, "hearings_to_learn": 2})
 
 
 @contextlib.contextmanager
@@ -144,3 +161,11 @@ async def fill_memory(elves, listeners, count=1, size=500):
             assert [line.split()[0] for line in warning] == ["WARN"], warning
             return
         await asyncio.sleep(1 / 3 / len(elves))  # to keep within their pace
+
+
+@contextlib.contextmanager
+def timed(times):
+    """Adds the seconds that the block takes to the list."""
+    began = time.monotonic()
+    yield
+    times.append(time.monotonic() - began)

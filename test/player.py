@@ -61,14 +61,14 @@ class Player(asyncio.Protocol):
         return reply
 
     async def take_heard(self):
-        """Returns all the HEAR, LEARN and WARN lines that the server has sent and nobody has taken."""
+        """Takes all the HEAR, LEARN and WARN lines that the server has queued so far."""
         [reply] = await self.ask("catch up")  # It's no command, so it uses none of the pace.
         assert reply.startswith("ERR unknown"), reply
         heard, self.heard = self.heard, []
         return heard
 
     async def hear(self, count):
-        """Waits for at least that many remarks, without sending anything, and takes all there are."""
+        """Waits for at least that many remarks, without sending anything, and takes them all."""
         while len(remarks := [line for line in self.heard if line.startswith("HEAR")]) < count:
             assert not self.is_cut_off, f"{self.name} was cut off"
             self.arrived.clear()
