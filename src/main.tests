@@ -17,7 +17,8 @@ with scenarios
 
 const password = "open sesame 42"
 
-// A simulated handshake sends nothing and reads no files, so test/encrypted.py has the real ones.
+// A simulated handshake sends nothing and reads no files, so test/nothing_goes_unencrypted.py has
+// the real ones.
 table Wire  | options: Str {
   plain     | ""
   encrypted | "--cert cert.pem --key key.pem"
