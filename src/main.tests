@@ -1,5 +1,6 @@
 // These tests run the real main on a simulated network, disk and clock.
 import fake_net
+import net
 import runtime
 import tasks
 import server/listener
@@ -24,14 +25,11 @@ table Wire  | options: Str {
   encrypted | "--cert cert.pem --key key.pem"
 }
 
-fn with_server(wire: Wire = :plain, scene: fn()) {
+const harrowgate: [u8] = embed "../maps/harrowgate.json"
+
+fn with_server(wire: Wire = :plain, map: [u8] = samples.inn_json, scene: fn()) {
   options = "--listen 127.0.0.1:8090 --map map.json {wire.options}"
-  scenarios.run(
-    main,
-    settings: options.words().list(),
-    files: [("map.json", samples.inn_json)],
-    scene,
-  )
+  scenarios.run(main, settings: options.words().list(), files: [("map.json", map)], scene)
 }
 
 // Sends a line on the named connection, which stays open, and returns what arrives.
@@ -45,6 +43,24 @@ fn receive(connection: Str) -> Text { write_bytes(connection, "", 200ms).bytes()
 fn connect(connection: Str, line: Str) -> Text {
   _ = receive(connection)
   send(connection, line)
+}
+
+fn discard_lines(connections: [Str]) {
+  for connection in connections { _ = receive(connection) }
+}
+
+// Logs a character in on a new connection of the same name, and returns their welcome.
+fn log_in_again(name: Str) -> Text {
+  close(name)
+  welcome = connect(name, "login {name} {password}")
+  expect welcome.contains("OK Welcome")
+  welcome
+}
+
+// Opens a connection that has no name, for a test that chooses when it reads and how much.
+fn open_socket() -> net.Conn {
+  :ok(socket) = Net.connect("127.0.0.1", 8090) else panic("the server is listening")
+  socket
 }
 
 // ## Signing in
@@ -118,7 +134,7 @@ test "a wrong password, or a line that isn't a command, closes the lobby" {
 
 test "a client that stops sending partway through a line still gets its replies" {
   with_server(() => {
-    :ok(socket) = Net.connect("127.0.0.1", 8090) else panic("the server is listening")
+    socket = open_socket()
     wait(each(1s, 295s))
     _ = Net.write(socket, "help\nhel")
     Net.shutdown(socket)
@@ -196,7 +212,7 @@ test "a player who logs in just in time may then be silent for ever" {
 test "a command that's under way when the time is up is answered, but no other is begun" {
   with_server(() => {
     clients = ["first", "second"]
-    for name in clients { _ = receive(name) }
+    discard_lines(clients)
     wait(298s)
     set_disk_fault(:slow(3s))
     _ = tasks.map(clients, name => {
@@ -247,7 +263,7 @@ test "whatever a client does short of logging in, its connection lasts five minu
   with_server(wire, () => {
     wait(1s)  // for the connection by which the scene saw that the server was up to end
     fake_net.Network.set_recording(true)
-    :ok(socket) = Net.connect("127.0.0.1", 8090) else panic("the server is listening")
+    socket = open_socket()
     last_moment = Clock.monotonic() + 299s
     var received = List<u8>()
     for (pause, antic) in antics {
@@ -344,7 +360,7 @@ test "a player's mistake is refused, and the connection stays open" {
 }
 
 test "a line may end with CR LF, and the CR is no part of a remark or a password" {
-  with_map(harrowgate, () => {
+  with_server(map: harrowgate, () => {
     join("bo", native: "dwarvish")
     expect connect("ann", "create ann elvish {password}\r").ends_with("OK Welcome, Ann.\n")
     _ = receive("bo")
@@ -424,10 +440,10 @@ test "when several players open a door at once, it opens once" {
 
 // ## Being heard
 
-// Joins each of these players, and discards what they've seen of each other.
-fn gather(players: [(Str, Str)]) {
-  for (name, route) in players { join(name, route.words().list()) }
-  for (name, _) in players { _ = receive(name) }
+// Joins each of these players in the first room, and discards what they've seen of each other.
+fn gather(names: [Str]) {
+  for name in names { join(name) }
+  discard_lines(names)
 }
 
 // Whether this is one line, which has the heading and is missing some of its words.
@@ -437,15 +453,11 @@ fn is_faint(heard: Str, heading: Str) -> Bool {
 
 test "whispers, speech and shouts each carry their own distance" {
   with_server(() => {
-    gather([
-      ("ann", ""),
-      ("hall", ""),
-      ("yard", "yard"),
-      ("road", "yard road"),
-      ("bridge", "yard road bridge"),
-      ("mill", "yard road bridge mill"),
-      ("moor", "yard road bridge mill moor"),
-    ])
+    rooms = ["hall", "yard", "road", "bridge", "mill", "moor"]
+    join("ann")
+    for at, room in rooms { join(room, rooms[1..at + 1]) }
+    discard_lines(["ann"])
+    discard_lines(rooms)
     text = "la ".repeat(99) + "la"
 
     expect send("ann", "whisper {text}") == "OK You whisper: {text}\n"
@@ -469,7 +481,8 @@ test "whispers, speech and shouts each carry their own distance" {
 
 test "a listener with two routes to the speaker hears once, by the better one" {
   with_server(() => {
-    gather([("ann", ""), ("bo", "yard cellar")])
+    join("ann")
+    join("bo", ["yard", "cellar"])
     text = "la ".repeat(99) + "la"
     _ = send("ann", "whisper {text}")
     expect receive("bo") == ""
@@ -485,7 +498,7 @@ test "a listener with two routes to the speaker hears once, by the better one" {
 test "when several players talk at once, each hears every remark once and in its order" {
   with_server(() => {
     players = ["Ann", "Bo", "Cy"]
-    gather([("Ann", ""), ("Bo", ""), ("Cy", "")])
+    gather(["Ann", "Bo", "Cy"])
     heard = simulate(
       only: [],
       () => tasks.map(players, name => send(name, "say one\nsay two") + receive(name)),
@@ -510,7 +523,7 @@ fn crowd_name(number: Int) -> Text {
 
 test "a player who stops reading is dropped, and holds up nobody" {
   with_server(() => {
-    gather([("bo", ""), ("sleeper", "")])
+    gather(["bo", "sleeper"])
     text = "a".repeat(500)
 
     // One speaker would be kept to a pace, so each of many has a turn.
@@ -531,7 +544,7 @@ test "a player who stops reading is dropped, and holds up nobody" {
 test "a player who leaves the server waiting to write is dropped after a minute" {
   with_server(() => {
     speakers = ["ann", "cy", "di", "ed", "flo", "gus"]
-    gather([("bo", ""), ("sleeper", "")])
+    gather(["bo", "sleeper"])
 
     // This is more than the sleeper's socket holds, and much less than its outbox does.
     for name in speakers {
@@ -549,7 +562,7 @@ test "a player who leaves the server waiting to write is dropped after a minute"
 
 test "a player who is partway through a line that's too long still hears" {
   with_server(() => {
-    gather([("ann", ""), ("bo", "")])
+    gather(["ann", "bo"])
     _ = write_bytes("bo", "say {"a".repeat(600)}", 200ms)
     _ = send("ann", "say hello")
     expect receive("bo") == "HEAR Ann says: hello\n"
@@ -566,7 +579,7 @@ test "however much of a line has arrived, a player is sent all that's theirs" (
   ending: Ending,
 ) {
   with_server(() => {
-    gather([("ann", ""), ("bo", "")])
+    gather(["ann", "bo"])
     var line = "say a"
     _ = write_bytes("bo", line, 200ms)
     for size in pieces {
@@ -609,7 +622,7 @@ test "each listener gets a copy of their own, and a word's disguise is always th
     join_as_elf("elf")
     join("gob", native: "goblin")
     join("bo")
-    for name in ["ann", "elf", "gob"] { _ = receive(name) }
+    discard_lines(["ann", "elf", "gob"])
 
     expect send("ann", "say Hide the gold!") == "OK You say in elvish: Hide the gold!\n"
     expect receive("elf") == "HEAR Ann says in elvish: Hide the gold!\n"
@@ -632,7 +645,7 @@ fn unlearned(keys: Str) -> Text {
 
 test "nobody can say words that they don't know, and they're told which those are" {
   with_server(() => {
-    gather([("ann", ""), ("bo", "")])
+    gather(["ann", "bo"])
     expect send("ann", "help").ends_with("TONGUES common, elvish, goblin\nOK\n")
     expect send("ann", "speak orcish") == Refusal.no_tongue.line()
     _ = send("ann", "speak elvish")
@@ -650,6 +663,7 @@ test "a second login keeps a player's tongue, and a new visit begins in common" 
 
     _ = send("phone", "quit")
     _ = connect("laptop", "login ann {password}")
+    discard_lines(["bo"])
     expect overheard("bo", "laptop", "gold") == "HEAR Ann says: gold\n"
   })
 }
@@ -671,12 +685,8 @@ test "a map can lose a tongue, and its words are still known when it comes back"
 fn restart_on(map: [u8]) {
   write_file("map.json", map)
   start([])
-  for name in ["ann", "bo"] {
-    close(name)
-    expect connect(name, "login {name} {password}").contains("OK Welcome")
-  }
-
-  _ = receive("ann")
+  for name in ["ann", "bo"] { _ = log_in_again(name) }
+  discard_lines(["ann"])
 }
 
 test "a map can gain a tongue, but can't change the sounds of one that players know" {
@@ -710,26 +720,16 @@ fn meet_elf() {
   join("bo")
 }
 
-// Has Ann say "gold", and returns what Bo hears.
-fn hear_gold() -> Text {
-  _ = send("ann", "say gold")
-  receive("bo")
-}
-
-// Logs both of them in on new connections, as after a restart.
+// Logs both of them in again, as after a restart.
 fn meet_again() {
-  for name in ["ann", "bo"] {
-    close(name)
-    expect connect(name, "login {name} {password}").contains("OK Welcome")
-  }
-
+  for name in ["ann", "bo"] { _ = log_in_again(name) }
   _ = send("ann", "speak elvish")
 }
 
 // Runs a scene on the supplied map, in which Ann is an elf and Bo is a dwarf. Both are in the
 // square, and are speaking common.
 fn with_ann_and_bo(scene: fn()) {
-  with_map(harrowgate, () => {
+  with_server(map: harrowgate, () => {
     join("ann", native: "elvish")
     join("bo", native: "dwarvish")
     _ = receive("ann")
@@ -741,6 +741,7 @@ fn with_ann_and_bo(scene: fn()) {
 test "on the supplied map, a word that's overheard from the next room takes five hearings" {
   with_ann_and_bo(() => {
     _ = send("ann", "go tavern\nspeak elvish")
+    discard_lines(["bo"])
     heading = "HEAR Ann says in elvish, from tavern:"
     expect overheard("bo", "ann", "Hide the gold!") == "{heading} romivan thafas ciamomawen!\n"
     for _ in 0..3 {
@@ -756,13 +757,13 @@ test "the third hearing teaches a word for good, and then it can be spoken" {
   with_server(() => {
     meet_elf()
     for _ in 0..2 {
-      expect hear_gold() == gold_disguised
+      expect overheard("bo", "ann", "gold") == gold_disguised
       power_loss()
       start([])
       meet_again()
     }
 
-    expect hear_gold() == gold_plain + gold_lesson
+    expect overheard("bo", "ann", "gold") == gold_plain + gold_lesson
     power_loss()
     start([])
     meet_again()
@@ -816,12 +817,12 @@ test "with a full disk, talk goes on, and those who would have learned are warne
     _ = receive("elf")
     set_disk_fault(:full)
     for _ in 0..3 {
-      expect hear_gold() == gold_disguised + remarks.unsaved_warning
+      expect overheard("bo", "ann", "gold") == gold_disguised + remarks.unsaved_warning
     }
 
     expect receive("elf") == gold_plain.repeat(3)
     set_disk_fault(:ok)
-    expect hear_gold() == gold_disguised
+    expect overheard("bo", "ann", "gold") == gold_disguised
   })
 }
 
@@ -829,8 +830,11 @@ test "with a full disk, talk goes on, and those who would have learned are warne
 test "whatever fails, a word that a player has understood is kept" {
   with_server(() => {
     meet_elf()
-    for _ in 0..2 { _ = hear_gold() }
-    heard = simulate(hear_gold)
+    for _ in 0..2 { _ = overheard("bo", "ann", "gold") }
+    heard = simulate(() => {
+      _ = send("ann", "say gold")
+      receive("bo")
+    })
 
     power_loss()
     start([])
@@ -841,7 +845,7 @@ test "whatever fails, a word that a player has understood is kept" {
     }
 
     // The two earlier hearings were kept too.
-    expect hear_gold().starts_with(gold_plain)
+    expect overheard("bo", "ann", "gold").starts_with(gold_plain)
   })
 }
 
@@ -849,7 +853,7 @@ test "whatever fails while two speakers say a word, a player who has understood 
   with_server(() => {
     join_as_elf("cy")
     meet_elf()
-    for _ in 0..2 { _ = hear_gold() }
+    for _ in 0..2 { _ = overheard("bo", "ann", "gold") }
     heard = simulate(() => {
       _ = tasks.map(["ann", "cy"], name => send(name, "say gold"))
       receive("bo")
@@ -898,8 +902,7 @@ test "a player who is being dropped learns nothing from remarks that they'll nev
     sent = receive("sleeper")
     expect sent.ends_with("BYE You fell too far behind.\n") and not sent.contains("elvish")
 
-    close("sleeper")
-    _ = connect("sleeper", "login sleeper {password}")
+    _ = log_in_again("sleeper")
     expect send("sleeper", "words elvish") == "OK\n"
   })
 }
@@ -965,21 +968,14 @@ test "any word that can be learned can be given to go on from, as it was typed o
 
 // ## Joining the conversation
 
-const harrowgate: [u8] = embed "../maps/harrowgate.json"
-
-fn with_map(map: [u8], scene: fn()) {
-  options = "--listen 127.0.0.1:8090 --map map.json"
-  scenarios.run(main, settings: options.words().list(), files: [("map.json", map)], scene)
-}
-
 // Runs a scene on the supplied map, in which Ann is an elf, and Bo and Cy are dwarves who have just
 // heard her say "Hide the gold!" and "gold". All three are speaking elvish.
 fn with_learners(scene: fn()) {
-  with_map(harrowgate, () => {
+  with_server(map: harrowgate, () => {
     join_as_elf("ann")
     for name in ["bo", "cy"] { join_as_dwarf(name) }
     _ = send("ann", "say Hide the gold!\nsay gold")
-    for name in ["ann", "bo", "cy"] { _ = receive(name) }
+    discard_lines(["ann", "bo", "cy"])
     scene()
   })
 }
@@ -1119,7 +1115,7 @@ test "a learner can repeat a sound that they've heard, which teaches nobody" {
     expect receive("ann") == "" and receive("cy") == ""
 
     join_as_dwarf("di")
-    for name in ["ann", "cy"] { _ = receive(name) }
+    discard_lines(["ann", "cy"])
     _ = send("bo", "say gold ~romivan")
     expect receive("ann") == "HEAR Bo says in elvish: gold ~hide\n"
     expect receive("cy") == "HEAR Bo says in elvish: gold ~romivan\n"
@@ -1146,7 +1142,8 @@ test "a sound can't be repeated by a native, or in another tongue, or by its mea
 
 test "a disguise that several words share stands for the one with most hearings" {
   buzz = `"tongues": [{"name": "buzz", "onsets": ["z"], "vowels": ["a"], "endings": [""]},`
-  with_map(samples.inn_json.replace(`"tongues": [`, buzz).replace(`learn": 3`, `learn": 5`), () => {
+  map = samples.inn_json.replace(`"tongues": [`, buzz).replace(`learn": 3`, `learn": 5`)
+  with_server(map: map, () => {
     join("ann", native: "buzz")
     join("bo")
     _ = send("ann", "speak buzz\nsay dog\nsay cat")
@@ -1187,8 +1184,7 @@ test "a repeated sound that's accepted is heard, even if its speaker is taken ov
 
 // Has Ann say a word that's new to Bo, and returns how he would repeat it.
 fn sound_of(word: Str) -> Text {
-  _ = send("ann", "say {word}")
-  "~{receive("bo").trim_prefix("HEAR Ann says in elvish: ").trim()} "
+  "~{overheard("bo", "ann", word).trim_prefix("HEAR Ann says in elvish: ").trim()} "
 }
 
 test "the words that a remark's sounds stand for may have 2,048 bytes, as `words` spells them" {
@@ -1243,7 +1239,7 @@ test "help shows how to join the conversation" {
 }
 
 test "İ is the capital of i, and I isn't the capital of ı" {
-  with_map(harrowgate, () => {
+  with_server(map: harrowgate, () => {
     meet_elf()
     heading = "HEAR Ann says in elvish:"
     expect overheard("bo", "ann", "İyi") == "{heading} rothuir\n"
@@ -1272,27 +1268,22 @@ test "İ is an i in a sound that's repeated, and in the word that it stands for"
 // Runs a scene on the supplied map, in which Ann, an elf, has shut herself in the temple. Bo and Cy
 // are in the square, and Di is in the crypt.
 fn with_temple_shut(scene: fn()) {
-  with_map(harrowgate, () => {
+  with_server(map: harrowgate, () => {
     join("di", ["temple", "crypt"], native: "dwarvish")
     join("ann", ["temple"], native: "elvish")
     _ = send("ann", "close square")
     for name in ["bo", "cy"] { join(name, native: "dwarvish") }
-    discard_lines()
+    discard_lines(["ann", "bo", "cy", "di"])
     scene()
   })
-}
-
-fn discard_lines() {
-  for name in ["ann", "bo", "cy", "di"] { _ = receive(name) }
 }
 
 fn listen(name: Str, room: Str) {
   expect send(name, "listen {room}").ends_with("OK You listen at the door to {room}.\n")
 }
 
-// Returns what the listener is sent when the speaker says that.
+// Has the speaker say that, and returns all that the listener has been sent.
 fn overheard(listener: Str, speaker: Str, text: Str) -> Text {
-  _ = receive(listener)
   expect send(speaker, "say {text}").contains("OK You say")
   receive(listener)
 }
@@ -1301,7 +1292,7 @@ fn overheard(listener: Str, speaker: Str, text: Str) -> Text {
 test "a player can listen at a closed door, and learn from what's said beyond it" {
   with_temple_shut(() => {
     expect overheard("bo", "ann", "Hide the gold!") == "" and receive("cy") == ""
-    discard_lines()
+    discard_lines(["ann", "bo", "cy", "di"])
     expect send("bo", "listen temple") == "OK You listen at the door to temple.\n"
     expect receive("cy") == "EVENT Bo listens at the door to temple.\n"
     expect receive("ann") == "" and receive("di") == ""
@@ -1334,6 +1325,7 @@ test "a player can listen at a closed door, and learn from what's said beyond it
     expect overheard("phone", "ann", "gold") == "{heading} gold\n"
 
     _ = send("ann", "open square\nclose square")
+    discard_lines(["phone"])
     expect overheard("phone", "ann", "gold") == ""
     listen("phone", "temple")
     _ = send("phone", "go lane\ngo square")
@@ -1346,16 +1338,17 @@ test "a player can listen at a closed door, and learn from what's said beyond it
 
     listen("bo", "temple")
     listen("ann", "square")
-    discard_lines()
+    discard_lines(["ann", "bo", "cy", "di"])
     expect overheard("ann", "bo", "hello") == "HEAR Bo says, from square: hello\n"
     expect receive("di") == ""
 
     _ = send("ann", "open square\ngo square")
+    discard_lines(["bo"])
     expect overheard("bo", "ann", "a".repeat(500)) == "HEAR Ann says in elvish: vuimoniemier\n"
     _ = send("bo", "speak elvish")
     sound = "~vuimoniemier "
     expect send("bo", "say {sound.repeat(4)}").starts_with("OK You say in elvish: ")
-    discard_lines()
+    discard_lines(["ann", "bo", "cy", "di"])
     expect send("bo", "say {sound.repeat(5)}") == Refusal.too_long.line()
     expect ["ann", "cy", "di"].all(name => receive(name) == "")
     expect send("bo", "say {sound.repeat(5)}~zzz") == unheard("zzz")
@@ -1382,6 +1375,7 @@ test "a player stops listening at one door by listening at another, but not when
     expect send("bo", "listen tavern") == "OK You listen at the door to tavern.\n"
     expect overheard("bo", "ann", "plot") == ""
     _ = send("cy", "open tavern")
+    discard_lines(["bo"])
     expect overheard("bo", "ann", "plot") == ""
   })
 }
@@ -1392,6 +1386,7 @@ test "opening a door from either side stops all who listen at it, who are told o
       listen(name, room)
     }
 
+    discard_lines(["bo"])
     expect overheard("bo", "ann", "plot") == plot and receive("cy") == plot
 
     (opener, room, event) = each(("ann", "square", "The door to temple"), ("cy", "temple", "Cy"))
@@ -1399,6 +1394,7 @@ test "opening a door from either side stops all who listen at it, who are told o
     lines = receive("bo").lines()
     expect lines.size == 2 and lines.all(line => line.starts_with("EVENT {event} "))
     for (listener, speaker) in [("ann", "bo"), ("bo", "ann"), ("cy", "ann")] {
+      discard_lines([listener])
       expect overheard(listener, speaker, "plot") == ""
     }
   })
@@ -1429,6 +1425,7 @@ test "however listening races with opening and closing, it only outlasts them if
     ] {
       (_, since_closed) = seen.cut_text("EVENT The door to temple closes.\n")
       came_last = (since_closed else panic("Ann closed it")).contains("EVENT {other} listens")
+      discard_lines([name])
       expect overheard(name, "ann", "plot") == if came_last { plot } else { "" }
     }
   })
@@ -1460,22 +1457,21 @@ test "a remark goes to those who were in earshot as it was spoken, however slow 
     meet_elf()
     for name in ["cy", "di"] { join(name) }
     join("ed", ["yard", "road", "bridge"])
-    for _ in 0..2 { _ = hear_gold() }
+    for _ in 0..2 { _ = overheard("bo", "ann", "gold") }
     begin_slow_remark()
 
     _ = send("bo", "go yard\ngo road\ngo bridge")
     _ = send("cy", "quit")
     _ = connect("di's phone", "login di {password}")
     _ = send("ed", "go road\ngo yard\ngo hall")
-    for name in ["bo", "di's phone"] { _ = receive(name) }
+    discard_lines(["bo", "di's phone"])
     finish_slow_remark()
 
     for name in ["bo", "di's phone"] { expect receive(name) == gold_plain + gold_lesson }
     expect not receive("di").contains(gold_plain)
     expect receive("ed") == ""
 
-    close("cy")
-    _ = connect("cy", "login cy {password}")
+    _ = log_in_again("cy")
     expect send("cy", "words elvish") == "WORD In elvish, limimo means gold.\nOK\n"
   })
 }
@@ -1499,7 +1495,7 @@ test "a word's meaning isn't shown by any command until its lesson is on the dis
     join_as_elf("cy")
     meet_elf()
     _ = send("bo", "speak elvish")
-    for _ in 0..2 { _ = hear_gold() }
+    for _ in 0..2 { _ = overheard("bo", "ann", "gold") }
     begin_slow_remark()
 
     // This second remark has nothing left to teach, but only if the first one is saved.
@@ -1589,7 +1585,7 @@ test "without memory, every command is refused and does nothing, and nobody is c
     join("bo")
     elves = ["ann", "cy", "di"]
     for name in elves { join_as_elf(name) }
-    discard_lines()
+    discard_lines(["ann", "bo", "cy", "di"])
 
     without_memory(() => {
       replies = tasks.map_index(3, i => send(elves[i], "{deeds[i].line}\ndance"))
@@ -1600,7 +1596,7 @@ test "without memory, every command is refused and does nothing, and nobody is c
 
     expect send("bo", "sounds elvish") == "OK\n"
     expect send("bo", "look").ends_with("(door closed)\nEXIT yard: The Yard\nHERE Ann, Cy\nOK\n")
-    expect hear_gold() == gold_disguised
+    expect overheard("bo", "ann", "gold") == gold_disguised
   })
 }
 
@@ -1619,7 +1615,7 @@ test "without memory, a client that's already in the lobby is answered" {
 
 // Creates a character, who reads that many bytes a second, up to the first line that ends so.
 fn read_slowly(name: Str, speed: Size, last_words: Str) -> Text {
-  :ok(socket) = Net.connect("127.0.0.1", 8090) else panic("the server is listening")
+  socket = open_socket()
   _ = Net.write(socket, "create {name} common {password}\n")
   var received = List<u8>()
   while not received.ends_with("{last_words}\n")
@@ -1658,7 +1654,7 @@ test "when memory runs out, those who are far behind but still reading miss noth
 
 test "a flood of commands is refused, and nobody else is slowed or flooded" {
   with_server(() => {
-    gather([("ann", ""), ("bo", "")])
+    gather(["ann", "bo"])
     replies = send("ann", "say hi\n".repeat(100))
     expect replies == "OK You say: hi\n".repeat(30) + Refusal.too_fast.line().repeat(70)
     expect send("bo", "say hush") == "HEAR Ann says: hi\n".repeat(30) + "OK You say: hush\n"
@@ -1723,7 +1719,7 @@ test "a flood of logins is refused" {
 // Sends a line on a new connection from that address, and returns the last line of its reply.
 fn send_from(address: Str, line: Str) -> Text {
   fake_net.at(address)
-  :ok(socket) = Net.connect("127.0.0.1", 8090) else panic("the server is listening")
+  socket = open_socket()
   var connection = listener.wrap_outgoing(socket.id(), 5s)
   connection.send("{line}\n")
   loop {
@@ -1802,7 +1798,7 @@ fn hog_from(address: Str) -> (List<net.Conn>, Text) {
   fake_net.at(address)
   var held = List<net.Conn>()
   loop {
-    :ok(socket) = Net.connect("127.0.0.1", 8090) else panic("the server is listening")
+    socket = open_socket()
     var received = List<u8>()
     _ = Net.read(socket, edit received, 4_096)
     if not received.starts_with("HELLO ") { return (held, received.utf8_lossy()) }
@@ -1877,10 +1873,7 @@ type Step =
 
 type Steps = List<Step> where it.size <= 30
 
-fn log_in_again(person: Person) {
-  close(person.name)
-  expect connect(person.name, "login {person.name} {password}").contains("ROOM hall: ")
-}
+fn begin_new_visit(person: Person) { expect log_in_again(person.name).contains("ROOM hall: ") }
 
 // Logs in on another connection and then on their own, so that their visit goes on.
 fn take_over(person: Person) {
@@ -1981,14 +1974,14 @@ fn take_step(edit expected: Model, step: Step) {
     :put_ear_to_door(person) => check_listening(edit expected, person)
     :take_over(person) => take_over(person)
     :return_later(person) => {
-      log_in_again(person)
+      begin_new_visit(person)
       expected.places[Int(person)] = :hall
       expected.at_the_door.swap_remove(person)
     }
     :lose_power => {
       power_loss()
       start([])
-      for person in Person.all { log_in_again(person) }
+      for person in Person.all { begin_new_visit(person) }
       (expected.places, expected.is_door_closed) = (Model.new().places, true)
       expected.at_the_door = Set()
     }
