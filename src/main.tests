@@ -1091,29 +1091,48 @@ fn unheard(keys: Str, tongue: Str = "elvish") -> Text {
   "ERR unheard You haven't heard these sounds in {tongue}: {keys}\n"
 }
 
-// The ticket's cases 2 to 5, which follow one another.
-test "a learner can repeat a sound that they've heard, which teaches nobody" {
+test "a repeated sound is its word for those who know it, and its disguise for others" {
   with_learners(() => {
     question = "[What is] ~Ciamomawen?"
     expect send("bo", "say {question}") == "OK You say in elvish: {question}\n"
     expect receive("ann") == "HEAR Bo says in elvish: [What is] ~gold?\n"
     expect receive("cy") == "HEAR Bo says in elvish: [What is] ~ciamomawen?\n"
+  })
+}
+
+test "repeating a sound teaches nobody, however often it's done" {
+  with_learners(() => {
     for name in ["bo", "cy"] {
-      expect send(name, "say {question}\n".repeat(5)).count("OK You say") == 5
+      expect send(name, "say [What is] ~Ciamomawen?\n".repeat(6)).count("OK You say") == 6
     }
 
-    _ = receive("bo")
+    discard_lines(["bo"])
     for name in ["bo", "cy"] { expect send(name, "sounds elvish") == first_sounds }
+  })
+}
 
+// Like `with_learners`, but Bo and Cy have gone on to learn "gold".
+fn with_gold_learned(scene: fn()) {
+  with_learners(() => {
     _ = send("ann", "say gold [means gold, so hide it]\nsay gold\nsay gold")
     expect receive("bo").ends_with("LEARN In elvish, ciamomawen means gold.\n")
     expect send("bo", "sounds elvish") == needs("romivan", 4) + needs("thafas", 4) + "OK\n"
-    _ = receive("cy")
+    discard_lines(["cy"])
+    scene()
+  })
+}
+
+test "a remark with several faults is refused for the first kind, and nobody hears it" {
+  with_gold_learned(() => {
     expect send("bo", "say Where is the gold, where? ~hide") == unlearned("where, is, the")
     expect send("bo", "say ~romivan ~Hide") == unheard("hide")
     expect send("bo", "say where [oops") == Refusal.unclosed.line()
     expect receive("ann") == "" and receive("cy") == ""
+  })
+}
 
+test "a remark teaches its ordinary words, but not the sounds that it repeats beside them" {
+  with_gold_learned(() => {
     join_as_dwarf("di")
     discard_lines(["ann", "cy"])
     _ = send("bo", "say gold ~romivan")
@@ -1122,10 +1141,15 @@ test "a learner can repeat a sound that they've heard, which teaches nobody" {
     expect receive("di") == "HEAR Bo says in elvish: ciamomawen ~romivan\n"
     expect send("di", "sounds elvish") == needs("ciamomawen", 4) + "OK\n"
     expect send("di", "say ~romivan") == unheard("romivan")
+  })
+}
 
-    // Repeating a word teaches nothing even if the speaker knows it.
-    _ = send("bo", "say ~CIAMOMAWEN")
-    expect receive("ann") == "HEAR Bo says in elvish: ~gold\n"
+test "repeating a sound teaches nothing, even if the speaker knows its word" {
+  with_gold_learned(() => {
+    join_as_dwarf("di")
+    _ = send("bo", "say gold")
+    discard_lines(["ann", "di"])
+    expect overheard("ann", "bo", "~CIAMOMAWEN") == "HEAR Bo says in elvish: ~gold\n"
     expect send("di", "sounds elvish")
       == "HEAR Bo says in elvish: ~ciamomawen\n" + needs("ciamomawen", 4) + "OK\n"
   })
@@ -1185,6 +1209,18 @@ test "a repeated sound that's accepted is heard, even if its speaker is taken ov
 // Has Ann say a word that's new to Bo, and returns how he would repeat it.
 fn sound_of(word: Str) -> Text {
   "~{overheard("bo", "ann", word).trim_prefix("HEAR Ann says in elvish: ").trim()} "
+}
+
+test "the sound of a word of 500 bytes can be repeated four times in a remark, but not five" {
+  with_learners(() => {
+    expect overheard("bo", "ann", "a".repeat(500)) == "HEAR Ann says in elvish: vuimoniemier\n"
+    sound = "~vuimoniemier "
+    expect send("bo", "say {sound.repeat(4)}").starts_with("OK You say in elvish: ")
+    discard_lines(["ann", "cy"])
+    expect send("bo", "say {sound.repeat(5)}") == Refusal.too_long.line()
+    expect receive("ann") == "" and receive("cy") == ""
+    expect send("bo", "say {sound.repeat(5)}~zzz") == unheard("zzz")
+  })
 }
 
 test "the words that a remark's sounds stand for may have 2,048 bytes, as `words` spells them" {
@@ -1288,70 +1324,93 @@ fn overheard(listener: Str, speaker: Str, text: Str) -> Text {
   receive(listener)
 }
 
-// The ticket's cases, which follow one another.
-test "a player can listen at a closed door, and learn from what's said beyond it" {
+test "a player who listens at a closed door hears beyond it, and only their own room is told" {
   with_temple_shut(() => {
     expect overheard("bo", "ann", "Hide the gold!") == "" and receive("cy") == ""
-    discard_lines(["ann", "bo", "cy", "di"])
+    discard_lines(["di"])
     expect send("bo", "listen temple") == "OK You listen at the door to temple.\n"
     expect receive("cy") == "EVENT Bo listens at the door to temple.\n"
     expect receive("ann") == "" and receive("di") == ""
     expect overheard("bo", "ann", "Hide the gold!")
       == "HEAR Ann says, from temple: Hide the gold!\n"
     expect receive("cy") == ""
+  })
+}
 
-    expect overheard("bo", "di", "run").trim_prefix("HEAR Someone says, from temple: ") is "run\n"
-      | "...\n"
-    expect receive("cy") == ""
-
-    heading = "HEAR Ann says in elvish, from temple:"
+// Like `with_temple_shut`, but Bo is listening at the door, and Ann is speaking elvish.
+fn with_bo_listening(scene: fn()) {
+  with_temple_shut(() => {
+    listen("bo", "temple")
     _ = send("ann", "speak elvish")
+    discard_lines(["cy"])
+    scene()
+  })
+}
+
+const gold_through_the_door = "HEAR Ann says in elvish, from temple: ciamomawen\n"
+
+test "a remark from farther beyond the door still fades on its way" {
+  with_bo_listening(() => {
+    heard = overheard("bo", "di", "run").trim_prefix("HEAR Someone says, from temple: ")
+    expect heard is "run\n" | "...\n"
+    expect receive("cy") == ""
+  })
+}
+
+test "a player learns from what they hear at a door, and others in the room don't" {
+  with_bo_listening(() => {
     for _ in 0..4 {
-      expect overheard("bo", "ann", "gold") == "{heading} ciamomawen\n"
+      expect overheard("bo", "ann", "gold") == gold_through_the_door
     }
 
-    expect overheard("bo", "ann", "gold")
-      == "{heading} gold\nLEARN In elvish, ciamomawen means gold.\n"
+    plainly = "HEAR Ann says in elvish, from temple: gold\n"
+    expect overheard("bo", "ann", "gold") == plainly + "LEARN In elvish, ciamomawen means gold.\n"
+    expect overheard("bo", "ann", "gold") == plainly
     expect send("cy", "sounds elvish\nwords elvish") == "OK\nOK\n"
+  })
+}
 
+test "a `listen` or a `go` that's refused tells nobody, and leaves the player listening" {
+  with_bo_listening(() => {
     expect send("bo", "listen") == Refusal.usage.line()
     expect send("bo", "listen crypt") == Refusal.no_exit.line()
     expect send("bo", "listen lane") == Refusal.no_door.line()
     expect send("bo", "listen tavern") == Refusal.door_open.line()
     expect send("bo", "go temple") == Refusal.door_closed.line()
     expect receive("cy") == ""
-    expect overheard("ann", "bo", "hello") == ""
-    _ = connect("phone", "login bo {password}")
-    expect overheard("phone", "ann", "gold") == "{heading} gold\n"
+    expect overheard("bo", "ann", "gold") == gold_through_the_door
+  })
+}
 
-    _ = send("ann", "open square\nclose square")
-    discard_lines(["phone"])
-    expect overheard("phone", "ann", "gold") == ""
-    listen("phone", "temple")
-    _ = send("phone", "go lane\ngo square")
-    expect overheard("phone", "ann", "gold") == ""
-    listen("phone", "temple")
+test "a listener's own remarks are still muffled, except for one who listens on the other side" {
+  with_bo_listening(() => {
+    expect overheard("ann", "bo", "hello") == ""
+    listen("ann", "square")
+    expect overheard("ann", "bo", "hello") == "HEAR Bo says, from square: hello\n"
+    expect receive("di") == ""
+  })
+}
+
+test "a second login goes on listening at a door, and the end of the visit stops that" {
+  with_bo_listening(() => {
+    _ = connect("phone", "login bo {password}")
+    expect overheard("phone", "ann", "gold") == gold_through_the_door
+
     _ = send("phone", "quit")
-    close("bo")
-    _ = connect("bo", "login bo {password}")
+    _ = log_in_again("bo")
+    expect overheard("bo", "ann", "gold") == ""
+  })
+}
+
+test "a player who has left the room, or seen the door open, has to listen at it again" {
+  with_bo_listening(() => {
+    (name, lines) = each(("ann", "open square\nclose square"), ("bo", "go lane\ngo square"))
+    _ = send(name, lines)
+    discard_lines(["bo"])
     expect overheard("bo", "ann", "gold") == ""
 
     listen("bo", "temple")
-    listen("ann", "square")
-    discard_lines(["ann", "bo", "cy", "di"])
-    expect overheard("ann", "bo", "hello") == "HEAR Bo says, from square: hello\n"
-    expect receive("di") == ""
-
-    _ = send("ann", "open square\ngo square")
-    discard_lines(["bo"])
-    expect overheard("bo", "ann", "a".repeat(500)) == "HEAR Ann says in elvish: vuimoniemier\n"
-    _ = send("bo", "speak elvish")
-    sound = "~vuimoniemier "
-    expect send("bo", "say {sound.repeat(4)}").starts_with("OK You say in elvish: ")
-    discard_lines(["ann", "bo", "cy", "di"])
-    expect send("bo", "say {sound.repeat(5)}") == Refusal.too_long.line()
-    expect ["ann", "cy", "di"].all(name => receive(name) == "")
-    expect send("bo", "say {sound.repeat(5)}~zzz") == unheard("zzz")
+    expect overheard("bo", "ann", "gold") == gold_through_the_door
   })
 }
 
