@@ -3,64 +3,35 @@ import fake_net
 import net
 import runtime
 import tasks
-import server/listener
 import server/scenarios {
-  checkpoint, close, count_writes_containing, power_loss, send_sigterm, set_disk_fault, start,
-  start_command, wait, write_bytes, write_file, connect_to,
+  checkpoint, close, connect_to, count_writes_containing, power_loss, send_sigterm, set_disk_fault,
+  start, start_command, wait, write_bytes, write_file,
 }
-
 import ./model { Language, Model, Person, Place, Term, Utterance, Voice }
 import ./refusal { Refusal }
-import ./samples
 import ./remarks
+import ./samples
+import ./scenes/helpers {
+  begin_slow_remark, connect, crowd_name, discard_lines, finish_slow_remark, first_sounds, gather,
+  gold_disguised, gold_lesson, gold_plain, is_faint, join, join_as_dwarf, join_as_elf, log_in_again,
+  meet_again, meet_elf, needs, open_socket, overheard, password, Pause, receive, Repeats, send,
+  send_from, teach_bo, unlearned, with_ann_and_bo, with_learners,
+}
 
 with scenarios
 
-const password = "open sesame 42"
-
 // A simulated handshake sends nothing and reads no files, so test/nothing_goes_unencrypted.py has
 // the real ones.
-table Wire  | options: Str {
-  plain     | ""
-  encrypted | "--cert cert.pem --key key.pem"
+pub table Wire | options: Str {
+  plain        | ""
+  encrypted    | "--cert cert.pem --key key.pem"
 }
 
-const harrowgate: [u8] = embed "../maps/harrowgate.json"
+pub const harrowgate: [u8] = embed "../maps/harrowgate.json"
 
-fn with_server(wire: Wire = :plain, map: [u8] = samples.inn_json, scene: fn()) {
+pub fn with_server(wire: Wire = :plain, map: [u8] = samples.inn_json, scene: fn()) {
   options = "--listen 127.0.0.1:8090 --map map.json {wire.options}"
   scenarios.run(main, settings: options.words().list(), files: [("map.json", map)], scene)
-}
-
-// Sends a line on the named connection, which stays open, and returns what arrives.
-fn send(connection: Str, line: Str) -> Text {
-  write_bytes(connection, "{line}\n", 5s).bytes().utf8_lossy()
-}
-
-fn receive(connection: Str) -> Text { write_bytes(connection, "", 200ms).bytes().utf8_lossy() }
-
-// Opens the named connection, and returns the reply to its first line.
-fn connect(connection: Str, line: Str) -> Text {
-  _ = receive(connection)
-  send(connection, line)
-}
-
-fn discard_lines(connections: [Str]) {
-  for connection in connections { _ = receive(connection) }
-}
-
-// Logs a character in on a new connection of the same name, and returns their welcome.
-fn log_in_again(name: Str) -> Text {
-  close(name)
-  welcome = connect(name, "login {name} {password}")
-  expect welcome.contains("OK Welcome")
-  welcome
-}
-
-// Opens a connection that has no name, for a test that chooses when it reads and how much.
-fn open_socket() -> net.Conn {
-  :ok(socket) = Net.connect("127.0.0.1", 8090) else panic("the server is listening")
-  socket
 }
 
 // ## Signing in
@@ -245,7 +216,6 @@ table LastWords | line: Text {
   rant          | "a".repeat(600)
 }
 
-type Pause = Int where 0 <= it <= 55
 type Antics = List<(Pause, Antic)> where it.size <= 12
 
 // Returns how long the server has kept its end of the only connection, once it has let go.
@@ -313,12 +283,6 @@ test "a second server can't use the same data folder, but can use another" {
 }
 
 // ## Walking about
-
-// Creates a character on the connection of the same name, and walks it through these rooms.
-fn join(name: Str, route: [Str] = [], native: Str = "common") {
-  expect connect(name, "create {name} {native} {password}").contains("OK Welcome")
-  for room in route { expect send(name, "go {room}").ends_with("OK\n") }
-}
 
 test "players see the room that they're in, and who comes and goes" {
   with_server(() => {
@@ -440,17 +404,6 @@ test "when several players open a door at once, it opens once" {
 
 // ## Being heard
 
-// Joins each of these players in the first room, and discards what they've seen of each other.
-fn gather(names: [Str]) {
-  for name in names { join(name) }
-  discard_lines(names)
-}
-
-// Whether this is one line, which has the heading and is missing some of its words.
-fn is_faint(heard: Str, heading: Str) -> Bool {
-  heard.starts_with("HEAR {heading}: ") and heard.contains("...") and heard.count("\n") == 1
-}
-
 test "whispers, speech and shouts each carry their own distance" {
   with_server(() => {
     rooms = ["hall", "yard", "road", "bridge", "mill", "moor"]
@@ -515,10 +468,6 @@ test "when several players talk at once, each hears every remark once and in its
       }
     }
   })
-}
-
-fn crowd_name(number: Int) -> Text {
-  "{Char(u8('A' + number / 10))}{Char(u8('a' + number % 10))}x"
 }
 
 test "a player who stops reading is dropped, and holds up nobody" {
@@ -610,12 +559,6 @@ test "however much of a line has arrived, a player is sent all that's theirs" (
 
 // ## Tongues
 
-// Creates an elf who is speaking elvish, in the hall.
-fn join_as_elf(name: Str) {
-  join(name, native: "elvish")
-  expect send(name, "speak elvish") == "OK You're speaking elvish.\n"
-}
-
 test "each listener gets a copy of their own, and a word's disguise is always the same" {
   with_server(() => {
     join_as_elf("ann")
@@ -637,10 +580,6 @@ test "each listener gets a copy of their own, and a word's disguise is always th
     _ = send("elf", "speak common\nsay gold")
     expect receive("bo") == "HEAR Elf says, from hall: gold\n"
   })
-}
-
-fn unlearned(keys: Str) -> Text {
-  "ERR unlearned You don't know these words in elvish: {keys}\n"
 }
 
 test "nobody can say words that they don't know, and they're told which those are" {
@@ -710,32 +649,6 @@ test "a map can gain a tongue, but can't change the sounds of one that players k
 }
 
 // ## Learning
-
-const gold_disguised = "HEAR Ann says in elvish: limimo\n"
-const gold_plain = "HEAR Ann says in elvish: gold\n"
-const gold_lesson = "LEARN In elvish, limimo means gold.\n"
-
-fn meet_elf() {
-  join_as_elf("ann")
-  join("bo")
-}
-
-// Logs both of them in again, as after a restart.
-fn meet_again() {
-  for name in ["ann", "bo"] { _ = log_in_again(name) }
-  _ = send("ann", "speak elvish")
-}
-
-// Runs a scene on the supplied map, in which Ann is an elf and Bo is a dwarf. Both are in the
-// square, and are speaking common.
-fn with_ann_and_bo(scene: fn()) {
-  with_server(map: harrowgate, () => {
-    join("ann", native: "elvish")
-    join("bo", native: "dwarvish")
-    _ = receive("ann")
-    scene()
-  })
-}
 
 // README.md shows this.
 test "on the supplied map, a word that's overheard from the next room takes five hearings" {
@@ -907,15 +820,6 @@ test "a player who is being dropped learns nothing from remarks that they'll nev
   })
 }
 
-// Has Ann say each of these until Bo has learned its words.
-fn teach_bo(remarks: [Text]) {
-  for remark in remarks {
-    for _ in 0..3 { expect send("ann", "say {remark}").contains("OK You say") }
-  }
-
-  _ = receive("bo")
-}
-
 test "a list of words goes on after a word that's typed in any case" {
   with_server(() => {
     meet_elf()
@@ -967,35 +871,6 @@ test "any word that can be learned can be given to go on from, as it was typed o
 }
 
 // ## Joining the conversation
-
-// Runs a scene on the supplied map, in which Ann is an elf, and Bo and Cy are dwarves who have just
-// heard her say "Hide the gold!" and "gold". All three are speaking elvish.
-fn with_learners(scene: fn()) {
-  with_server(map: harrowgate, () => {
-    join_as_elf("ann")
-    for name in ["bo", "cy"] { join_as_dwarf(name) }
-    _ = send("ann", "say Hide the gold!\nsay gold")
-    discard_lines(["ann", "bo", "cy"])
-    scene()
-  })
-}
-
-fn join_as_dwarf(name: Str) {
-  join(name, native: "dwarvish")
-  _ = send(name, "speak elvish")
-}
-
-fn needs(disguise: Str, hearings: Int) -> Text {
-  "SOUND In elvish, {disguise} needs {hearings} more.\n"
-}
-
-const first_sounds = """
-  SOUND In elvish, ciamomawen needs 3 more.
-  SOUND In elvish, romivan needs 4 more.
-  SOUND In elvish, thafas needs 4 more.
-  OK
-
-  """
 
 test "a learner can list the sounds that they've heard, until they learn them" {
   with_learners(() => {
@@ -1318,12 +1193,6 @@ fn listen(name: Str, room: Str) {
   expect send(name, "listen {room}").ends_with("OK You listen at the door to {room}.\n")
 }
 
-// Has the speaker say that, and returns all that the listener has been sent.
-fn overheard(listener: Str, speaker: Str, text: Str) -> Text {
-  expect send(speaker, "say {text}").contains("OK You say")
-  receive(listener)
-}
-
 test "a player who listens at a closed door hears beyond it, and only their own room is told" {
   with_temple_shut(() => {
     expect overheard("bo", "ann", "Hide the gold!") == "" and receive("cy") == ""
@@ -1498,18 +1367,6 @@ test "help shows how to listen at a door" {
 }
 
 // ## A slow disk
-
-// Has Ann say "gold", and returns while what it teaches is still being saved.
-fn begin_slow_remark() {
-  _ = receive("ann")
-  set_disk_fault(:slow(10s))
-  expect write_bytes("ann", "say gold\n", 200ms).bytes().is_empty()
-}
-
-fn finish_slow_remark() {
-  set_disk_fault(:ok)
-  wait(30s)
-}
 
 test "a remark goes to those who were in earshot as it was spoken, however slow the disk is" {
   with_server(() => {
@@ -1747,7 +1604,6 @@ table Habit  | lines: Str {
   rambling   | "say and so on, and "
 }
 
-type Repeats = Int where 0 <= it <= 60
 type Habits = List<(Habit, Repeats)> where it.size <= 4
 
 test "whatever a connection has been sending, the right password takes over from it" (
@@ -1773,18 +1629,6 @@ test "a flood of logins is refused" {
     expect replies.count(reply => reply.contains("OK Welcome, Ann.")) == 30
     expect replies.count(reply => reply == Refusal.too_fast.line()) == 10
   })
-}
-
-// Sends a line on a new connection from that address, and returns the last line of its reply.
-fn send_from(address: Str, line: Str) -> Text {
-  fake_net.at(address)
-  socket = open_socket()
-  var connection = listener.wrap_outgoing(socket.id(), 5s)
-  connection.send("{line}\n")
-  loop {
-    reply = connection.read_line(4_096).utf8_lossy()
-    if reply.starts_with("OK") or reply.starts_with("ERR") { return "{reply}\n" }
-  }
 }
 
 test "a public address can create only so many characters" {
