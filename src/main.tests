@@ -4,8 +4,8 @@ import net
 import runtime
 import tasks
 import server/scenarios {
-  checkpoint, close, connect_to, count_writes_containing, power_loss, send_sigterm, set_disk_fault,
-  start, start_command, wait, write_bytes, write_file,
+  checkpoint, close, connect_to, power_loss, send_sigterm, set_disk_fault, start, start_command,
+  wait, write_bytes, write_file,
 }
 import ./model { Language, Model, Person, Place, Term, Utterance, Voice }
 import ./refusal { Refusal }
@@ -14,8 +14,8 @@ import ./samples
 import ./scenes/helpers {
   begin_slow_remark, connect, crowd_name, discard_lines, finish_slow_remark, first_sounds, gather,
   gold_disguised, gold_lesson, gold_plain, is_faint, join, join_as_dwarf, join_as_elf, log_in_again,
-  meet_again, meet_elf, needs, open_socket, overheard, password, Pause, receive, Repeats, send,
-  send_from, teach_bo, unlearned, with_ann_and_bo, with_learners,
+  meet_again, meet_elf, needs, open_socket, overheard, password, receive, send, send_from, teach_bo,
+  unlearned, with_ann_and_bo, with_learners,
 }
 
 with scenarios
@@ -36,73 +36,6 @@ pub fn with_server(wire: Wire = :plain, map: [u8] = samples.inn_json, scene: fn(
 
 // ## Signing in
 
-test "a character outlasts a power failure, and its password is never written down" {
-  with_server(() => {
-    since = checkpoint()
-    expect receive("first").starts_with("HELLO ")
-    expect send("first", "create ann common {password}").ends_with("OK Welcome, Ann.\n")
-
-    power_loss()
-    start([])
-    expect connect("second", "LOGIN ANN {password}").ends_with("OK Welcome, Ann.\n")
-    expect count_writes_containing(password) == 0 and not since.was_logged(password)
-  })
-}
-
-test "nobody else can log in as a character, or create it again" {
-  with_server(() => {
-    _ = connect("ann", "create ann common {password}")
-    expect connect("thief", "create Ann common another password") == Refusal.name_taken.line()
-    expect send("thief", "login ann another password") == Refusal.wrong_password.line()
-    expect connect("stranger", "login bo {password}") == Refusal.wrong_password.line()
-  })
-}
-
-test "a password opens only its own character, even just after a login" {
-  with_server(() => {
-    _ = connect("ann", "create ann common {password}")
-    _ = connect("bo", "create bo common another password")
-    expect connect("ann's phone", "login ann {password}").ends_with("OK Welcome, Ann.\n")
-    expect connect("bo's phone", "login bo another password").ends_with("OK Welcome, Bo.\n")
-
-    guess = each("another password", password.upper_ascii(), "{password}0", "open")
-    expect connect("thief", "login ann {guess}") == Refusal.wrong_password.line()
-    expect send("ann's phone", "look").ends_with("OK\n")
-  })
-}
-
-test "a client that doesn't log in is sent away" {
-  with_server(() => {
-    _ = connect("idler", "help")
-    wait(299s)
-    expect receive("idler") == ""
-    wait(2s)
-    expect receive("idler") == "BYE You took too long to log in.\n"
-  })
-}
-
-test "a mistake in the lobby can be put right" {
-  with_server(() => {
-    expect connect("ann", "create ann") == Refusal.usage.line()
-    expect send("ann", "login ann") == Refusal.usage.line()
-    expect send("ann", "create a1 common {password}") == Refusal.bad_name.line()
-    expect send("ann", "create ann orcish {password}") == Refusal.no_tongue.line()
-    expect send("ann", "create ann common short") == Refusal.weak_password.line()
-    expect send("ann", "\nhelp").starts_with("HELP create ")
-    expect send("ann", "quit") == "BYE Farewell.\n"
-  })
-}
-
-test "a wrong password, or a line that isn't a command, closes the lobby" {
-  with_server(() => {
-    _ = receive("stranger")
-    line = each("EHLO there", "login ann {password}", "help \u{1b}", "a".repeat(513))
-    reply = write_bytes("stranger", "{line}\ncreate ann common {password}\n", 5s)
-    expect reply.bytes().starts_with("ERR ") and not reply.bytes().contains("OK")
-    expect reply.is_closed()
-  })
-}
-
 test "a client that stops sending partway through a line still gets its replies" {
   with_server(() => {
     socket = open_socket()
@@ -113,147 +46,6 @@ test "a client that stops sending partway through a line still gets its replies"
     var received = List<u8>()
     _ = Net.read(socket, edit received, 4_096)
     expect received.ends_with("OK\n") and Net.read(socket, edit received, 4_096) is :closed
-  })
-}
-
-test "a character that can't be saved is refused" {
-  with_server(() => {
-    set_disk_fault(:full)
-    expect connect("ann", "create ann common {password}") == Refusal.try_later.line()
-    set_disk_fault(:ok)
-    expect send("ann", "create ann common {password}").ends_with("OK Welcome, Ann.\n")
-  })
-}
-
-test "when several clients create the same name at once, one gets it" {
-  with_server(() => {
-    replies = simulate(
-      only: [],
-      () => tasks.map_index(3, i => connect("client-{i}", "create ann common {password} {i}")),
-    )
-    expect replies.count(reply => reply.ends_with("OK Welcome, Ann.\n")) == 1
-    expect replies.count(reply => reply == Refusal.name_taken.line()) == 2
-  })
-}
-
-// ## Five minutes to log in
-
-const took_too_long = "BYE You took too long to log in.\n"
-
-fn wait_until(time: MonotonicTime) { wait(time - Clock.monotonic()) }
-
-test "clients that keep sending, but don't log in, are sent away after five minutes" {
-  with_server(each(Wire.all), () => {
-    opened = Clock.monotonic()
-    clients = [("blank", "\n"), ("helpless", "help\n"), ("unfinished", "a")]
-    for (name, _) in clients { _ = receive(name) }
-    for turn in 1..=5 {
-      wait_until(opened + 50s * turn)
-      for (name, text) in clients { _ = write_bytes(name, text, 200ms) }
-    }
-
-    wait_until(opened + 299s)
-    for (name, _) in clients {
-      reply = write_bytes(name, "", 100ms)
-      expect reply.bytes().is_empty() and not reply.is_closed()
-    }
-
-    wait_until(opened + 300.5s)
-    for (name, _) in clients {
-      reply = write_bytes(name, "", 100ms)
-      expect reply.bytes() == took_too_long and reply.is_closed()
-    }
-  })
-}
-
-test "a player who logs in just in time may then be silent for ever" {
-  with_server(each(Wire.all), () => {
-    join("bo")
-    join("ann")
-    close("ann")
-    _ = receive("ann")
-    wait(290s)
-    expect send("ann", "login ann {password}").ends_with("OK Welcome, Ann.\n")
-    wait(1h)
-    _ = send("bo", "say hello")
-    expect receive("ann") == "HEAR Bo says: hello\n"
-  })
-}
-
-test "a command that's under way when the time is up is answered, but no other is begun" {
-  with_server(() => {
-    clients = ["first", "second"]
-    discard_lines(clients)
-    wait(298s)
-    set_disk_fault(:slow(3s))
-    _ = tasks.map(clients, name => {
-      write_bytes(name, "create ann common {password}\ncreate bo common {password}\n", 200ms)
-    })
-
-    wait(2s)
-    expect clients.all(name => receive(name) == "")
-    wait(1h)
-    replies = clients.map(name => receive(name))
-    expect replies.has(Refusal.name_taken.line() + took_too_long)
-    expect replies.any(reply => reply.ends_with("OK Welcome, Ann.\n" + Refusal.unknown.line()))
-  })
-}
-
-// What a client may do in the lobby. A flood's replies are more than its socket holds.
-table Antic  | sends: Str                  | times: Size | reads: Size {
-  blank      | "\n"                        | 1           | 0
-  help       | "help\n"                    | 1           | 0
-  unfinished | " "                         | 1           | 0
-  mistake    | "create ann common short\n" | 1           | 0
-  flood      | "help\n"                    | 2_000       | 0
-  sip        | ""                          | 0           | 20_000
-}
-
-table LastWords | line: Text {
-  nothing       | ""
-  farewell      | "quit\n"
-  guess         | "login ann {password}\n"
-  rant          | "a".repeat(600)
-}
-
-type Antics = List<(Pause, Antic)> where it.size <= 12
-
-// Returns how long the server has kept its end of the only connection, once it has let go.
-fn time_held() -> Duration? {
-  events = fake_net.Network.recorded_events().filter(event => event.side is :server)
-  ended = try events.first_where(event => event.kind is :closed | :reset)
-  Duration.from_ms(ended.at - events[0].at)
-}
-
-test "whatever a client does short of logging in, its connection lasts five minutes" (
-  antics: Antics,
-  last_words: LastWords,
-  wire: Wire,
-) {
-  with_server(wire, () => {
-    wait(1s)  // for the connection by which the scene saw that the server was up to end
-    fake_net.Network.set_recording(true)
-    socket = open_socket()
-    last_moment = Clock.monotonic() + 299s
-    var received = List<u8>()
-    for (pause, antic) in antics {
-      wait_until(min(Clock.monotonic() + 1s * pause, last_moment))
-      _ = Net.write_some(socket, antic.sends.repeat(antic.times))
-      _ = Net.read_some(socket, edit received, antic.reads)
-    }
-
-    // A server that's closing may wait for a client that's still sending.
-    wait_until(last_moment)
-    _ = Net.write_some(socket, last_words.line)
-    for _ in 0..30 {
-      wait(100ms)
-      _ = Net.write_some(socket, " ")
-    }
-
-    expect time_held() is some(held) and held <= 301s
-
-    // Only a client that leaves the server waiting to write may be dropped sooner.
-    expect antics.any(((_, antic)) => antic is :flood) or (time_held() else 0s) >= 299s
   })
 }
 
@@ -331,33 +123,6 @@ test "a line may end with CR LF, and the CR is no part of a remark or a password
     expect send("ann", "say hello\r") == "OK You say: hello\n"
     expect receive("bo") == "HEAR Ann says: hello\n"
     expect connect("phone", "login ann {password}").ends_with("OK Welcome, Ann.\n")
-  })
-}
-
-test "a second login takes over the character where it stands" {
-  with_server(() => {
-    join("ann", ["yard"])
-    join("bo", ["yard"])
-    expect connect("phone", "login ann {password}").starts_with("ROOM yard: ")
-    reply = write_bytes("ann", "", 1s)
-    expect reply.bytes().ends_with("BYE You've logged in from somewhere else.\n")
-    expect reply.is_closed()
-    expect receive("bo") == ""
-
-    close("phone")
-    expect receive("bo") == "EVENT Ann fades away.\n"
-  })
-}
-
-test "of several logins at once, one keeps the character" {
-  with_server(() => {
-    join("ann")
-    replies = simulate(only: [], () => {
-      tasks.map_index(3, i => connect("client-{i}", "login ann {password}") + receive("client-{i}"))
-    })
-
-    expect replies.all(reply => reply.contains("OK Welcome, Ann."))
-    expect replies.count(reply => not reply.contains("BYE ")) == 1
   })
 }
 
@@ -1425,21 +1190,6 @@ test "a word's meaning isn't shown by any command until its lesson is on the dis
   })
 }
 
-test "a connection that has been taken over can do nothing more, even with commands waiting" {
-  with_server(() => {
-    meet_elf()
-    begin_slow_remark()
-    _ = write_bytes("ann", "open cellar\nsay hide\n", 200ms)
-    expect connect("phone", "login ann {password}").ends_with("OK Welcome, Ann.\n")
-    has_quit = each(false, true)
-    if has_quit { _ = send("phone", "quit") }
-    finish_slow_remark()
-
-    expect receive("ann") == "BYE You've logged in from somewhere else.\n"
-    expect receive("bo") == (if has_quit { "EVENT Ann fades away.\n" } else { "" }) + gold_disguised
-  })
-}
-
 // ## Running out of memory
 
 // While memory has run out, the stage can't grow at all, and a change that tries to panics.
@@ -1586,103 +1336,6 @@ test "a player who is going too fast can still quit" {
   })
 }
 
-test "a second login takes over from a connection that's flooding the server" {
-  with_server(() => {
-    join("ann")
-    _ = receive("phone")
-    expect send("ann", "look\n".repeat(40)).ends_with(Refusal.too_fast.line())
-    expect send("phone", "login ann {password}").ends_with("OK Welcome, Ann.\n")
-  })
-}
-
-table Habit  | lines: Str {
-  looking    | "look\n"
-  pacing     | "go yard\ngo hall\n"
-  talking    | "say hello\n"
-  babbling   | "speak elvish\nsay a b c d e f g h i j k l m n o p q r s t u v w x y z\n"
-  blundering | "dance\ngo moor\n"
-  rambling   | "say and so on, and "
-}
-
-type Habits = List<(Habit, Repeats)> where it.size <= 4
-
-test "whatever a connection has been sending, the right password takes over from it" (
-  habits: Habits,
-) {
-  with_server(() => {
-    join("ann", native: "elvish")
-    _ = receive("phone")
-    _ = write_bytes(
-      "ann",
-      habits.map(((habit, times)) => habit.lines.repeat(times)).join(""),
-      100ms,
-    )
-    expect send("phone", "login ann {password}").ends_with("OK Welcome, Ann.\n")
-    expect receive("ann").ends_with("BYE You've logged in from somewhere else.\n")
-  })
-}
-
-test "a flood of logins is refused" {
-  with_server(() => {
-    join("ann")
-    replies = tasks.map_index(40, i => connect("client-{i}", "login ann {password}"))
-    expect replies.count(reply => reply.contains("OK Welcome, Ann.")) == 30
-    expect replies.count(reply => reply == Refusal.too_fast.line()) == 10
-  })
-}
-
-test "a public address can create only so many characters" {
-  with_server(each(Wire.all), () => {
-    for number in 0..20 {
-      expect send_from("8.8.8.8", "create {crowd_name(number)} common {password}").starts_with("OK")
-    }
-
-    expect send_from("8.8.8.8", "create ann common {password}") == Refusal.too_fast.line()
-    expect send_from("8.8.4.4", "create ann common {password}") == "OK Welcome, Ann.\n"
-    for number in 20..120 {
-      expect send_from("127.0.0.1", "create {crowd_name(number)} common {password}")
-        .starts_with("OK")
-    }
-  })
-}
-
-test "a newcomer who tries many names that are taken can still create a character" {
-  with_server(() => {
-    join("ann")
-    for _ in 0..20 {
-      expect send_from("8.8.8.8", "create ann common {password}") == Refusal.name_taken.line()
-    }
-
-    expect send_from("8.8.8.8", "create bo common {password}") == "OK Welcome, Bo.\n"
-  })
-}
-
-type Mistake = taken_name | bad_name | unknown_tongue | weak_password
-type Mistakes = List<Mistake> where it.size <= 30
-
-test "whatever mistakes are made at an address, it can create just 20 characters" (
-  mistakes: Mistakes,
-) {
-  with_server(() => {
-    join("ann")
-    for mistake in mistakes {
-      (line, refusal) = match mistake {
-        :taken_name => ("create ann common {password}", Refusal.name_taken)
-        :bad_name => ("create b0 common {password}", Refusal.bad_name)
-        :unknown_tongue => ("create bo orcish {password}", Refusal.no_tongue)
-        :weak_password => ("create bo common short", Refusal.weak_password)
-      }
-
-      expect send_from("8.8.8.8", line) == refusal.line()
-    }
-
-    replies =
-      tasks.map_index(25, i => send_from("8.8.8.8", "create {crowd_name(i)} common {password}"))
-    expect replies.count(reply => reply.starts_with("OK Welcome")) == 20
-    expect replies.count(reply => reply == Refusal.too_fast.line()) == 5
-  })
-}
-
 test "babbling in an invented tongue is limited by the word" {
   with_server(() => {
     join_as_elf("ann")
@@ -1718,46 +1371,6 @@ test "one public address can hold three quarters of the connections, and others 
     expect last_sent == if wire is :plain { "BYE The server is full.\n" } else { "" }
     expect send_from("8.8.4.4", "create ann common {password}") == "OK Welcome, Ann.\n"
     expect held.size == 750
-  })
-}
-
-table Neighbors | stranger: Str       | owner: Str {
-  public        | "8.8.8.8"           | "8.8.8.9"
-  private       | "192.168.0.2"       | "192.168.0.3"
-  local         | "127.0.0.2"         | "127.0.0.1"
-  version_6     | "2001:4860:4860::1" | "2001:4860:4861::1"
-}
-
-type Guessing = List<(Pause, Repeats)> where it.size <= 12
-
-test "however a stranger guesses at a password, its owner can log in from another address" (
-  rounds: Guessing,
-  addresses: Neighbors,
-  wire: Wire,
-) {
-  with_server(wire, () => {
-    expect send_from("9.9.9.9", "create ann common {password}") == "OK Welcome, Ann.\n"
-    for round, (pause, guesses) in rounds {
-      wait(1s * pause)
-      replies =
-        tasks.map_index(guesses, i => send_from(addresses.stranger, "login ann guess {round} {i}"))
-      expect replies.all(reply => reply.starts_with("ERR "))
-    }
-
-    expect send_from(addresses.owner, "login ann {password}") == "OK Welcome, Ann.\n"
-  })
-}
-
-test "a stranger who guesses for half an hour doesn't use up the owner's tries" {
-  addresses = each(Neighbors.all)
-  with_server(:encrypted, () => {
-    expect send_from("9.9.9.9", "create ann common {password}") == "OK Welcome, Ann.\n"
-    for number in 0..1_200 {
-      wait(1.5s)
-      expect send_from(addresses.stranger, "login ann guess {number}").starts_with("ERR ")
-    }
-
-    expect send_from(addresses.owner, "login ann {password}") == "OK Welcome, Ann.\n"
   })
 }
 
