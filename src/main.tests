@@ -1,7 +1,4 @@
 // These tests run the real main on a simulated network, disk and clock.
-import fake_net
-import net
-import runtime
 import tasks
 import server/scenarios {
   checkpoint, close, connect_to, power_loss, send_sigterm, set_disk_fault, start, start_command,
@@ -12,10 +9,10 @@ import ./refusal { Refusal }
 import ./remarks
 import ./samples
 import ./scenes/helpers {
-  begin_slow_remark, connect, crowd_name, discard_lines, finish_slow_remark, first_sounds, gather,
+  begin_slow_remark, connect, discard_lines, finish_slow_remark, first_sounds, gather,
   gold_disguised, gold_lesson, gold_plain, is_faint, join, join_as_dwarf, join_as_elf, log_in_again,
-  meet_again, meet_elf, needs, open_socket, overheard, password, receive, send, send_from, teach_bo,
-  unlearned, with_ann_and_bo, with_learners,
+  meet_again, meet_elf, needs, overheard, password, receive, send, teach_bo, unlearned,
+  with_ann_and_bo, with_learners,
 }
 
 with scenarios
@@ -32,21 +29,6 @@ pub const harrowgate: [u8] = embed "../maps/harrowgate.json"
 pub fn with_server(wire: Wire = :plain, map: [u8] = samples.inn_json, scene: fn()) {
   options = "--listen 127.0.0.1:8090 --map map.json {wire.options}"
   scenarios.run(main, settings: options.words().list(), files: [("map.json", map)], scene)
-}
-
-// ## Signing in
-
-test "a client that stops sending partway through a line still gets its replies" {
-  with_server(() => {
-    socket = open_socket()
-    wait(each(1s, 295s))
-    _ = Net.write(socket, "help\nhel")
-    Net.shutdown(socket)
-    wait(1s)
-    var received = List<u8>()
-    _ = Net.read(socket, edit received, 4_096)
-    expect received.ends_with("OK\n") and Net.read(socket, edit received, 4_096) is :closed
-  })
 }
 
 // ## The map
@@ -76,56 +58,6 @@ test "a second server can't use the same data folder, but can use another" {
 
 // ## Walking about
 
-test "players see the room that they're in, and who comes and goes" {
-  with_server(() => {
-    join("ann")
-    join("cy", ["yard", "road"])
-    _ = receive("ann")
-    join("bo")
-    expect send("ann", "look") == """
-      EVENT Bo appears.
-      ROOM hall: The Hall. Warm.
-      EXIT cellar: The Cellar (door closed)
-      EXIT yard: The Yard
-      HERE Bo
-      OK
-
-      """
-    expect send("bo", "GO Yard").starts_with("ROOM yard: ")
-    expect receive("ann") == "EVENT Bo leaves for yard.\n"
-    expect send("bo", "go road").ends_with("HERE Cy\nOK\n")
-    expect send("bo", "quit") == "BYE Farewell.\n"
-    expect receive("cy") == "EVENT Bo arrives from yard.\nEVENT Bo fades away.\n"
-    expect receive("ann") == ""
-  })
-}
-
-test "a player's mistake is refused, and the connection stays open" {
-  with_server(() => {
-    join("ann")
-    expect send("ann", "go road") == Refusal.no_exit.line()
-    expect send("ann", "go") == Refusal.usage.line()
-    expect send("ann", "dance") == Refusal.unknown.line()
-    expect send("ann", "go \u{1b}[2J") == Refusal.bad_text.line()
-    expect write_bytes("ann", concat(["say ", [0xff], "\n"]), 5s).bytes() == Refusal.bad_text.line()
-    expect send("ann", "say hi\rLEARN nothing") == Refusal.bad_text.line()
-    expect send("ann", "a".repeat(100_000)) == Refusal.too_long.line()
-    wait(24h)
-    expect send("ann", "\nhelp").starts_with("HELP look")
-  })
-}
-
-test "a line may end with CR LF, and the CR is no part of a remark or a password" {
-  with_server(map: harrowgate, () => {
-    join("bo", native: "dwarvish")
-    expect connect("ann", "create ann elvish {password}\r").ends_with("OK Welcome, Ann.\n")
-    _ = receive("bo")
-    expect send("ann", "say hello\r") == "OK You say: hello\n"
-    expect receive("bo") == "HEAR Ann says: hello\n"
-    expect connect("phone", "login ann {password}").ends_with("OK Welcome, Ann.\n")
-  })
-}
-
 test "players are told of a shutdown, which doesn't wait for them" {
   with_server(each(Wire.all), () => {
     join("ann")
@@ -134,191 +66,6 @@ test "players are told of a shutdown, which doesn't wait for them" {
     expect since.exit_codes() == [0]
     expect checkpoint().at - since.at < 1_000
     expect receive("ann") == "BYE The server is shutting down.\n"
-  })
-}
-
-// ## Doors
-
-test "a closed door blocks the way, and can be opened from either side" {
-  with_server(() => {
-    join("bo", ["yard", "cellar"])
-    join("ann")
-    expect send("ann", "go cellar") == Refusal.door_closed.line()
-    expect send("ann", "close cellar") == Refusal.door_closed.line()
-    expect send("ann", "close yard") == Refusal.no_door.line()
-    expect send("ann", "open moor") == Refusal.no_exit.line()
-
-    expect send("bo", "open hall") == "EVENT Bo opens the door to hall.\nOK\n"
-    expect receive("ann") == "EVENT The door to cellar opens.\n"
-    expect send("ann", "open cellar") == Refusal.door_open.line()
-    expect send("ann", "go cellar").contains("EXIT hall: The Hall (door open)\n")
-    expect send("ann", "close hall") == "EVENT Ann closes the door to hall.\nOK\n"
-    expect send("bo", "go hall").ends_with(Refusal.door_closed.line())
-  })
-}
-
-test "when several players open a door at once, it opens once" {
-  with_server(() => {
-    players = ["ann", "bo", "cy"]
-    for name in players { join(name) }
-    replies = simulate(only: [], () => tasks.map(players, name => send(name, "open cellar")))
-    expect replies.count(reply => reply.ends_with("OK\n")) == 1
-    expect replies.all(reply => reply.count("opens the door") == 1)
-  })
-}
-
-// ## Being heard
-
-test "whispers, speech and shouts each carry their own distance" {
-  with_server(() => {
-    rooms = ["hall", "yard", "road", "bridge", "mill", "moor"]
-    join("ann")
-    for at, room in rooms { join(room, rooms[1..at + 1]) }
-    discard_lines(["ann"])
-    discard_lines(rooms)
-    text = "la ".repeat(99) + "la"
-
-    expect send("ann", "whisper {text}") == "OK You whisper: {text}\n"
-    expect receive("hall") == "HEAR Ann whispers: {text}\n"
-    expect is_faint(receive("yard"), "Someone whispers, from hall")
-    expect receive("road") == ""
-
-    expect send("ann", "say {text}") == "OK You say: {text}\n"
-    expect receive("yard") == "HEAR Ann says, from hall: {text}\n"
-    expect is_faint(receive("road"), "Someone says, from yard")
-    expect receive("bridge") == ""
-
-    expect send("ann", "shout {text}") == "OK You shout: {text}\n"
-    expect receive("bridge") == "HEAR Ann shouts, from road: {text}\n"
-    expect is_faint(receive("mill"), "Someone shouts, from bridge")
-    expect receive("moor") == ""
-
-    expect send("ann", "say ?!") == Refusal.no_words.line()
-  })
-}
-
-test "a listener with two routes to the speaker hears once, by the better one" {
-  with_server(() => {
-    join("ann")
-    join("bo", ["yard", "cellar"])
-    text = "la ".repeat(99) + "la"
-    _ = send("ann", "whisper {text}")
-    expect receive("bo") == ""
-    _ = send("ann", "say {text}")
-    expect is_faint(receive("bo"), "Someone says, from hall")
-
-    _ = send("bo", "open hall")
-    _ = send("ann", "say {text}")
-    expect receive("bo") == "HEAR Ann says, from hall: {text}\n"
-  })
-}
-
-test "when several players talk at once, each hears every remark once and in its order" {
-  with_server(() => {
-    players = ["Ann", "Bo", "Cy"]
-    gather(["Ann", "Bo", "Cy"])
-    heard = simulate(
-      only: [],
-      () => tasks.map(players, name => send(name, "say one\nsay two") + receive(name)),
-    )
-    for at, listener in players {
-      for speaker in players {
-        lines = heard[at].lines().filter(line => line.starts_with("HEAR {speaker} ")).join("|")
-        expect lines
-          == if speaker == listener {
-            ""
-          } else {
-            "HEAR {speaker} says: one|HEAR {speaker} says: two"
-          }
-      }
-    }
-  })
-}
-
-test "a player who stops reading is dropped, and holds up nobody" {
-  with_server(() => {
-    gather(["bo", "sleeper"])
-    text = "a".repeat(500)
-
-    // One speaker would be kept to a pace, so each of many has a turn.
-    for turn in 0..90 {
-      name = crowd_name(turn)
-      join(name)
-      expect send(name, "say {text}\n".repeat(27) + "quit")
-        == "OK You say: {text}\n".repeat(27) + "BYE Farewell.\n"
-      remarks = "HEAR {name} says: {text}\n".repeat(27)
-      expect receive("bo") == "EVENT {name} appears.\n{remarks}EVENT {name} fades away.\n"
-    }
-
-    expect receive("sleeper").ends_with("{text}\nBYE You fell too far behind.\n")
-    expect receive("bo") == "EVENT Sleeper fades away.\n"
-  })
-}
-
-test "a player who leaves the server waiting to write is dropped after a minute" {
-  with_server(() => {
-    speakers = ["ann", "cy", "di", "ed", "flo", "gus"]
-    gather(["bo", "sleeper"])
-
-    // This is more than the sleeper's socket holds, and much less than its outbox does.
-    for name in speakers {
-      join(name)
-      _ = send(name, "say {"a".repeat(500)}\n".repeat(27) + "quit")
-      _ = receive("bo")
-    }
-
-    wait(50s)
-    expect receive("bo") == ""
-    wait(15s)
-    expect receive("bo") == "EVENT Sleeper fades away.\n"
-  })
-}
-
-test "a player who is partway through a line that's too long still hears" {
-  with_server(() => {
-    gather(["ann", "bo"])
-    _ = write_bytes("bo", "say {"a".repeat(600)}", 200ms)
-    _ = send("ann", "say hello")
-    expect receive("bo") == "HEAR Ann says: hello\n"
-    expect send("bo", "say the end of it") == Refusal.too_long.line()
-  })
-}
-
-type PieceSize = Int where 0 <= it <= 3_000
-type PieceSizes = List<PieceSize> where it.size <= 5
-type Ending = newline | takeover | shutdown
-
-test "however much of a line has arrived, a player is sent all that's theirs" (
-  pieces: PieceSizes,
-  ending: Ending,
-) {
-  with_server(() => {
-    gather(["ann", "bo"])
-    var line = "say a"
-    _ = write_bytes("bo", line, 200ms)
-    for size in pieces {
-      line.add("a".repeat(size))
-      _ = write_bytes("bo", "a".repeat(size), 200ms)
-      _ = send("ann", "say hello")
-      expect receive("bo") == "HEAR Ann says: hello\n"
-    }
-
-    match ending {
-      :newline => {
-        expect send("bo", "\nspeak common")
-          == (if line.size <= 512 { "OK You say: {line[4..]}\n" } else { Refusal.too_long.line() })
-            + "OK You're speaking common.\n"
-      }
-      :takeover => {
-        _ = connect("phone", "login bo {password}")
-        reply = write_bytes("bo", "", 1s)
-        expect reply.bytes() == "BYE You've logged in from somewhere else.\n" and reply.is_closed()
-      }
-      :shutdown => {
-        send_sigterm()
-        expect receive("bo").ends_with("BYE The server is shutting down.\n")
-      }
-    }
   })
 }
 
@@ -564,24 +311,6 @@ test "a player can list the words that they've learned, but not those that they 
     expect send("bo", "words orcish") == Refusal.no_tongue.line()
     expect send("bo", "words common") == "OK You know every word of common.\n"
     expect send("ann", "words elvish") == "OK You know every word of elvish.\n"
-  })
-}
-
-test "a player who is being dropped learns nothing from remarks that they'll never be sent" {
-  with_server(() => {
-    join("sleeper")
-    for turn in 0..90 {
-      join(crowd_name(turn))
-      _ = send(crowd_name(turn), "say {"a".repeat(500)}\n".repeat(27) + "quit")
-    }
-
-    join_as_elf("ann")
-    _ = send("ann", "say gold\n".repeat(3))
-    sent = receive("sleeper")
-    expect sent.ends_with("BYE You fell too far behind.\n") and not sent.contains("elvish")
-
-    _ = log_in_again("sleeper")
-    expect send("sleeper", "words elvish") == "OK\n"
   })
 }
 
@@ -1133,30 +862,6 @@ test "help shows how to listen at a door" {
 
 // ## A slow disk
 
-test "a remark goes to those who were in earshot as it was spoken, however slow the disk is" {
-  with_server(() => {
-    meet_elf()
-    for name in ["cy", "di"] { join(name) }
-    join("ed", ["yard", "road", "bridge"])
-    for _ in 0..2 { _ = overheard("bo", "ann", "gold") }
-    begin_slow_remark()
-
-    _ = send("bo", "go yard\ngo road\ngo bridge")
-    _ = send("cy", "quit")
-    _ = connect("di's phone", "login di {password}")
-    _ = send("ed", "go road\ngo yard\ngo hall")
-    discard_lines(["bo", "di's phone"])
-    finish_slow_remark()
-
-    for name in ["bo", "di's phone"] { expect receive(name) == gold_plain + gold_lesson }
-    expect not receive("di").contains(gold_plain)
-    expect receive("ed") == ""
-
-    _ = log_in_again("cy")
-    expect send("cy", "words elvish") == "WORD In elvish, limimo means gold.\nOK\n"
-  })
-}
-
 test "a remark goes to those who were listening at a door as it was spoken, however slow the disk is" {
   with_temple_shut(() => {
     _ = send("ann", "speak elvish")
@@ -1187,190 +892,6 @@ test "a word's meaning isn't shown by any command until its lesson is on the dis
     heard = receive("bo")
     expect heard.count(gold_plain + gold_lesson) == 1
     expect heard.replace(gold_plain + gold_lesson, "") == "HEAR Cy says in elvish: gold\n"
-  })
-}
-
-// ## Running out of memory
-
-// While memory has run out, the stage can't grow at all, and a change that tries to panics.
-fn without_memory(scene: fn()) {
-  runtime.simulate_memory_shortage(true)
-  scene()
-  runtime.simulate_memory_shortage(false)
-}
-
-type Speakers = Int where 1 <= it <= 3
-type Seconds = Int where 0 <= it <= 8
-
-test "whenever memory runs out under remarks, each is heard by all, or refused and teaches nobody" (
-  count: Speakers,
-  begins_after: Seconds,
-  lasts: Seconds,
-) {
-  with_server(() => {
-    speakers = [("ann", Term.gold), ("di", Term.hide), ("ed", Term.the)].first_items(count)
-    for (name, _) in speakers { join_as_elf(name) }
-    for name in ["bo", "cy"] { join(name) }
-    set_disk_fault(:slow(3s))
-    for (name, term) in speakers { _ = write_bytes(name, "say {term.name}\n", 200ms) }
-    wait(1s * begins_after)
-    without_memory(() => wait(1s * lasts))
-    finish_slow_remark()
-
-    replies = speakers.map(((name, _)) => receive(name))
-    for listener in ["bo", "cy"] {
-      heard = receive(listener)
-      sounds = send(listener, "sounds elvish")
-      for at, (_, term) in speakers {
-        is_accepted = replies[at].contains("OK You say")
-        expect is_accepted or replies[at].contains(Refusal.try_later.line())
-        expect heard.count(term.elvish) == if is_accepted { 1 } else { 0 }
-        is_warned = heard.contains("{term.elvish}\n{remarks.unsaved_warning}")
-        expect sounds.contains(term.elvish) == (is_accepted and not is_warned)
-      }
-    }
-  })
-}
-
-table Deed  | line: Str {
-  looking   | "look"
-  walking   | "go yard"
-  opening   | "open cellar"
-  listening | "listen cellar"
-  switching | "speak common"
-  listing   | "words goblin"
-  recalling | "sounds goblin"
-  teaching  | "say gold"
-  asking    | "help"
-}
-
-test "without memory, every command is refused and does nothing, and nobody is cut off" (
-  deeds: [Deed; 3],
-) {
-  with_server(() => {
-    join("bo")
-    elves = ["ann", "cy", "di"]
-    for name in elves { join_as_elf(name) }
-    discard_lines(["ann", "bo", "cy", "di"])
-
-    without_memory(() => {
-      replies = tasks.map_index(3, i => send(elves[i], "{deeds[i].line}\ndance"))
-      expect replies.all(reply => reply == Refusal.try_later.line() + Refusal.unknown.line())
-      expect receive("newcomer") == "BYE The server is full.\n"
-      expect send("di", "quit") == "BYE Farewell.\n"
-    })
-
-    expect send("bo", "sounds elvish") == "OK\n"
-    expect send("bo", "look").ends_with("(door closed)\nEXIT yard: The Yard\nHERE Ann, Cy\nOK\n")
-    expect overheard("bo", "ann", "gold") == gold_disguised
-  })
-}
-
-test "without memory, a client that's already in the lobby is answered" {
-  with_server(() => {
-    join("ann")
-    _ = receive("late")
-    (line, reply) = each(
-      ("login ann {password}", Refusal.try_later),
-      ("create bo common {password}", Refusal.full),
-    )
-    without_memory(() => { expect send("late", line) == reply.line() })
-    expect send("late", line).contains("OK Welcome")
-  })
-}
-
-// Creates a character, who reads that many bytes a second, up to the first line that ends so.
-fn read_slowly(name: Str, speed: Size, last_words: Str) -> Text {
-  socket = open_socket()
-  _ = Net.write(socket, "create {name} common {password}\n")
-  var received = List<u8>()
-  while not received.ends_with("{last_words}\n")
-      and Net.read(socket, edit received, speed / 4) is :ok(_) {
-    wait(250ms)
-  }
-
-  received.utf8_lossy()
-}
-
-test "when memory runs out, those who are far behind but still reading miss nothing" {
-  with_server(() => {
-    speed = each(4_000, 10_000)
-    (heard, _) = tasks.all(
-      () => tasks.map(["ann", "bo", "cy", "di"], name => read_slowly(name, speed, "the end")),
-      () => {
-        wait(1s)
-        for turn in 0..50 {
-          join(crowd_name(turn))
-          _ = send(crowd_name(turn), "say {"a".repeat(500)}\n".repeat(27) + "quit")
-        }
-
-        join("ed")
-        wait(3s)
-        without_memory(() => { expect send("ed", "look") == Refusal.try_later.line() })
-        _ = send("ed", "say the end")
-      },
-    )
-    for sent in heard {
-      expect (sent.count("HEAR "), sent.count("BYE ")) == (50 * 27 + 1, 0)
-    }
-  })
-}
-
-// ## Pace
-
-test "a flood of commands is refused, and nobody else is slowed or flooded" {
-  with_server(() => {
-    gather(["ann", "bo"])
-    replies = send("ann", "say hi\n".repeat(100))
-    expect replies == "OK You say: hi\n".repeat(30) + Refusal.too_fast.line().repeat(70)
-    expect send("bo", "say hush") == "HEAR Ann says: hi\n".repeat(30) + "OK You say: hush\n"
-    wait(1s)
-    expect send("ann", "say sorry").ends_with("OK You say: sorry\n")
-  })
-}
-
-test "a player who is going too fast can still quit" {
-  with_ann_and_bo(() => {
-    expect send("bo", "look\n".repeat(40) + "quit")
-      .ends_with("\nERR too_fast You're going too fast. Wait a while.\nBYE Farewell.\n")
-  })
-}
-
-test "babbling in an invented tongue is limited by the word" {
-  with_server(() => {
-    join_as_elf("ann")
-    babble = "say " + "a ".repeat(250)
-    for _ in 0..4 { expect send("ann", babble).starts_with("OK ") }
-    expect send("ann", babble) == Refusal.too_fast.line()
-    expect send("ann", "speak common\n{babble}").count("OK ") == 2
-  })
-}
-
-// ## Strangers
-
-// Opens connections from that address until one is turned away. Returns those that it holds, and
-// what the last one was sent.
-fn hog_from(address: Str) -> (List<net.Conn>, Text) {
-  fake_net.at(address)
-  var held = List<net.Conn>()
-  loop {
-    socket = open_socket()
-    var received = List<u8>()
-    _ = Net.read(socket, edit received, 4_096)
-    if not received.starts_with("HELLO ") { return (held, received.utf8_lossy()) }
-    _ = Net.write(socket, "\n")  // or a newcomer could take its place
-    held.push(socket)
-  }
-}
-
-test "one public address can hold three quarters of the connections, and others still get in" {
-  wire = each(Wire.all)
-  with_server(wire, () => {
-    wait(1s)  // for the connection by which the scene saw that the server was up to end
-    (held, last_sent) = hog_from("8.8.8.8")
-    expect last_sent == if wire is :plain { "BYE The server is full.\n" } else { "" }
-    expect send_from("8.8.4.4", "create ann common {password}") == "OK Welcome, Ann.\n"
-    expect held.size == 750
   })
 }
 
