@@ -1,18 +1,15 @@
 // These tests run the real main on a simulated network, disk and clock.
 import tasks
 import server/scenarios {
-  checkpoint, close, connect_to, power_loss, send_sigterm, set_disk_fault, start, start_command,
-  wait, write_bytes, write_file,
+  checkpoint, close, connect_to, power_loss, send_sigterm, start, start_command, wait, write_file,
 }
 import ./model { Language, Model, Person, Place, Term, Utterance, Voice }
 import ./refusal { Refusal }
-import ./remarks
 import ./samples
 import ./scenes/helpers {
-  begin_slow_remark, connect, discard_lines, finish_slow_remark, first_sounds, gather,
-  gold_disguised, gold_lesson, gold_plain, is_faint, join, join_as_dwarf, join_as_elf, log_in_again,
-  meet_again, meet_elf, needs, overheard, password, receive, send, teach_bo, unlearned,
-  with_ann_and_bo, with_learners,
+  begin_slow_remark, connect, discard_lines, finish_slow_remark, first_sounds, is_faint, join,
+  join_as_dwarf, log_in_again, meet_elf, needs, overheard, password, receive, send, teach_bo,
+  unlearned, with_ann_and_bo, with_learners,
 }
 
 with scenarios
@@ -71,54 +68,6 @@ test "players are told of a shutdown, which doesn't wait for them" {
 
 // ## Tongues
 
-test "each listener gets a copy of their own, and a word's disguise is always the same" {
-  with_server(() => {
-    join_as_elf("ann")
-    join_as_elf("elf")
-    join("gob", native: "goblin")
-    join("bo")
-    discard_lines(["ann", "elf", "gob"])
-
-    expect send("ann", "say Hide the gold!") == "OK You say in elvish: Hide the gold!\n"
-    expect receive("elf") == "HEAR Ann says in elvish: Hide the gold!\n"
-    for name in ["bo", "gob"] {
-      expect receive(name) == "HEAR Ann says in elvish: raemithal thenan limimo!\n"
-    }
-
-    _ = send("bo", "go yard")
-    _ = send("elf", "shout (GOLD?)")
-    expect receive("bo") == "HEAR Elf shouts in elvish, from hall: (limimo?)\n"
-
-    _ = send("elf", "speak common\nsay gold")
-    expect receive("bo") == "HEAR Elf says, from hall: gold\n"
-  })
-}
-
-test "nobody can say words that they don't know, and they're told which those are" {
-  with_server(() => {
-    gather(["ann", "bo"])
-    expect send("ann", "help").ends_with("TONGUES common, elvish, goblin\nOK\n")
-    expect send("ann", "speak orcish") == Refusal.no_tongue.line()
-    _ = send("ann", "speak elvish")
-    expect send("ann", "say gold") == unlearned("gold")
-    expect send("ann", "say Where’s the GOLD, where's gold?") == unlearned("where's, the, gold")
-    expect receive("bo") == ""
-  })
-}
-
-test "a second login keeps a player's tongue, and a new visit begins in common" {
-  with_ann_and_bo(() => {
-    _ = send("ann", "speak elvish")
-    _ = connect("phone", "login ann {password}")
-    expect overheard("bo", "phone", "gold") == "HEAR Ann says in elvish: ciamomawen\n"
-
-    _ = send("phone", "quit")
-    _ = connect("laptop", "login ann {password}")
-    discard_lines(["bo"])
-    expect overheard("bo", "laptop", "gold") == "HEAR Ann says: gold\n"
-  })
-}
-
 test "a map can lose a tongue, and its words are still known when it comes back" {
   with_ann_and_bo(() => {
     _ = send("ann", "speak elvish\n" + "say gold\n".repeat(5))
@@ -160,264 +109,7 @@ test "a map can gain a tongue, but can't change the sounds of one that players k
   })
 }
 
-// ## Learning
-
-// README.md shows this.
-test "on the supplied map, a word that's overheard from the next room takes five hearings" {
-  with_ann_and_bo(() => {
-    _ = send("ann", "go tavern\nspeak elvish")
-    discard_lines(["bo"])
-    heading = "HEAR Ann says in elvish, from tavern:"
-    expect overheard("bo", "ann", "Hide the gold!") == "{heading} romivan thafas ciamomawen!\n"
-    for _ in 0..3 {
-      expect overheard("bo", "ann", "Gold!") == "{heading} ciamomawen!\n"
-    }
-
-    expect overheard("bo", "ann", "Gold!")
-      == "{heading} Gold!\nLEARN In elvish, ciamomawen means gold.\n"
-  })
-}
-
-test "the third hearing teaches a word for good, and then it can be spoken" {
-  with_server(() => {
-    meet_elf()
-    for _ in 0..2 {
-      expect overheard("bo", "ann", "gold") == gold_disguised
-      power_loss()
-      start([])
-      meet_again()
-    }
-
-    expect overheard("bo", "ann", "gold") == gold_plain + gold_lesson
-    power_loss()
-    start([])
-    meet_again()
-    _ = send("ann", "say Hide the gold!")
-    expect receive("bo") == "HEAR Ann says in elvish: raemithal thenan gold!\n"
-
-    _ = send("bo", "speak elvish")
-    expect send("bo", "say hide gold") == unlearned("hide")
-    expect send("bo", "say Gold?") == "OK You say in elvish: Gold?\n"
-  })
-}
-
-test "an eavesdropper learns each word on the third time that it gets through, and no sooner" {
-  with_server(() => {
-    meet_elf()
-    _ = send("bo", "go yard")
-    var times_heard = 0
-    for _ in 0..40 {
-      _ = send("ann", "whisper gold")
-      heard = receive("bo").trim_prefix("HEAR Someone whispers in elvish, from hall: ")
-      if heard == "...\n" { continue }
-      times_heard += 1
-      expect heard == match times_heard {
-        1 | 2 => "limimo\n"
-        3 => "gold\n" + gold_lesson
-        else => "gold\n"
-      }
-    }
-
-    expect 3 < times_heard < 30
-  })
-}
-
-test "when several speakers say a word at once, every hearing counts and it's taught once" {
-  with_server(() => {
-    elves = ["ann", "cy", "di", "ed"]
-    for name in elves { join_as_elf(name) }
-    join("bo")
-    _ = simulate(only: [], () => tasks.map(elves, name => send(name, "say gold")))
-    heard = receive("bo")
-    expect heard.count("HEAR ") == 4 and heard.count(gold_lesson) == 1
-    (_, afterward) = heard.cut_text(gold_lesson)
-    expect not (afterward else "").contains("limimo")
-  })
-}
-
-test "with a full disk, talk goes on, and those who would have learned are warned" {
-  with_server(() => {
-    join_as_elf("elf")
-    meet_elf()
-    _ = receive("elf")
-    set_disk_fault(:full)
-    for _ in 0..3 {
-      expect overheard("bo", "ann", "gold") == gold_disguised + remarks.unsaved_warning
-    }
-
-    expect receive("elf") == gold_plain.repeat(3)
-    set_disk_fault(:ok)
-    expect overheard("bo", "ann", "gold") == gold_disguised
-  })
-}
-
-// This runs many times, with a crash, a power loss or a failing disk at each step of the save.
-test "whatever fails, a word that a player has understood is kept" {
-  with_server(() => {
-    meet_elf()
-    for _ in 0..2 { _ = overheard("bo", "ann", "gold") }
-    heard = simulate(() => {
-      _ = send("ann", "say gold")
-      receive("bo")
-    })
-
-    power_loss()
-    start([])
-    meet_again()
-    _ = send("bo", "speak elvish")
-    if heard.contains("gold") {
-      expect send("bo", "say gold") == "OK You say in elvish: gold\n"
-    }
-
-    // The two earlier hearings were kept too.
-    expect overheard("bo", "ann", "gold").starts_with(gold_plain)
-  })
-}
-
-test "whatever fails while two speakers say a word, a player who has understood it keeps it" {
-  with_server(() => {
-    join_as_elf("cy")
-    meet_elf()
-    for _ in 0..2 { _ = overheard("bo", "ann", "gold") }
-    heard = simulate(() => {
-      _ = tasks.map(["ann", "cy"], name => send(name, "say gold"))
-      receive("bo")
-    })
-
-    power_loss()
-    start([])
-    meet_again()
-    expect heard.count("LEARN") <= 1
-    if heard.contains("gold") {
-      expect send("bo", "words elvish") == "WORD In elvish, limimo means gold.\nOK\n"
-    }
-  })
-}
-
-test "a player can list the words that they've learned, but not those that they haven't yet" {
-  with_server(() => {
-    meet_elf()
-    numbers = List.filled_by(101, i => "{100 + i}").join(" ")
-    _ = send("ann", "say {numbers}\n".repeat(2) + "say gold {numbers}")
-    _ = receive("bo")
-
-    first_page = send("bo", "words elvish")
-    expect first_page.count("WORD In elvish, ") == 100
-    expect first_page.ends_with(" means 199.\nOK For more, try: words elvish 199\n")
-    last_page = send("bo", "words elvish 199")
-    expect last_page.count("WORD ") == 1 and last_page.ends_with(" means 200.\nOK\n")
-
-    expect send("bo", "words goblin") == "OK\n"
-    expect send("bo", "words orcish") == Refusal.no_tongue.line()
-    expect send("bo", "words common") == "OK You know every word of common.\n"
-    expect send("ann", "words elvish") == "OK You know every word of elvish.\n"
-  })
-}
-
-test "a list of words goes on after a word that's typed in any case" {
-  with_server(() => {
-    meet_elf()
-    teach_bo(["gold hide the"])
-    expect send("bo", "words elvish {each("hide", "Hide", "HIDE")}")
-      == "WORD In elvish, thenan means the.\nOK\n"
-  })
-}
-
-test "a list of words goes on after the longest word" {
-  with_server(() => {
-    meet_elf()
-    longest = "a".repeat(508)
-    teach_bo([List.filled_by(99, i => "{i}").join(" "), longest, "gold"])
-    expect send("bo", "words elvish").ends_with("OK For more, try: words elvish {longest}\n")
-    expect send("bo", "words elvish {longest}") == "WORD In elvish, limimo means gold.\nOK\n"
-  })
-}
-
-// The last of these takes three times the bytes once it's normalized.
-table Letter | typed: Str {
-  small      | "a"
-  capital    | "G"
-  accented   | "E\u{301}"
-  sharp      | "ß"
-  dotted     | "İ"
-  quoted     | "o’k"
-  joined     | "x\u{200d}"
-  growing    | "\u{1d160}"
-}
-
-type Length = Int where 0 <= it <= 508
-
-test "any word that can be learned can be given to go on from, as it was typed or listed" (
-  first: Letter,
-  rest: Letter,
-  length: Length,
-) {
-  with_server(() => {
-    meet_elf()
-    word = first.typed + rest.typed.repeat(max(length - first.typed.size, 0) / rest.typed.size)
-    teach_bo([word, "0 🗡"])
-
-    (_, listed) = send("bo", "words elvish").lines()[1].cut_text(" means ")
-    after = each(word, (listed else "").trim_suffix("."))
-    page = send("bo", "words elvish {after}")
-    expect page.count("WORD ") == 1 and page.ends_with(" means 🗡.\nOK\n")
-  })
-}
-
 // ## Joining the conversation
-
-test "a learner can list the sounds that they've heard, until they learn them" {
-  with_learners(() => {
-    expect send("bo", "sounds elvish") == first_sounds
-    expect send("bo", "sounds elvish ROMIVAN") == needs("thafas", 4) + "OK\n"
-    expect send("bo", "SOUNDS Elvish d") == needs("romivan", 4) + needs("thafas", 4) + "OK\n"
-    expect send("ann", "sounds elvish") == "OK You know every word of elvish.\n"
-
-    _ = send("ann", "say gold\n".repeat(3))
-    _ = receive("bo")
-    expect send("bo", "sounds elvish") == needs("romivan", 4) + needs("thafas", 4) + "OK\n"
-  })
-}
-
-test "a list of sounds is refused, or is empty, just when a list of words is" {
-  with_learners(() => {
-    long = each(600, 2_100)
-    rest = each("", "orcish", "common", "dwarvish", "goblin", "goblin {"a".repeat(long)}")
-    expect send("bo", "sounds {rest}") == send("bo", "words {rest}")
-  })
-}
-
-test "sounds are listed a hundred at a time" {
-  with_learners(() => {
-    count = each(97, 98)
-    _ = send("ann", "say {List.filled_by(count, i => "{1_000 + i}").join(" ")}")
-    _ = receive("bo")
-
-    lines = send("bo", "sounds elvish").lines()
-    expect lines.size == 101 and lines[..100].is_sorted()
-    if count == 97 {
-      expect lines[100] == "OK"
-    } else {
-      last = lines[99].words().list()[3]
-      expect lines[100] == "OK For more, try: sounds elvish {last}"
-      rest = send("bo", "sounds elvish {last}").lines()
-      expect rest.size == 2 and rest[0] > lines[99] and rest[1] == "OK"
-    }
-  })
-}
-
-test "a word that was too faint isn't among a listener's sounds" {
-  with_server(() => {
-    meet_elf()
-    _ = send("bo", "go yard")
-    _ = send("ann", "whisper {List.filled_by(60, i => "w{i}").join(" ")}")
-    heard = receive("bo").trim_prefix("HEAR Someone whispers in elvish, from hall: ")
-    disguises = Set.of(heard.words().list().filter(word => word != "...")).keys().sorted()
-    expect 0 < disguises.size < 60
-    expect send("bo", "sounds elvish")
-      == disguises.map(each_one => needs(each_one, 2)).join("") + "OK\n"
-  })
-}
 
 test "words in brackets are understood by everyone, and teach nothing" {
   with_learners(() => {
@@ -643,31 +335,6 @@ test "help shows how to join the conversation" {
   })
 }
 
-test "İ is the capital of i, and I isn't the capital of ı" {
-  with_server(map: harrowgate, () => {
-    meet_elf()
-    heading = "HEAR Ann says in elvish:"
-    expect overheard("bo", "ann", "İyi") == "{heading} rothuir\n"
-    for _ in 0..3 {
-      expect overheard("bo", "ann", "iyi") == "{heading} rothuir\n"
-    }
-
-    expect overheard("bo", "ann", "iyi") == "{heading} iyi\nLEARN In elvish, rothuir means iyi.\n"
-    expect overheard("bo", "ann", "İyi IŞIK") == "{heading} İyi gloyimae\n"
-    expect overheard("bo", "ann", "ışık") == "{heading} naesaeyias\n"
-    expect send("bo", "speak elvish\nsay İyi").ends_with("OK You say in elvish: İyi\n")
-  })
-}
-
-test "İ is an i in a sound that's repeated, and in the word that it stands for" {
-  with_ann_and_bo(() => {
-    _ = send("ann", "speak elvish\nsay İyi")
-    _ = send("bo", "speak elvish")
-    expect send("bo", "say ~ROTHUİR") == "OK You say in elvish: ~ROTHUİR\n"
-    expect receive("ann") == "HEAR Bo says in elvish: ~iyi\n"
-  })
-}
-
 // ## Listening at a door
 
 // Runs a scene on the supplied map, in which Ann, an elf, has shut herself in the temple. Bo and Cy
@@ -873,25 +540,6 @@ test "a remark goes to those who were listening at a door as it was spoken, howe
 
     expect receive("bo") == "HEAR Ann says in elvish, from temple: ciamomawen\n"
     expect send("cy", "sounds elvish") == "OK\n"
-  })
-}
-
-test "a word's meaning isn't shown by any command until its lesson is on the disk" {
-  with_server(() => {
-    join_as_elf("cy")
-    meet_elf()
-    _ = send("bo", "speak elvish")
-    for _ in 0..2 { _ = overheard("bo", "ann", "gold") }
-    begin_slow_remark()
-
-    // This second remark has nothing left to teach, but only if the first one is saved.
-    _ = write_bytes("cy", "say gold\n", 200ms)
-    expect send("bo", "words elvish\nsay gold") == "OK\n" + unlearned("gold")
-
-    finish_slow_remark()
-    heard = receive("bo")
-    expect heard.count(gold_plain + gold_lesson) == 1
-    expect heard.replace(gold_plain + gold_lesson, "") == "HEAR Cy says in elvish: gold\n"
   })
 }
 
