@@ -1,5 +1,5 @@
 // A slow, plain version of the rules in SPEC.md and NOTES.md, for the map in samples.tests. It
-// shares no code with the server, which main.tests compares with it.
+// shares no code with the server, which scenes/against_model.tests compares with it.
 
 pub table Person | title: Str | native: Language {
   ann            | "Ann"      | :elvish

@@ -57,7 +57,7 @@ pub fn join(name: Str, route: [Str] = [], native: Str = "common") {
   for room in route { expect send(name, "go {room}").ends_with("OK\n") }
 }
 
-// Creates an elf who is speaking elvish, in the hall.
+// Creates an elf who is speaking elvish, in the first room.
 pub fn join_as_elf(name: Str) {
   join(name, native: "elvish")
   expect send(name, "speak elvish") == "OK You're speaking elvish.\n"
