@@ -4,6 +4,7 @@ larger than the line. With little memory, nobody may be cut off."""
 import asyncio
 
 from harness import fill_memory, grid_map, play
+from player import take_heard
 
 LONGEST = "\U0001d160" * 127  # It has three times the bytes once it's normalized.
 HALF_THE_LIMIT = "\U0001d160" * 85 + "abcd"
@@ -40,6 +41,9 @@ async def repeat_to_a_crowd(server):
         assert reply.startswith("ERR try_later"), reply
         crowd, leaving = crowd[:fewer], crowd[fewer:]
         await server.leave_at_once(leaving)
+
+        # Memory is short, so commands may be refused until the rest have been told who has left.
+        await take_heard(crowd)
 
     # There's the memory for the copies of so small a crowd.
     for heard in await say_to(crowd, learner, remark):
